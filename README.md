@@ -1,0 +1,2 @@
+# strata
+A map from paths to values, made of read-only layers under one writable layer.

@@ -1,0 +1,3 @@
+// A map from paths to values, made of read-only layers under one writable layer.
+
+pub module
