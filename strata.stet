@@ -1,3 +1,87 @@
 // A map from paths to values, made of read-only layers under one writable layer.
+//
+// A path is a list of names with "/" between them, and "" is the root. Each path shows a value, a
+// branch or nothing, and the highest layer that says anything about it decides which.
 
 pub module
+
+import ./core/paths
+import ./core/tree { Node }
+import ./core/view
+
+// A tree that can't change. Copies share their memory, so any number of stacks can use one layer.
+pub type Layer<V: Owned> { root: Frozen<Node<V>> }
+
+// Layers are numbered from 0 at the bottom, and the last is the writable one.
+pub type Stack<V: Owned> { lower: List<Frozen<Node<V>>>, top: Node<V> }
+
+pub type Kind = value | branch
+
+// An edit that was refused, and so changed nothing. `path` is where the trouble is, which may be a
+// branch above the path that was given.
+pub data Refused { path: Text, reason: Reason }
+
+pub table Reason | explanation: Str {
+  is_branch      | "is a branch"
+  is_value       | "is a value, and not a branch"
+}
+
+Refused is Shown {
+  fn text(self) -> Text { "/{@path} {@reason.explanation}" }
+}
+
+fn refused(path: [Text], reason: Reason) -> Refused { Refused { path: paths.show(path), reason } }
+
+// Returns a stack that has only an empty writable layer.
+pub fn Stack.new() -> Stack<V> { Stack { lower: [], top: tree.empty_branch() } }
+
+// Lays an empty writable layer over some others, which are given from the bottom up.
+pub fn Stack.over(lower: [Layer<V>]) -> Stack<V> {
+  Stack { lower: lower.map(layer => layer.root), top: tree.empty_branch() }
+}
+
+// Counts the writable layer too.
+pub fn Stack.layer_count(self) -> Int { @lower.size + 1 }
+
+// Makes the writable layer read-only, returns it, and starts an empty one above it.
+pub fn Stack.freeze(edit self) -> ignorable Layer<V> {
+  root = Frozen.of(replace(edit @top, tree.empty_branch()))
+  @lower.push(root)
+  Layer { root }
+}
+
+// Returns the value at a path, or none if that's a branch or nothing is there.
+pub fn Stack.get(self, path: Str) -> read V? {
+  from self
+
+  found = try view.find(@top, @lower, paths.parse(path))
+  if found.node is :value(value) { value } else { none }
+}
+
+pub fn Stack.kind(self, path: Str) -> Kind? { @kind_at(paths.parse(path)) }
+
+pub fn Stack.has(self, path: Str) -> Bool { @kind(path) is not none }
+
+// Sets the value at a path, and makes any branches above it that are missing.
+pub fn Stack.put(edit self, path: Str, take value: V) fails Refused {
+  names = paths.parse(path)
+  if @kind_at(names) is some(:branch) { fail refused(names, :is_branch) }
+  @check_ancestors(names)
+  @top.write(names, :value(value))
+}
+
+fn Stack.kind_at(self, path: [Text]) -> Kind? {
+  found = try view.find(@top, @lower, path)
+  if found.node is :value(_) { :value } else { :branch }
+}
+
+// Fails if there's a value above the path, which a branch would have to replace.
+fn Stack.check_ancestors(self, path: [Text]) fails Refused {
+  for depth in reverse 0..path.size {
+    match @kind_at(path[..depth]) {
+      some(:branch) => return
+      some(:value) => fail refused(path[..depth], :is_value)
+      none => {}
+    }
+  }
+}

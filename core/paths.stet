@@ -1,0 +1,17 @@
+// Converts between a path as callers write it and the list of names that the package works with.
+
+// Empty names are skipped, so "/a//b/" is the same as "a/b", and "" is the root.
+pub fn parse(path: Str) -> List<Text> {
+  var names = List<Text>()
+  for name in path.split('/') {
+    if not name.is_empty() { names.push(name) }
+  }
+
+  names
+}
+
+pub fn show(names: [Text]) -> Text { names.join("/") }
+
+expect parse("/a//b c/") == ["a", "b c"]
+expect parse("").is_empty() and parse("/").is_empty()
+expect show(parse("/a/../b/")) == "a/../b"

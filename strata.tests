@@ -1,0 +1,43 @@
+fn base() -> Layer<Int> {
+  var stack = Stack<Int>.new()
+  stack.put("fonts/body", 1)
+  stack.put("fonts/mono/bold", 2)
+  stack.put("fonts/mono/light", 3)
+  stack.put("title", 4)
+  stack.freeze()
+}
+
+test "the highest layer wins, and branches merge" {
+  var stack = Stack.over([base()])
+  stack.put("fonts/body", 10)
+  stack.put("/fonts//mono/wide/", 11)
+  expect stack.get("fonts/body") == 10 and stack.get("fonts/mono/wide") == 11
+  expect stack.get("fonts/mono/bold") == 2 and stack.get("title") == 4
+  expect stack.get("fonts") is none and stack.kind("fonts") == :branch
+  expect stack.kind("") == :branch and stack.kind("title") == :value
+  expect not stack.has("title/size") and not stack.has("colors")
+}
+
+test "stacks that share a layer don't see each other's edits" {
+  shared_layer = base()
+  var first = Stack.over([shared_layer])
+  first.put("title", 10)
+  expect first.get("title") == 10 and Stack.over([shared_layer]).get("title") == 4
+}
+
+test "a value hides a lower branch, even under a higher one" {
+  var middle = Stack<Int>.new(), upper = Stack<Int>.new()
+  middle.put("fonts", 10)
+  upper.put("fonts/serif", 11)
+  stack = Stack.over([base(), middle.freeze(), upper.freeze()])
+  expect stack.layer_count() == 4
+  expect stack.get("fonts/serif") == 11 and not stack.has("fonts/body")
+}
+
+test "put replaces neither a branch nor a value above it" {
+  var stack = Stack.over([base()])
+  expect stack.put("fonts", 10) fails Refused { path: "fonts", reason: :is_branch }
+  expect stack.put("", 10) fails Refused { path: "", reason: :is_branch }
+  expect stack.put("title/a/b", 10) fails Refused { path: "title", reason: :is_value }
+  expect "{Refused { path: "fonts", reason: :is_branch }}" == "/fonts is a branch"
+}
