@@ -17,6 +17,9 @@ pub type Stack<V: Owned> { lower: List<Frozen<Node<V>>>, top: Node<V> }
 
 pub type Kind = value | branch
 
+// One line of a listing.
+pub data Entry { name: Text, kind: Kind }
+
 // An edit that was refused, and so changed nothing. `path` is where the trouble is, which may be a
 // branch above the path that was given.
 pub data Refused { path: Text, reason: Reason }
@@ -62,6 +65,28 @@ pub fn Stack.kind(self, path: Str) -> Kind? { @kind_at(paths.parse(path)) }
 
 pub fn Stack.has(self, path: Str) -> Bool { @kind(path) is not none }
 
+// Returns what's directly in a branch, sorted by the bytes of the names. Returns none if the path
+// isn't a branch.
+pub fn Stack.list(self, path: Str) -> List<Entry>? {
+  names = paths.parse(path)
+  if @kind_at(names) is not some(:branch) { return none }
+  @entries_at(names)
+}
+
+// Calls `visit` with the path and value of everything at or under a path, depth first and in the
+// order of `list`. It stops at the first call that fails.
+pub fn Stack.walk<V: Owned, E>(self, path: Str, visit: fn(Str, V) fails E) fails E {
+  var pending: List<List<Text>> = [paths.parse(path)]
+  while pending.pop() is some(names) {
+    found = view.find(@top, @lower, names) else continue
+    if found.node is :value(value) {
+      visit(paths.show(names), value)
+    } else {
+      for entry in reverse @entries_at(names) { pending.push(names + [entry.name]) }
+    }
+  }
+}
+
 // Sets the value at a path, and makes any branches above it that are missing.
 pub fn Stack.put(edit self, path: Str, take value: V) fails Refused {
   names = paths.parse(path)
@@ -70,9 +95,33 @@ pub fn Stack.put(edit self, path: Str, take value: V) fails Refused {
   @top.write(names, :value(value))
 }
 
+// Makes a branch, and any above it that are missing. If it's already there, nothing changes.
+pub fn Stack.make_branch(edit self, path: Str) fails Refused {
+  names = paths.parse(path)
+  match @kind_at(names) {
+    some(:branch) => {}
+    some(:value) => fail refused(names, :is_value)
+    none => {
+      @check_ancestors(names)
+      @top.write(names, tree.empty_branch())
+    }
+  }
+}
+
+fn kind_of<V: Owned>(node: Node<V>) -> Kind {
+  if node is :value(_) { :value } else { :branch }
+}
+
 fn Stack.kind_at(self, path: [Text]) -> Kind? {
   found = try view.find(@top, @lower, path)
-  if found.node is :value(_) { :value } else { :branch }
+  kind_of(found.node)
+}
+
+fn Stack.entries_at(self, path: [Text]) -> List<Entry> {
+  nodes = view.children(@top, @lower, path)
+  var entries = nodes.map((name, node) => Entry { name, kind: kind_of(node) })
+  entries.sort_by(entry => entry.name[..])
+  entries
 }
 
 // Fails if there's a value above the path, which a branch would have to replace.

@@ -41,3 +41,46 @@ test "put replaces neither a branch nor a value above it" {
   expect stack.put("title/a/b", 10) fails Refused { path: "title", reason: :is_value }
   expect "{Refused { path: "fonts", reason: :is_branch }}" == "/fonts is a branch"
 }
+
+fn Stack.names(self, path: Str) -> Text? { (try @list(path)).map(entry => entry.name).join(" ") }
+
+fn contents(stack: Stack<Int>) -> Text {
+  var lines = List<Text>()
+  stack.walk("", (path, value) => lines.push("{path}={value}"))
+  lines.join(" ")
+}
+
+test "a listing merges the layers, and is sorted" {
+  var stack = Stack.over([base()])
+  stack.put("fonts/body", 10)
+  stack.put("fonts/Wide", 11)
+  stack.make_branch("fonts/icons/small")
+  expect stack.list("fonts") == [
+    Entry { name: "Wide", kind: :value },
+    Entry { name: "body", kind: :value },
+    Entry { name: "icons", kind: :branch },
+    Entry { name: "mono", kind: :branch },
+  ]
+
+  expect stack.names("") == "fonts title" and stack.names("fonts/icons/small") == ""
+  expect stack.list("title") is none and stack.list("colors") is none
+}
+
+test "make_branch keeps a branch, and doesn't replace a value" {
+  var stack = Stack.over([base()])
+  stack.make_branch("fonts")
+  expect stack.names("fonts") == "body mono"
+  expect stack.make_branch("title") fails Refused { path: "title", reason: :is_value }
+  expect stack.make_branch("title/a") fails Refused { path: "title", reason: :is_value }
+}
+
+type Stopped { path: Text }
+
+test "walk visits values in order, and stops at a failure" {
+  var stack = Stack.over([base()])
+  stack.put("fonts-old", 10)
+  expect contents(stack) == "fonts/body=1 fonts/mono/bold=2 fonts/mono/light=3 fonts-old=10 title=4"
+  expect stack.walk("fonts/mono", (path, _) => { fail Stopped { path } }) fails Stopped {
+    path: "fonts/mono/bold",
+  }
+}

@@ -18,3 +18,26 @@ pub fn find<V: Owned>(top: Node<V>, lower: [Frozen<Node<V>>], path: [Text]) -> F
 
   none
 }
+
+// Returns what's directly in the branch at a path, in no particular order.
+pub fn children<V: Owned>(
+  top: Node<V>,
+  lower: [Frozen<Node<V>>],
+  path: [Text],
+) -> Map<Str, read Node<V>> {
+  from top, lower
+
+  var nodes = Map<Str, read Node<V>>()
+  for layer in reverse 0..=lower.size {
+    root = if layer == lower.size { top } else { lower[layer].value }
+    spot = root.locate(path)
+    if not spot.is_open { break }
+    node = spot.node else continue
+    :branch(branch) = node else break
+    for name, child in branch.children {
+      if not nodes.has(name) { nodes[name] = child }
+    }
+  }
+
+  nodes
+}
