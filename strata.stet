@@ -25,6 +25,8 @@ pub data Entry { name: Text, kind: Kind }
 pub data Refused { path: Text, reason: Reason }
 
 pub table Reason | explanation: Str {
+  missing        | "doesn't exist"
+  is_root        | "is the root"
   is_branch      | "is a branch"
   is_value       | "is a value, and not a branch"
 }
@@ -36,11 +38,11 @@ Refused is Shown {
 fn refused(path: [Text], reason: Reason) -> Refused { Refused { path: paths.show(path), reason } }
 
 // Returns a stack that has only an empty writable layer.
-pub fn Stack.new() -> Stack<V> { Stack { lower: [], top: tree.empty_branch() } }
+pub fn Stack.new() -> Stack<V> { Stack { lower: [], top: tree.empty_branch(:merged) } }
 
 // Lays an empty writable layer over some others, which are given from the bottom up.
 pub fn Stack.over(lower: [Layer<V>]) -> Stack<V> {
-  Stack { lower: lower.map(layer => layer.root), top: tree.empty_branch() }
+  Stack { lower: lower.map(layer => layer.root), top: tree.empty_branch(:merged) }
 }
 
 // Counts the writable layer too.
@@ -48,7 +50,7 @@ pub fn Stack.layer_count(self) -> Int { @lower.size + 1 }
 
 // Makes the writable layer read-only, returns it, and starts an empty one above it.
 pub fn Stack.freeze(edit self) -> ignorable Layer<V> {
-  root = Frozen.of(replace(edit @top, tree.empty_branch()))
+  root = Frozen.of(replace(edit @top, tree.empty_branch(:merged)))
   @lower.push(root)
   Layer { root }
 }
@@ -103,9 +105,24 @@ pub fn Stack.make_branch(edit self, path: Str) fails Refused {
     some(:value) => fail refused(names, :is_value)
     none => {
       @check_ancestors(names)
-      @top.write(names, tree.empty_branch())
+      is_recreated = @top.locate(names).node is some(:whiteout)
+      @top.write(names, tree.empty_branch(if is_recreated { :sealed } else { :merged }))
     }
   }
+}
+
+// Removes a value, or a branch and all that's in it.
+pub fn Stack.remove(edit self, path: Str) fails Refused {
+  names = paths.parse(path)
+  if names.is_empty() { fail refused(names, :is_root) }
+  if @kind_at(names) is none { fail refused(names, :missing) }
+  _ = @top.erase(names)
+  @hide(names)
+}
+
+// Writes a whiteout at a path where the writable layer has nothing, if anything shows there.
+fn Stack.hide(edit self, path: [Text]) {
+  if @kind_at(path) is not none { @top.write(path, :whiteout) }
 }
 
 fn kind_of<V: Owned>(node: Node<V>) -> Kind {

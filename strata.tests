@@ -84,3 +84,32 @@ test "walk visits values in order, and stops at a failure" {
     path: "fonts/mono/bold",
   }
 }
+
+test "a removed entry is gone, with all that was under it" {
+  lower = base()
+  var stack = Stack.over([lower])
+  stack.put("fonts/mono/wide", 10)
+  stack.put("title", 11)
+  stack.remove("fonts/mono")
+  stack.remove("title")
+  expect contents(stack) == "fonts/body=1" and stack.names("fonts") == "body"
+  expect not stack.has("fonts/mono/bold") and not stack.has("title")
+  expect stack.remove("title") fails Refused { path: "title", reason: :missing }
+  expect stack.remove("/") fails Refused { path: "", reason: :is_root }
+  expect Stack.over([lower]).get("fonts/mono/bold") == 2
+}
+
+test "a branch that's removed and recreated starts empty" {
+  var stack = Stack.over([base()])
+  stack.remove("fonts")
+  if each(false, true) { stack.freeze() }
+  if each(false, true) {
+    stack.put("fonts", 10)
+    stack.remove("fonts")
+  }
+
+  if each(false, true) { stack.make_branch("fonts") }
+  stack.make_branch("fonts/mono")
+  expect stack.names("fonts") == "mono" and stack.names("fonts/mono") == ""
+  expect not stack.has("fonts/body") and not stack.has("fonts/mono/bold")
+}

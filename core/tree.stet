@@ -1,22 +1,36 @@
 // The tree that one layer holds. Nothing here looks at any other layer.
 
-pub type Node<V: Owned> = value(V) | branch(Branch<V>)
+pub type Node<V: Owned> = value(V) | whiteout | branch(Branch<V>)
 
-pub data Branch<V: Owned> { children: Map<Text, Node<V>> }
+pub data Branch<V: Owned> { base: Base, children: Map<Text, Node<V>> }
 
-pub fn empty_branch<V: Owned>() -> Node<V> { :branch(Branch { children: Map() }) }
+// Where a branch gets the names that it doesn't have itself: from the same place in the layers
+// below, or from nowhere.
+pub type Base = merged | sealed
 
-// What a layer has at a path. If it has no node there, `is_open` says whether the layers below
-// show through.
-pub data Spot<V: Owned> { node: read Node<V>?, is_open: Bool }
+pub fn empty_branch<V: Owned>(take base: Base) -> Node<V> {
+  :branch(Branch { base, children: Map() })
+}
+
+// What a layer has at a path. `beneath` is what the branches above the path let through: it's what
+// would show there if the node were taken away.
+pub data Spot<V: Owned> { node: read Node<V>?, beneath: Base }
 
 pub fn Node.locate(self, path: [Text]) -> Spot<V> {
   from self
 
-  [name, ..] = path else return Spot { node: self, is_open: true }
-  :branch(branch) = self else return Spot { node: none, is_open: false }
-  child = branch.children.get(name) else return Spot { node: none, is_open: true }
-  child.locate(path[1..])
+  [name, ..] = path else return Spot { node: self, beneath: :merged }
+  :branch(branch) = self else return Spot { node: none, beneath: :sealed }
+  child = branch.children.get(name) else return Spot { node: none, beneath: branch.base }
+  spot = child.locate(path[1..])
+  if spot.beneath is :merged { Spot { node: spot.node, beneath: branch.base } } else { spot }
+}
+
+// Where the names under a spot come from, apart from those that its node has.
+pub fn Spot.base(self) -> Base {
+  node = @node else return @beneath
+  :branch(branch) = node else return :sealed
+  if branch.base is :merged { @beneath } else { branch.base }
 }
 
 // Puts a node at a path, in place of whatever was there, and adds the branches that lead to it.
@@ -26,6 +40,17 @@ pub fn Node.write(edit self, path: [Text], take node: Node<V>) {
     return
   }
 
+  // The seal goes on hiding what the whiteout hid.
+  if self is :whiteout { self = empty_branch(:sealed) }
   :branch(branch) = edit self else panic("callers check that no value is in the way")
-  branch.children.get_or_insert(name, empty_branch()).write(path[1..], node)
+  branch.children.get_or_insert(name, empty_branch(:merged)).write(path[1..], node)
+}
+
+// Takes out the node at a path below this one, so that the layer says nothing there.
+pub fn Node.erase(edit self, path: [Text]) -> Node<V>? {
+  [name, ..] = path else return none
+  :branch(branch) = edit self else return none
+  if path.size == 1 { return branch.children.swap_remove(name) }
+  edit child = try branch.children.get(name)
+  child.erase(path[1..])
 }

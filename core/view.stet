@@ -12,8 +12,11 @@ pub fn find<V: Owned>(top: Node<V>, lower: [Frozen<Node<V>>], path: [Text]) -> F
   for layer in reverse 0..=lower.size {
     root = if layer == lower.size { top } else { lower[layer].value }
     spot = root.locate(path)
-    if spot.node is some(node) { return Found { node, layer } }
-    if not spot.is_open { return none }
+    if spot.node is some(node) {
+      return if node is :whiteout { none } else { Found { node, layer } }
+    }
+
+    if spot.beneath is :sealed { return none }
   }
 
   none
@@ -31,13 +34,15 @@ pub fn children<V: Owned>(
   for layer in reverse 0..=lower.size {
     root = if layer == lower.size { top } else { lower[layer].value }
     spot = root.locate(path)
-    if not spot.is_open { break }
-    node = spot.node else continue
-    :branch(branch) = node else break
-    for name, child in branch.children {
-      if not nodes.has(name) { nodes[name] = child }
+    if spot.node is some(:branch(branch)) {
+      for name, child in branch.children {
+        if not nodes.has(name) { nodes[name] = child }
+      }
     }
+
+    if spot.base() is :sealed { break }
   }
 
+  nodes.retain((_, node) => node is not :whiteout)
   nodes
 }
