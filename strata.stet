@@ -20,12 +20,21 @@ pub type Kind = value | branch
 // One line of a listing.
 pub data Entry { name: Text, kind: Kind }
 
+// What one layer says about one path.
+pub type Mark<V: Owned> =
+  | value(V)
+  | whiteout  // Hides what's below.
+  | branch    // Merges with a branch that's below.
+  | sealed    // A branch that hides what's below.
+
 // An edit that was refused, and so changed nothing. `path` is where the trouble is, which may be a
 // branch above the path that was given.
 pub data Refused { path: Text, reason: Reason }
 
 pub table Reason | explanation: Str {
   missing        | "doesn't exist"
+  exists         | "already exists"
+  is_whiteout    | "is a whiteout, and not a branch"
   is_root        | "is the root"
   is_branch      | "is a branch"
   is_value       | "is a value, and not a branch"
@@ -37,6 +46,66 @@ Refused is Shown {
 
 fn refused(path: [Text], reason: Reason) -> Refused { Refused { path: paths.show(path), reason } }
 
+// Builds a layer from marks in any order, and adds the branches that lead to them. It refuses a
+// path that's given twice or is under a value or a whiteout, since one of the marks would be lost.
+pub fn Layer.of(take marks: List<(Text, Mark<V>)>) -> Layer<V> fails Refused {
+  var placed = List<(List<Text>, Mark<V>)>()
+  for (path, mark) in take marks { placed.push((paths.parse(path), mark)) }
+
+  // This puts each mark directly before those that are under it.
+  placed.sort_with((a, b) => a.0 < b.0)
+  for at, (path, mark) in placed {
+    if path.is_empty() and mark is :value(_) | :whiteout { fail refused(path, :is_root) }
+    (next, _) = placed.get(at + 1) else break
+    if next == path { fail refused(path, :exists) }
+    if paths.is_within(next, path) {
+      if mark is :value(_) { fail refused(path, :is_value) }
+      if mark is :whiteout { fail refused(path, :is_whiteout) }
+    }
+  }
+
+  var root: Node<V> = tree.empty_branch(:merged)
+  for (path, mark) in take placed { root.write(path, node_for(mark)) }
+  Layer { root: Frozen.of(root) }
+}
+
+// Returns all that a layer says, depth first and in order of name, in the form that `Layer.of`
+// takes. The root is left out if it's an ordinary branch.
+pub fn Layer.marks<V: Owned + Copy>(self) -> List<(Text, Mark<V>)> {
+  var marks = List<(Text, Mark<V>)>()
+  var pending: List<(Text, read Node<V>)> = [("", @root.value)]
+  while pending.pop() is some((path, node)) {
+    mark = mark_for(node)
+    if not (path.is_empty() and mark is :branch) { marks.push((path, mark)) }
+    :branch(branch) = node else continue
+    for name in reverse branch.children.keys().sorted() {
+      pending.push((paths.child(path, name), branch.children[name]))
+    }
+  }
+
+  marks
+}
+
+fn node_for<V: Owned>(take mark: Mark<V>) -> Node<V> {
+  match take mark {
+    :value(value) => :value(value)
+    :whiteout => :whiteout
+    :branch => tree.empty_branch(:merged)
+    :sealed => tree.empty_branch(:sealed)
+  }
+}
+
+fn mark_for<V: Owned + Copy>(node: Node<V>) -> Mark<V> {
+  match node {
+    :value(value) => :value(value)
+    :whiteout => :whiteout
+    :branch(branch) => match branch.base {
+      :merged => :branch
+      :sealed => :sealed
+    }
+  }
+}
+
 // Returns a stack that has only an empty writable layer.
 pub fn Stack.new() -> Stack<V> { Stack { lower: [], top: tree.empty_branch(:merged) } }
 
@@ -45,8 +114,19 @@ pub fn Stack.over(lower: [Layer<V>]) -> Stack<V> {
   Stack { lower: lower.map(layer => layer.root), top: tree.empty_branch(:merged) }
 }
 
+// The same, but the writable layer starts as a copy of `top`, as when saved edits are reopened.
+pub fn Stack.resume<V: Owned + Copy>(lower: [Layer<V>], top: Layer<V>) -> Stack<V> {
+  Stack { lower: lower.map(layer => layer.root), top: top.root.value }
+}
+
 // Counts the writable layer too.
 pub fn Stack.layer_count(self) -> Int { @lower.size + 1 }
+
+// Returns the read-only layers, from the bottom up.
+pub fn Stack.lower_layers(self) -> List<Layer<V>> { @lower.map(root => Layer { root }) }
+
+// Returns a copy of the writable layer as it is now.
+pub fn Stack.top_layer<V: Owned + Copy>(self) -> Layer<V> { Layer { root: Frozen.of(@top) } }
 
 // Makes the writable layer read-only, returns it, and starts an empty one above it.
 pub fn Stack.freeze(edit self) -> ignorable Layer<V> {

@@ -113,3 +113,60 @@ test "a branch that's removed and recreated starts empty" {
   expect stack.names("fonts") == "mono" and stack.names("fonts/mono") == ""
   expect not stack.has("fonts/body") and not stack.has("fonts/mono/bold")
 }
+
+test "a whiteout is written only if a lower layer has something to hide" {
+  var stack = Stack.over([base()])
+  stack.put("notes/today", 10)
+  stack.put("title", 11)
+  stack.remove("notes/today")
+  stack.remove("notes")
+  stack.remove("title")
+  expect stack.top_layer().marks() == [("title", :whiteout)]
+
+  // The seal already hides the lower "fonts/body".
+  stack.remove("fonts")
+  stack.put("fonts/body", 12)
+  stack.remove("fonts/body")
+  expect stack.top_layer().marks() == [("fonts", :sealed), ("title", :whiteout)]
+}
+
+test "a layer is built from marks in any order, and can be reopened" {
+  mod = Layer<Int>.of([
+    ("fonts/mono/wide", :value(10)),
+    ("title", :whiteout),
+    ("fonts/mono", :sealed),
+  ])
+  expect mod.marks() == [
+    ("fonts", :branch),
+    ("fonts/mono", :sealed),
+    ("fonts/mono/wide", :value(10)),
+    ("title", :whiteout),
+  ]
+
+  var stack = Stack.resume([base()], mod)
+  stack.remove("fonts/mono/wide")
+  expect contents(stack) == "fonts/body=1"
+  expect contents(Stack.over(stack.lower_layers() + [mod])) == "fonts/body=1 fonts/mono/wide=10"
+}
+
+test "marks that contradict each other are refused" {
+  expect Layer<Int>.of([("a", :branch), ("b", :branch), ("/a/", :sealed)]) fails Refused {
+    path: "a",
+    reason: :exists,
+  }
+
+  expect Layer<Int>.of([("a/b/c", :branch), ("a-b", :branch), ("a", :value(1))]) fails Refused {
+    path: "a",
+    reason: :is_value,
+  }
+
+  expect Layer<Int>.of([("a", :whiteout), ("a/b", :value(1))]) fails Refused {
+    path: "a",
+    reason: :is_whiteout,
+  }
+
+  expect Layer<Int>.of([("", each(Mark<Int>.whiteout, Mark<Int>.value(1)))]) fails Refused {
+    path: "",
+    reason: :is_root,
+  }
+}

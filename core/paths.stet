@@ -12,6 +12,15 @@ pub fn parse(path: Str) -> List<Text> {
 
 pub fn show(names: [Text]) -> Text { names.join("/") }
 
+pub fn child(path: Str, name: Str) -> Text {
+  if path.is_empty() { name } else { "{path}/{name}" }
+}
+
+// A path is within itself.
+pub fn is_within(path: [Text], branch: [Text]) -> Bool {
+  path.size >= branch.size and path[..branch.size] == branch
+}
+
 expect parse("/a//b c/") == ["a", "b c"]
 expect parse("").is_empty() and parse("/").is_empty()
 expect show(parse("/a/../b/")) == "a/../b"
