@@ -20,6 +20,9 @@ pub type Kind = value | branch
 // One line of a listing.
 pub data Entry { name: Text, kind: Kind }
 
+// Where an entry is stored: a layer's number, and a path in that layer.
+pub data Origin { layer: Int, path: Text }
+
 // What one layer says about one path.
 pub type Mark<V: Owned> =
   | value(V)
@@ -147,6 +150,12 @@ pub fn Stack.kind(self, path: Str) -> Kind? { @kind_at(paths.parse(path)) }
 
 pub fn Stack.has(self, path: Str) -> Bool { @kind(path) is not none }
 
+// Says which layer supplied an entry. For a branch, that's the highest layer that has it.
+pub fn Stack.origin(self, path: Str) -> Origin? {
+  found = try view.find(@top, @lower, paths.parse(path))
+  Origin { layer: found.layer, path: paths.show(found.path) }
+}
+
 // Returns what's directly in a branch, sorted by the bytes of the names. Returns none if the path
 // isn't a branch.
 pub fn Stack.list(self, path: Str) -> List<Entry>? {
@@ -198,6 +207,31 @@ pub fn Stack.remove(edit self, path: Str) fails Refused {
   if @kind_at(names) is none { fail refused(names, :missing) }
   _ = @top.erase(names)
   @hide(names)
+  @tidy(paths.parent(names))
+}
+
+// Forgets what the writable layer says at and under a path, so that it shows what its parent gets
+// from the layers below. The parent has to exist. Reverting the root forgets every edit.
+pub fn Stack.revert(edit self, path: Str) fails Refused {
+  names = paths.parse(path)
+  if names.is_empty() {
+    @top = tree.empty_branch(:merged)
+    return
+  }
+
+  parent = paths.parent(names)
+  @check_branch(parent)
+  _ = @top.erase(names)
+  @tidy(parent)
+}
+
+// Drops a branch from the writable layer if it was only there to hold edits that are now gone.
+// Otherwise `origin` would go on naming that layer.
+fn Stack.tidy(edit self, path: [Text]) {
+  spot = @top.locate(path)
+  if not (spot.node is some(node) and node.is_bare()) { return }
+  source = spot.beneath.source(path) else return
+  if view.has_branch(@lower, source) { @top.prune(path) }
 }
 
 // Writes a whiteout at a path where the writable layer has nothing, if anything shows there.
@@ -219,6 +253,11 @@ fn Stack.entries_at(self, path: [Text]) -> List<Entry> {
   var entries = nodes.map((name, node) => Entry { name, kind: kind_of(node) })
   entries.sort_by(entry => entry.name[..])
   entries
+}
+
+fn Stack.check_branch(self, path: [Text]) fails Refused {
+  kind = @kind_at(path) else fail refused(path, :missing)
+  if kind is :value { fail refused(path, :is_value) }
 }
 
 // Fails if there's a value above the path, which a branch would have to replace.

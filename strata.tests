@@ -170,3 +170,43 @@ test "marks that contradict each other are refused" {
     reason: :is_root,
   }
 }
+
+test "origin names the layer that supplied an entry" {
+  var stack = Stack.over([base(), Layer<Int>.of([("title", :value(10))])])
+  stack.put("fonts/body", 11)
+  expect stack.origin("fonts/mono/bold") == Origin { layer: 0, path: "fonts/mono/bold" }
+  expect stack.origin("/title") == Origin { layer: 1, path: "title" }
+  expect stack.origin("fonts/body")?.layer == 2 and stack.origin("fonts")?.layer == 2
+  expect stack.origin("fonts/mono")?.layer == 0 and stack.origin("colors") is none
+}
+
+test "revert brings back what the lower layers have, and leaves no trace" {
+  var stack = Stack.over([base()])
+  original = contents(stack)
+  stack.put("fonts/mono/bold", 10)
+  stack.put("fonts/mono/wide", 11)
+  stack.remove("title")
+  stack.revert("fonts/mono/bold")
+  expect stack.get("fonts/mono/bold") == 2 and stack.get("fonts/mono/wide") == 11
+
+  stack.revert("fonts/mono/wide")
+  stack.revert("title")
+  expect contents(stack) == original and stack.top_layer().marks().is_empty()
+
+  stack.remove("fonts")
+  stack.revert(each("", "fonts"))
+  expect contents(stack) == original
+}
+
+test "revert changes nothing above its path" {
+  var stack = Stack.over([base()])
+  stack.put("notes/today", 10)
+  stack.revert("notes/today")
+  expect stack.names("notes") == ""
+
+  stack.remove("fonts")
+  expect stack.revert("fonts/body") fails Refused { path: "fonts", reason: :missing }
+  stack.put("fonts/body", 11)
+  stack.revert("fonts/body")
+  expect stack.names("fonts") == ""
+}

@@ -16,6 +16,12 @@ pub fn child(path: Str, name: Str) -> Text {
   if path.is_empty() { name } else { "{path}/{name}" }
 }
 
+pub fn parent(path: [Text]) -> [Text] {
+  require path.size > 0
+
+  path[..path.size - 1]
+}
+
 // A path is within itself.
 pub fn is_within(path: [Text], branch: [Text]) -> Bool {
   path.size >= branch.size and path[..branch.size] == branch

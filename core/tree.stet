@@ -8,6 +8,14 @@ pub data Branch<V: Owned> { base: Base, children: Map<Text, Node<V>> }
 // below, or from nowhere.
 pub type Base = merged | sealed
 
+// Returns the path in the layers below that shows through at `path`, if any does.
+pub fn Base.source(take self, take path: List<Text>) -> List<Text>? {
+  match take self {
+    :merged => path
+    :sealed => none
+  }
+}
+
 pub fn empty_branch<V: Owned>(take base: Base) -> Node<V> {
   :branch(Branch { base, children: Map() })
 }
@@ -53,4 +61,18 @@ pub fn Node.erase(edit self, path: [Text]) -> Node<V>? {
   if path.size == 1 { return branch.children.swap_remove(name) }
   edit child = try branch.children.get(name)
   child.erase(path[1..])
+}
+
+// Whether this is a branch that adds nothing to a lower branch at the same place.
+pub fn Node.is_bare(self) -> Bool {
+  self is :branch(branch) and branch.base is :merged and branch.children.is_empty()
+}
+
+// Erases the node at a path if it's bare, and then each branch above it that this leaves bare.
+pub fn Node.prune(edit self, path: [Text]) {
+  [name, ..] = path else return
+  :branch(branch) = edit self else return
+  edit child = branch.children.get(name) else return
+  child.prune(path[1..])
+  if child.is_bare() { _ = branch.children.swap_remove(name) }
 }

@@ -2,24 +2,37 @@
 
 import ./tree { Node }
 
-// The value or branch that a path shows, and the position of the layer that holds it.
-pub data Found<V: Owned> { node: read Node<V>, layer: Int }
+// The value or branch that a path shows, with the position of the layer that holds it and its path
+// in that layer.
+pub data Found<V: Owned> { node: read Node<V>, layer: Int, path: List<Text> }
 
-// Looks up a path in `top`, and then in `lower` from last to first.
-pub fn find<V: Owned>(top: Node<V>, lower: [Frozen<Node<V>>], path: [Text]) -> Found<V>? {
+// Looks up a path in `top`, and then in the layers under it.
+pub fn find<V: Owned>(top: Node<V>, lower: [Frozen<Node<V>>], take path: List<Text>) -> Found<V>? {
   from top, lower
 
-  for layer in reverse 0..=lower.size {
-    root = if layer == lower.size { top } else { lower[layer].value }
-    spot = root.locate(path)
+  spot = top.locate(path)
+  node = spot.node else return find_in(lower, try spot.beneath.source(path))
+  if node is :whiteout { none } else { Found { node, layer: lower.size, path } }
+}
+
+// Looks up a path in some layers, from the last to the first.
+pub fn find_in<V: Owned>(layers: [Frozen<Node<V>>], take path: List<Text>) -> Found<V>? {
+  from layers
+
+  for layer, root in reverse layers {
+    spot = root.value.locate(path)
     if spot.node is some(node) {
-      return if node is :whiteout { none } else { Found { node, layer } }
+      return if node is :whiteout { none } else { Found { node, layer, path } }
     }
 
-    if spot.beneath is :sealed { return none }
+    path = try spot.beneath.source(path)
   }
 
   none
+}
+
+pub fn has_branch<V: Owned>(layers: [Frozen<Node<V>>], path: [Text]) -> Bool {
+  find_in(layers, path) is some(found) and found.node is :branch(_)
 }
 
 // Returns what's directly in the branch at a path, in no particular order.
