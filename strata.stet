@@ -26,9 +26,10 @@ pub data Origin { layer: Int, path: Text }
 // What one layer says about one path.
 pub type Mark<V: Owned> =
   | value(V)
-  | whiteout  // Hides what's below.
-  | branch    // Merges with a branch that's below.
-  | sealed    // A branch that hides what's below.
+  | whiteout          // Hides what's below.
+  | branch            // Merges with a branch that's below.
+  | sealed            // A branch that hides what's below.
+  | moved_from(Text)  // A branch that merges with the one at another path below.
 
 // An edit that was refused, and so changed nothing. `path` is where the trouble is, which may be a
 // branch above the path that was given.
@@ -41,6 +42,7 @@ pub table Reason | explanation: Str {
   is_root        | "is the root"
   is_branch      | "is a branch"
   is_value       | "is a value, and not a branch"
+  inside_itself  | "is inside the branch that would move there"
 }
 
 Refused is Shown {
@@ -95,6 +97,7 @@ fn node_for<V: Owned>(take mark: Mark<V>) -> Node<V> {
     :whiteout => :whiteout
     :branch => tree.empty_branch(:merged)
     :sealed => tree.empty_branch(:sealed)
+    :moved_from(source) => tree.empty_branch(:moved(paths.parse(source)))
   }
 }
 
@@ -105,6 +108,7 @@ fn mark_for<V: Owned + Copy>(node: Node<V>) -> Mark<V> {
     :branch(branch) => match branch.base {
       :merged => :branch
       :sealed => :sealed
+      :moved(source) => :moved_from(paths.show(source))
     }
   }
 }
@@ -208,6 +212,39 @@ pub fn Stack.remove(edit self, path: Str) fails Refused {
   _ = @top.erase(names)
   @hide(names)
   @tidy(paths.parent(names))
+}
+
+// Moves a value or a branch to a path that's free, and makes any branches above that which are
+// missing. A lower value is copied up, but a lower branch only gets a pointer to its old place, so
+// the cost doesn't depend on what it holds.
+pub fn Stack.rename<V: Owned + Copy>(edit self, old_path: Str, new_path: Str) fails Refused {
+  from_names = paths.parse(old_path)
+  to_names = paths.parse(new_path)
+  if from_names.is_empty() { fail refused(from_names, :is_root) }
+  if @kind_at(from_names) is none { fail refused(from_names, :missing) }
+  if to_names == from_names { return }
+  if @kind_at(to_names) is not none { fail refused(to_names, :exists) }
+  @check_ancestors(to_names)
+  if paths.is_within(to_names, from_names) { fail refused(to_names, :inside_itself) }
+
+  source = @top.locate(from_names).base().source(from_names)
+  var node = @top.erase(from_names) else @stand_in(from_names)
+  @hide(from_names)
+
+  // A seal is kept even where it has nothing to hide, since the caller may have asked for it.
+  if edit node is :branch(branch) and branch.base is not :sealed {
+    branch.base = view.base_for(@lower, source, @top.locate(to_names).beneath.source(to_names))
+  }
+
+  @top.write(to_names, node)
+  @tidy(to_names)
+  @tidy(paths.parent(from_names))
+}
+
+// Returns a node for the writable layer that shows the same as a lower layer's entry.
+fn Stack.stand_in<V: Owned + Copy>(self, path: [Text]) -> Node<V> {
+  found = view.find(@top, @lower, path) else panic("callers check that the entry exists")
+  if found.node is :value(value) { :value(value) } else { tree.empty_branch(:merged) }
 }
 
 // Forgets what the writable layer says at and under a path, so that it shows what its parent gets

@@ -210,3 +210,61 @@ test "revert changes nothing above its path" {
   stack.revert("fonts/body")
   expect stack.names("fonts") == ""
 }
+
+test "renaming a lower branch leaves a pointer, and copies nothing" {
+  var stack = Stack.over([base()])
+  stack.put("fonts/mono/wide", 10)
+  stack.remove("fonts/mono/light")
+  stack.rename("fonts", "text/faces")
+  expect contents(stack)
+    == "text/faces/body=1 text/faces/mono/bold=2 text/faces/mono/wide=10 title=4"
+  expect stack.origin("text/faces/mono/bold") == Origin { layer: 0, path: "fonts/mono/bold" }
+  expect stack.top_layer().marks() == [
+    ("fonts", :whiteout),
+    ("text", :branch),
+    ("text/faces", :moved_from("fonts")),
+    ("text/faces/mono", :branch),
+    ("text/faces/mono/light", :whiteout),
+    ("text/faces/mono/wide", :value(10)),
+  ]
+
+  stack.revert("text/faces/mono")
+  expect stack.names("text/faces/mono") == "bold light"
+}
+
+test "pointers are followed through several layers" {
+  var stack = Stack.over([base()])
+  stack.rename("fonts", "faces")
+  if each(false, true) { stack.freeze() }
+  stack.rename("faces/mono", "code")
+  if each(false, true) { stack.freeze() }
+  stack.rename("faces", "code/others")
+  stack.rename("title", "code/title")
+  expect contents(stack) == "code/bold=2 code/light=3 code/others/body=1 code/title=4"
+}
+
+test "renaming a branch back leaves no trace" {
+  var stack = Stack.over([base()])
+  stack.rename("fonts/mono", "code")
+  stack.rename("code", "fonts/mono")
+  expect stack.top_layer().marks().is_empty()
+}
+
+test "a branch that takes a removed one's name gets none of its entries" {
+  var stack = Stack.over([base()])
+  stack.put("drafts/mono/wide", 10)
+  stack.remove("fonts")
+  stack.rename("drafts", "fonts")
+  expect contents(stack) == "fonts/mono/wide=10 title=4"
+}
+
+test "rename overwrites nothing" {
+  var stack = Stack.over([base()])
+  expect stack.rename("fonts/body", "title") fails Refused { path: "title", reason: :exists }
+  expect stack.rename("fonts", "title/a") fails Refused { path: "title", reason: :is_value }
+  expect stack.rename("fonts", "fonts/a") fails Refused { path: "fonts/a", reason: :inside_itself }
+  expect stack.rename("colors", "a") fails Refused { path: "colors", reason: :missing }
+  expect stack.rename("", "a") fails Refused { path: "", reason: :is_root }
+  stack.rename("fonts", "fonts/")
+  expect stack.top_layer().marks().is_empty()
+}

@@ -5,14 +5,20 @@ pub type Node<V: Owned> = value(V) | whiteout | branch(Branch<V>)
 pub data Branch<V: Owned> { base: Base, children: Map<Text, Node<V>> }
 
 // Where a branch gets the names that it doesn't have itself: from the same place in the layers
-// below, or from nowhere.
-pub type Base = merged | sealed
+// below, from nowhere, or from another path in those layers.
+pub type Base = merged | sealed | moved(List<Text>)
+
+// Returns the base of what lies at `path` under a branch that has this one.
+fn Base.follow(self, path: [Text]) -> Base {
+  if self is :moved(source) { :moved(source + path) } else { self }
+}
 
 // Returns the path in the layers below that shows through at `path`, if any does.
 pub fn Base.source(take self, take path: List<Text>) -> List<Text>? {
   match take self {
     :merged => path
     :sealed => none
+    :moved(source) => source
   }
 }
 
@@ -29,9 +35,14 @@ pub fn Node.locate(self, path: [Text]) -> Spot<V> {
 
   [name, ..] = path else return Spot { node: self, beneath: :merged }
   :branch(branch) = self else return Spot { node: none, beneath: :sealed }
-  child = branch.children.get(name) else return Spot { node: none, beneath: branch.base }
-  spot = child.locate(path[1..])
-  if spot.beneath is :merged { Spot { node: spot.node, beneath: branch.base } } else { spot }
+  var spot: Spot<V> = if branch.children.get(name) is some(child) {
+    child.locate(path[1..])
+  } else {
+    Spot { node: none, beneath: :merged }
+  }
+
+  if spot.beneath is :merged { spot.beneath = branch.base.follow(path) }
+  spot
 }
 
 // Where the names under a spot come from, apart from those that its node has.

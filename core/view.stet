@@ -1,6 +1,6 @@
 // Reads a stack of layers as one tree.
 
-import ./tree { Node }
+import ./tree { Base, Node }
 
 // The value or branch that a path shows, with the position of the layer that holds it and its path
 // in that layer.
@@ -39,7 +39,7 @@ pub fn has_branch<V: Owned>(layers: [Frozen<Node<V>>], path: [Text]) -> Bool {
 pub fn children<V: Owned>(
   top: Node<V>,
   lower: [Frozen<Node<V>>],
-  path: [Text],
+  take path: List<Text>,
 ) -> Map<Str, read Node<V>> {
   from top, lower
 
@@ -53,9 +53,23 @@ pub fn children<V: Owned>(
       }
     }
 
-    if spot.base() is :sealed { break }
+    path = spot.base().source(path) else break
   }
 
   nodes.retain((_, node) => node is not :whiteout)
   nodes
+}
+
+// Returns the simplest base that shows what `source` does in some layers, for a branch at a place
+// where `beneath` would otherwise show. Both are paths in those layers, or none for nothing.
+pub fn base_for<V: Owned>(
+  layers: [Frozen<Node<V>>],
+  source: List<Text>?,
+  beneath: List<Text>?,
+) -> Base {
+  if source is some(path) and has_branch(layers, path) {
+    return if source == beneath { :merged } else { :moved(path) }
+  }
+
+  if beneath is some(path) and has_branch(layers, path) { :sealed } else { :merged }
 }
