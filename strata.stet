@@ -247,6 +247,16 @@ fn Stack.stand_in<V: Owned + Copy>(self, path: [Text]) -> Node<V> {
   if found.node is :value(value) { :value(value) } else { tree.empty_branch(:merged) }
 }
 
+// Hides what a branch gets from the lower layers, and keeps what the writable layer has in it.
+pub fn Stack.seal(edit self, path: Str) fails Refused {
+  names = paths.parse(path)
+  @check_branch(names)
+  if names.is_empty() { return @top.seal() }
+  var node: Node<V> = @top.erase(names) else tree.empty_branch(:merged)
+  node.seal()
+  @top.write(names, node)
+}
+
 // Forgets what the writable layer says at and under a path, so that it shows what its parent gets
 // from the layers below. The parent has to exist. Reverting the root forgets every edit.
 pub fn Stack.revert(edit self, path: Str) fails Refused {

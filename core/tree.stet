@@ -87,3 +87,18 @@ pub fn Node.prune(edit self, path: [Text]) {
   child.prune(path[1..])
   if child.is_bare() { _ = branch.children.swap_remove(name) }
 }
+
+// Cuts a branch off from the layers below. Branches that were moved into it keep their pointers.
+pub fn Node.seal(edit self) {
+  :branch(branch) = edit self else return
+  branch.base = :sealed
+  branch.drop_whiteouts()
+}
+
+// Drops the whiteouts that hide something in this branch's base.
+fn Branch.drop_whiteouts(edit self) {
+  @children.retain((_, child) => child is not :whiteout)
+  for _, edit child in @children {
+    if edit child is :branch(inner) and inner.base is :merged { inner.drop_whiteouts() }
+  }
+}
