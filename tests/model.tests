@@ -1,0 +1,116 @@
+// A slow, plain model of a stack, which holds every entry under its full path. It has no layers to
+// search, and shares no logic with the package.
+
+import strata { Entry, Kind, Mark, Reason }
+
+pub type Item = value(Int) | branch
+
+// Here a path has a "/" after each name, as in "a/b/", so what's under it has it as a prefix.
+pub data Model { items: Map<Text, Item> = Map.of_pairs([("", Item.branch)]) }
+
+pub fn key(path: Str) -> Text {
+  path.split('/').filter(name => name != "").map(name => "{name}/").join("")
+}
+
+pub fn parent(path: Str) -> Str {
+  slash = path.trim_suffix("/").find_last('/') else return ""
+  path[..slash + 1]
+}
+
+pub fn Model.kind(self, path: Str) -> Kind? {
+  item = try @items.get(path)
+  if item is :branch { :branch } else { :value }
+}
+
+pub fn Model.list(self, path: Str) -> List<Entry>? {
+  if @kind(path) != :branch { return none }
+  var entries = List<Entry>()
+  for other, _ in @items {
+    if other != "" and parent(other) == path {
+      entries.push(Entry { name: other[path.size..other.size - 1], kind: try @kind(other) })
+    }
+  }
+
+  entries.sorted_by(entry => entry.name[..])
+}
+
+fn Model.delete(edit self, path: Str) { @items.retain((other, _) => not other.starts_with(path)) }
+
+fn Model.copy_in(edit self, path: Str, source: Model, source_path: Str) {
+  for other, item in source.items {
+    if other.strip_prefix(source_path) is some(rest) { @items[path + rest] = item }
+  }
+}
+
+fn Model.is_under_value(self, path: Str) -> Bool {
+  @items.any((other, item) => item is :value(_) and other != path and path.starts_with(other))
+}
+
+fn Model.add(edit self, path: Str, item: Item) {
+  @items[path] = item
+  if path != "" { @add(parent(path), :branch) }
+}
+
+// Each edit returns the reason if it should be refused.
+
+pub fn Model.put(edit self, path: Str, value: Int) -> Reason? {
+  if @kind(path) == :branch { return :is_branch }
+  if @is_under_value(path) { return :is_value }
+  @add(path, :value(value))
+  none
+}
+
+pub fn Model.make_branch(edit self, path: Str) -> Reason? {
+  if @kind(path) == :value or @is_under_value(path) { return :is_value }
+  @add(path, :branch)
+  none
+}
+
+pub fn Model.remove(edit self, path: Str) -> Reason? {
+  if path == "" { return :is_root }
+  if not @items.has(path) { return :missing }
+  @delete(path)
+  none
+}
+
+pub fn Model.rename(edit self, source: Str, target: Str) -> Reason? {
+  if source == "" { return :is_root }
+  if not @items.has(source) { return :missing }
+  if source == target { return none }
+  if @items.has(target) { return :exists }
+  if @is_under_value(target) { return :is_value }
+  if target.starts_with(source) { return :inside_itself }
+  earlier = copy self
+  @delete(source)
+  @add(target, :branch)
+  @copy_in(target, earlier, source)
+  none
+}
+
+pub fn Model.why_not_a_branch(self, path: Str) -> Reason? {
+  match @kind(path) {
+    none => :missing
+    some(:value) => :is_value
+    some(:branch) => none
+  }
+}
+
+// Lays a layer over this view, by carrying out its marks from the root down.
+pub fn Model.under(self, marks: [(Text, Mark<Int>)]) -> Model {
+  var view = copy self
+  for (spelled, mark) in marks {
+    path = key(spelled)
+    if not (mark is :branch and view.kind(path) == :branch) { view.delete(path) }
+    match mark {
+      :whiteout => {}
+      :value(value) => view.items[path] = :value(value)
+      :branch | :sealed => view.items[path] = :branch
+      :moved_from(source) => {
+        view.copy_in(path, self, key(source))
+        view.items[path] = :branch
+      }
+    }
+  }
+
+  view
+}

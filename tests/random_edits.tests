@@ -1,0 +1,160 @@
+// Makes random edits to a stack and to the model, and checks the rules in NOTES.md after each one.
+
+import random
+import strata { Layer, Mark, Reason, Stack }
+import ./model { Model, key, parent }
+
+type Step =
+  | put(Text, Int)
+  | make_branch(Text)
+  | remove(Text)
+  | rename(Text, Text)
+  | seal(Text)
+  | revert(Text)
+  | freeze
+
+// There are few names so that steps often meet, and one is a prefix of another.
+const names: List<Text> = ["a", "a-", "b"]
+
+fn any_path(edit rng: random.Rng) -> Text {
+  var path = ""
+  for _ in 0..=rng.below(3) { path.add("{names[rng.below(names.size)]}/") }
+  path
+}
+
+fn used_path(edit rng: random.Rng, view: Model) -> Text {
+  if rng.below(8) == 0 { any_path(edit rng) } else { view.items.key_at(rng.below(view.items.size)) }
+}
+
+fn any_step(edit rng: random.Rng, view: Model) -> Step {
+  match rng.below(20) {
+    0..=4 => :put(any_path(edit rng), rng.below(1000))
+    5..=6 => :make_branch(any_path(edit rng))
+    7..=9 => :remove(used_path(edit rng, view))
+    10..=14 => :rename(used_path(edit rng, view), any_path(edit rng))
+    15 => :seal(used_path(edit rng, view))
+    16 => :revert(any_path(edit rng))
+    17 => :revert(used_path(edit rng, view))
+    else => :freeze
+  }
+}
+
+// Returns a layer that was made for no stack in particular, so its markers may hide or point to
+// nothing.
+fn any_layer(edit rng: random.Rng) -> Layer<Int> {
+  var marks = List<(Text, Mark<Int>)>()
+  for _ in 0..rng.below(16) {
+    path = if rng.below(40) == 0 { "" } else { any_path(edit rng) }
+    mark: Mark<Int> = match rng.below(10) {
+      0..=3 => :value(rng.below(1000))
+      4..=5 => :whiteout
+      6 => :branch
+      7 => :sealed
+      else => :moved_from(if rng.below(10) == 0 { "" } else { any_path(edit rng) })
+    }
+
+    _ = Layer.of(marks + [(path, mark)]) catch _ { continue }
+    marks.push((path, mark))
+  }
+
+  Layer.of(marks) catch _ { panic("each mark was accepted") }
+}
+
+fn any_stack(edit rng: random.Rng) -> Stack<Int> {
+  var layers = List<Layer<Int>>()
+  for _ in 0..rng.below(5) { layers.push(any_layer(edit rng)) }
+  if rng.below(4) == 0 { Stack.resume(layers, any_layer(edit rng)) } else { Stack.over(layers) }
+}
+
+fn view_of(layers: [Layer<Int>]) -> Model {
+  var view = Model {}
+  for layer in layers { view = view.under(layer.marks()) }
+  view
+}
+
+fn all_layers(stack: Stack<Int>) -> List<Layer<Int>> { stack.lower_layers() + [stack.top_layer()] }
+
+fn apply(edit stack: Stack<Int>, step: Step) {
+  match step {
+    :put(path, value) => stack.put(path, value)
+    :make_branch(path) => stack.make_branch(path)
+    :remove(path) => stack.remove(path)
+    :rename(source, target) => stack.rename(source, target)
+    :seal(path) => stack.seal(path)
+    :revert(path) => stack.revert(path)
+    :freeze => _ = stack.freeze()
+  }
+}
+
+fn refusal_of(edit stack: Stack<Int>, step: Step) -> Reason? {
+  apply(edit stack, step) catch refusal { return refusal.reason }
+  none
+}
+
+// Sealing and reverting depend on what the writable layer holds, so those steps edit its marks.
+fn predict(edit view: Model, step: Step, below: Model, marks: [(Text, Mark<Int>)]) -> Reason? {
+  match step {
+    :put(path, value) => return view.put(path, value)
+    :make_branch(path) => return view.make_branch(path)
+    :remove(path) => return view.remove(path)
+    :rename(source, target) => return view.rename(source, target)
+    :seal(path) => {
+      if view.why_not_a_branch(path) is some(reason) { return reason }
+      changed = marks.filter(((at, _)) => key(at) != path) + [(path, :sealed)]
+      view = below.under(changed.sorted_by(((at, _)) => key(at).size))
+    }
+    :revert(path) => {
+      if view.why_not_a_branch(parent(path)) is some(reason) { return reason }
+      view = below.under(marks.filter(((at, _)) => not key(at).starts_with(path)))
+    }
+    :freeze => {}
+  }
+
+  none
+}
+
+// Tries every path that the model has, and each name under it.
+fn expect_shows(stack: Stack<Int>, view: Model) {
+  layers = all_layers(stack).map(layer => layer.marks())
+  for path, item in view.items {
+    expect stack.list(path) == view.list(path)
+    for name in names { expect stack.kind(path + name) == view.kind("{path}{name}/") }
+    origin = stack.origin(path) else panic("{path} has no origin")
+    if item is :value(value) {
+      expect stack.get(path) == value
+      expect layers[origin.layer].has((origin.path, :value(value)))
+    } else {
+      expect stack.get(path) is none
+    }
+  }
+}
+
+// Counts the whiteouts that could be dropped with no change to what's shown.
+fn idle_whiteouts(below: Model, marks: [(Text, Mark<Int>)]) -> Int {
+  view = below.under(marks)
+  marks.count(((path, mark)) => {
+    mark is :whiteout and below.under(marks.filter(((other, _)) => other != path)) == view
+  })
+}
+
+test "a stack agrees with the model" (seed: u64) {
+  var rng = random.new(seed)
+  var stack = any_stack(edit rng)
+  var view = view_of(all_layers(stack))
+  for _ in 0..30 {
+    step = any_step(edit rng, view)
+    lower = stack.lower_layers().map(layer => layer.marks())
+    below = view_of(stack.lower_layers())
+    marks = stack.top_layer().marks()
+    refusal = refusal_of(edit stack, step)
+    expect refusal == predict(edit view, step, below, marks)
+    expect_shows(stack, view)
+
+    new_marks = stack.top_layer().marks()
+    expect Layer.of(new_marks.reversed()).marks() == new_marks
+    expect refusal is none or new_marks == marks
+    expect idle_whiteouts(below, new_marks) <= idle_whiteouts(below, marks)
+    expect stack.lower_layers().map(layer => layer.marks())
+      == if step is :freeze { lower + [marks] } else { lower }
+  }
+}
