@@ -6,6 +6,7 @@
 pub module
 
 import ./core/paths
+import ./core/squash
 import ./core/tree { Node }
 import ./core/view
 
@@ -47,6 +48,15 @@ pub table Reason | explanation: Str {
 
 Refused is Shown {
   fn text(self) -> Text { "/{@path} {@reason.explanation}" }
+}
+
+// The layers that were to be squashed aren't a range of the stack's.
+pub data NoSuchLayers { first: Int, last: Int, layer_count: Int }
+
+NoSuchLayers is Shown {
+  fn text(self) -> Text {
+    "a stack of {@layer_count} has no layers {@first} to {@last}"
+  }
 }
 
 fn refused(path: [Text], reason: Reason) -> Refused { Refused { path: paths.show(path), reason } }
@@ -284,6 +294,30 @@ fn Stack.tidy(edit self, path: [Text]) {
 // Writes a whiteout at a path where the writable layer has nothing, if anything shows there.
 fn Stack.hide(edit self, path: [Text]) {
   if @kind_at(path) is not none { @top.write(path, :whiteout) }
+}
+
+// Replaces the layers from `first` to `last`, inclusive, with one that shows the same. It keeps
+// only the whiteouts, seals and pointers that the layers under it call for. If `last` is the
+// writable layer, then the new one is writable.
+pub fn Stack.squash<V: Owned + Copy>(edit self, first: Int, last: Int) fails NoSuchLayers {
+  if not 0 <= first <= last <= @lower.size {
+    fail NoSuchLayers { first, last, layer_count: @layer_count() }
+  }
+
+  if last == @lower.size { return @squash_into_top(first) }
+  root = squash.squash(@lower[last].value, @lower[first..last], @lower[..first])
+  @lower = @lower[..first] + [Frozen.of(root)] + @lower[last + 1..]
+}
+
+// Squashes all the layers into the writable one, which then has only values and ordinary branches.
+pub fn Stack.flatten<V: Owned + Copy>(edit self) { @squash_into_top(0) }
+
+fn Stack.squash_into_top<V: Owned + Copy>(edit self, first: Size) {
+  require first <= @lower.size
+
+  top = replace(edit @top, tree.empty_branch(:merged))
+  @top = squash.squash(top, @lower[first..], @lower[..first])
+  @lower.truncate(first)
 }
 
 fn kind_of<V: Owned>(node: Node<V>) -> Kind {

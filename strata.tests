@@ -291,3 +291,34 @@ test "a branch that was moved into a sealed one keeps its entries" {
   stack.seal("fonts")
   expect contents(stack) == "fonts/code/light=3 title=4"
 }
+
+test "a squashed layer keeps the markers that the layers under it need, and no others" {
+  var stack = Stack.over([base()])
+  stack.rename("fonts", "faces")
+  stack.put("draft", 10)
+  stack.freeze()
+  stack.rename("faces/mono", "code")
+  stack.remove("draft")
+  stack.freeze()
+  stack.rename("code", "console")
+  shown = contents(stack)
+  stack.squash(1, 2)
+  expect stack.layer_count() == 3 and contents(stack) == shown
+  expect stack.lower_layers()[1].marks() == [
+    ("code", :moved_from("fonts/mono")),
+    ("faces", :moved_from("fonts")),
+    ("faces/mono", :whiteout),
+    ("fonts", :whiteout),
+  ]
+
+  stack.flatten()
+  expect stack.layer_count() == 1 and contents(stack) == shown
+  expect stack.top_layer().marks().all(((_, mark)) => mark is :value(_) | :branch)
+}
+
+test "squash refuses layers that the stack doesn't have" {
+  var stack = Stack.over([base()])
+  (first, last) = each((-1, 0), (1, 0), (0, 2), (Int.min_value(), Int.max_value()))
+  expect stack.squash(first, last) fails NoSuchLayers { first, last, layer_count: 2 }
+  expect stack.layer_count() == 2
+}

@@ -158,3 +158,30 @@ test "a stack agrees with the model" (seed: u64) {
       == if step is :freeze { lower + [marks] } else { lower }
   }
 }
+
+test "squashing any layers changes no lookup or listing" (seed: u64) {
+  var rng = random.new(seed)
+  var stack = any_stack(edit rng)
+  for _ in 0..rng.below(40) {
+    _ = refusal_of(edit stack, any_step(edit rng, view_of(all_layers(stack))))
+  }
+
+  layers = all_layers(stack)
+  view = view_of(layers)
+  for last in 0..layers.size {
+    for first in 0..=last {
+      var squashed = copy stack
+      squashed.squash(first, last)
+      expect_shows(squashed, view)
+
+      left = all_layers(squashed)
+      expect idle_whiteouts(view_of(left[..first]), left[first].marks()) == 0
+      expect (left[..first] + left[first + 1..]).map(layer => layer.marks())
+        == (layers[..first] + layers[last + 1..]).map(layer => layer.marks())
+    }
+  }
+
+  stack.flatten()
+  expect_shows(stack, view)
+  expect stack.top_layer().marks().all(((_, mark)) => mark is :value(_) | :branch)
+}
