@@ -175,19 +175,21 @@ pub fn Stack.origin(self, path: Str) -> Origin? {
 pub fn Stack.list(self, path: Str) -> List<Entry>? {
   names = paths.parse(path)
   if @kind_at(names) is not some(:branch) { return none }
-  @entries_at(names)
+  view.children(@top, @lower, names).map(((name, node)) => Entry { name, kind: kind_of(node) })
 }
 
 // Calls `visit` with the path and value of everything at or under a path, depth first and in the
 // order of `list`. It stops at the first call that fails.
 pub fn Stack.walk<V: Owned, E>(self, path: Str, visit: fn(Str, V) fails E) fails E {
-  var pending: List<List<Text>> = [paths.parse(path)]
-  while pending.pop() is some(names) {
-    found = view.find(@top, @lower, names) else continue
-    if found.node is :value(value) {
-      visit(paths.show(names), value)
+  start = view.find(@top, @lower, paths.parse(path)) else return
+  var pending: List<(Text, read Node<V>)> = [(paths.show(paths.parse(path)), start.node)]
+  while pending.pop() is some((at, node)) {
+    if node is :value(value) {
+      visit(at, value)
     } else {
-      for entry in reverse @entries_at(names) { pending.push(names + [entry.name]) }
+      for (name, child) in reverse view.children(@top, @lower, paths.parse(at)) {
+        pending.push((paths.child(at, name), child))
+      }
     }
   }
 }
@@ -329,13 +331,6 @@ fn Stack.kind_at(self, path: [Text]) -> Kind? {
   kind_of(found.node)
 }
 
-fn Stack.entries_at(self, path: [Text]) -> List<Entry> {
-  nodes = view.children(@top, @lower, path)
-  var entries = nodes.map((name, node) => Entry { name, kind: kind_of(node) })
-  entries.sort_by(entry => entry.name[..])
-  entries
-}
-
 fn Stack.check_branch(self, path: [Text]) fails Refused {
   kind = @kind_at(path) else fail refused(path, :missing)
   if kind is :value { fail refused(path, :is_value) }
@@ -343,11 +338,15 @@ fn Stack.check_branch(self, path: [Text]) fails Refused {
 
 // Fails if there's a value above the path, which a branch would have to replace.
 fn Stack.check_ancestors(self, path: [Text]) fails Refused {
-  for depth in reverse 0..path.size {
-    match @kind_at(path[..depth]) {
-      some(:branch) => return
-      some(:value) => fail refused(path[..depth], :is_value)
-      none => {}
-    }
+  if path.is_empty() or @kind_at(paths.parent(path)) is some(:branch) { return }
+
+  // Only the highest ancestor that isn't a branch can be a value. A binary search finds it, since
+  // looking up each one in turn would be quadratic in the path's length.
+  var low = 0, high = path.size - 1
+  while high - low > 1 {
+    middle = (low + high) / 2
+    if @kind_at(path[..middle]) is some(:branch) { low = middle } else { high = middle }
   }
+
+  if @kind_at(path[..high]) is some(:value) { fail refused(path[..high], :is_value) }
 }

@@ -10,7 +10,8 @@ pub fn squash<V: Owned + Copy>(
   lower: [Frozen<Node<V>>],
 ) -> Node<V> {
   for layer in reverse middle { absorb(edit upper, layer.value, layer.value) }
-  trim(edit upper, some([]), lower)
+  var root_path: List<Text>? = some([])
+  trim(edit upper, edit root_path, lower)
   upper
 }
 
@@ -42,23 +43,34 @@ fn follow_pointer<V: Owned>(root: Node<V>, source: [Text]) -> Spot<V> {
 }
 
 // Drops the whiteouts, seals and pointers that make no difference over `lower`. `beneath` is the
-// path in those layers that the node covers, if it covers any.
-fn trim<V: Owned>(edit node: Node<V>, beneath: List<Text>?, lower: [Frozen<Node<V>>]) {
+// path in those layers that the node covers, if it covers any. It's extended and restored on the
+// way through, since a copy for each level would take gigabytes in a deep tree.
+fn trim<V: Owned>(edit node: Node<V>, edit beneath: List<Text>?, lower: [Frozen<Node<V>>]) {
   :branch(branch) = edit node else return
   var source: List<Text>? = match branch.base {
-    :merged => beneath
+    :merged => return trim_children(edit branch.children, edit beneath, lower)
     :sealed => none
     :moved(path) => path
   }
 
-  if source is some(path) and not view.has_branch(lower, path) { source = none }
   branch.base = view.base_for(lower, source, beneath)
-  branch.children.retain((name, child) => {
-    child is not :whiteout
-      or (source is some(path) and view.find_in(lower, path + [name]) is not none)
-  })
+  trim_children(edit branch.children, edit source, lower)
+}
 
-  for name, edit child in branch.children {
-    if child is :branch(_) { trim(edit child, source.map(path => path + [name]), lower) }
+fn trim_children<V: Owned>(
+  edit children: Map<Text, Node<V>>,
+  edit source: List<Text>?,
+  lower: [Frozen<Node<V>>],
+) {
+  children.retain((name, child) => child is not :whiteout or has_child(lower, source, name))
+  for name, edit child in children {
+    if child is not :branch(_) { continue }
+    if edit source is some(path) { path.push(name) }
+    trim(edit child, edit source, lower)
+    if edit source is some(path) { _ = path.pop() }
   }
+}
+
+fn has_child<V: Owned>(layers: [Frozen<Node<V>>], parent: List<Text>?, name: Text) -> Bool {
+  parent is some(path) and view.find_in(layers, path + [name]) is not none
 }

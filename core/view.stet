@@ -35,12 +35,12 @@ pub fn has_branch<V: Owned>(layers: [Frozen<Node<V>>], path: [Text]) -> Bool {
   find_in(layers, path) is some(found) and found.node is :branch(_)
 }
 
-// Returns what's directly in the branch at a path, in no particular order.
+// Returns what's directly in the branch at a path, in order of name.
 pub fn children<V: Owned>(
   top: Node<V>,
   lower: [Frozen<Node<V>>],
   take path: List<Text>,
-) -> Map<Str, read Node<V>> {
+) -> List<(Str, read Node<V>)> {
   from top, lower
 
   var nodes = Map<Str, read Node<V>>()
@@ -57,7 +57,9 @@ pub fn children<V: Owned>(
   }
 
   nodes.retain((_, node) => node is not :whiteout)
-  nodes
+  var entries = nodes.into_list()
+  entries.sort_by(((name, _)) => name)
+  entries
 }
 
 // Returns the simplest base that shows what `source` does in some layers, for a branch at a place

@@ -1,0 +1,86 @@
+// Times each operation on a million values under a hundred layers, and on a very deep tree, and
+// checks what comes out.
+
+import strata { Stack }
+
+const side = 100
+const mod_count = 100
+
+fn timed<E>(label: Str, work: fn() fails E) fails E {
+  start = Clock.monotonic()
+  work()
+  Console.print("{label}: {Clock.monotonic() - start}")
+}
+
+fn leaf(root: Str, index: Int) -> Text {
+  "{root}/pack{index / side / side}/set{index / side % side}/item{index % side}"
+}
+
+fn total(stack: Stack<Int>) -> Int {
+  var sum = 0
+  stack.walk("", (_, value) => sum += value)
+  sum
+}
+
+fn try_wide_tree() {
+  count = side * side * side
+  var stack = Stack<Int>.new()
+  timed("put {count} values", () => {
+    for index in 0..count { stack.put(leaf("assets", index), 1) }
+  })
+
+  stack.freeze()
+  timed("look them up under one layer", () => {
+    for index in 0..count {
+      _ = stack.get(leaf("assets", index)) else panic("a value was lost")
+    }
+  })
+
+  timed("rename their branch there and back 100,000 times", () => {
+    for _ in 0..100_000 {
+      stack.rename("assets", "moved")
+      stack.rename("moved", "assets")
+    }
+  })
+
+  timed("add {mod_count} layers that each remove 1,000 values", () => {
+    for layer in 0..mod_count {
+      for index in layer..count by 1000 { stack.remove(leaf("assets", index)) }
+      stack.freeze()
+    }
+  })
+
+  stack.rename("assets", "moved")
+  expected = count - mod_count * 1000
+  timed("look them up under all those", () => {
+    var found = 0
+    for index in 0..count { found += Int(stack.has(leaf("moved", index))) }
+    if found != expected { panic("found {found} values") }
+  })
+
+  timed("walk", () => {
+    if total(stack) != expected { panic("the walk is wrong") }
+  })
+
+  timed("squash the added layers", () => stack.squash(1, mod_count))
+  timed("flatten", () => stack.flatten())
+  if total(stack) != expected { panic("squashing changed the total") }
+}
+
+fn try_deep_tree() {
+  branch = "a/".repeat(30_000)
+  var stack = Stack<Int>.new()
+  stack.put(branch + "old", 1)
+  stack.freeze()
+  stack.put(branch + "new", 2)
+  stack.remove(branch + "old")
+  stack.rename("a", "b")
+  stack.squash(1, 1)
+  stack.flatten()
+  if total(stack) != 2 { panic("the deep tree is wrong") }
+}
+
+fn main() {
+  try_wide_tree()
+  timed("edit and squash a tree of 30,000 levels", () => try_deep_tree())
+}
