@@ -1,5 +1,7 @@
 // The tree that one layer holds. Nothing here looks at any other layer.
 
+import ./meaning { beneath_at, node_at, or_from }
+
 pub type Node<V: Owned> = value(V) | whiteout | branch(Branch<V>)
 
 pub data Branch<V: Owned> { base: Base, children: Map<Text, Node<V>> }
@@ -32,6 +34,8 @@ pub data Spot<V: Owned> { node: read Node<V>?, beneath: Base }
 
 pub fn Node.locate(self, path: [Text]) -> Spot<V> {
   from self
+  claim identical(result.node, node_at(some(self), path))
+  claim identical(or_from<V>(:unchanged, result.beneath, []), beneath_at(some(self), path))
 
   [name, ..] = path else return Spot { node: self, beneath: :merged }
   :branch(branch) = self else return Spot { node: none, beneath: :sealed }

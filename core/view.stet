@@ -1,5 +1,6 @@
 // Reads a stack of layers as one tree.
 
+import ./meaning { seen, seen_over, sight_of, split_path }
 import ./tree { Base, Node }
 
 // The value or branch that a path shows, with the position of the layer that holds it and its path
@@ -9,7 +10,10 @@ pub data Found<V: Owned> { node: read Node<V>, layer: Int, path: List<Text> }
 // Looks up a path in `top`, and then in the layers under it.
 pub fn find<V: Owned>(top: Node<V>, lower: [Frozen<Node<V>>], take path: List<Text>) -> Found<V>? {
   from top, lower
+  claim identical(sight_of(result?.node), seen_over(top, lower, old path))
+  claim result?.node is not some(:whiteout)
 
+  proof split_path(some(top), path, [])
   spot = top.locate(path)
   node = spot.node else return find_in(lower, try spot.beneath.source(path))
   if node is :whiteout { none } else { Found { node, layer: lower.size, path } }
@@ -18,8 +22,13 @@ pub fn find<V: Owned>(top: Node<V>, lower: [Frozen<Node<V>>], take path: List<Te
 // Looks up a path in some layers, from the last to the first.
 pub fn find_in<V: Owned>(layers: [Frozen<Node<V>>], take path: List<Text>) -> Found<V>? {
   from layers
+  claim identical(sight_of(result?.node), seen(layers, old path))
+  claim result?.node is not some(:whiteout)
 
   for layer, root in reverse layers {
+    invariant identical(seen(layers[..layer], path), seen(layers, old path))
+
+    proof split_path(some(root.value), path, [])
     spot = root.value.locate(path)
     if spot.node is some(node) {
       return if node is :whiteout { none } else { Found { node, layer, path } }

@@ -1,0 +1,121 @@
+// What a stack of layers shows, for claims to refer to. None of this is compiled.
+
+import ./tree { Base, Node }
+
+// What a path shows.
+pub spec type Sight<V: Owned> = absent | value(V) | branch
+
+// What one layer says about a path. It settles it, or leaves it to the layers below, at the same
+// path or at another.
+pub spec type Answer<V: Owned> = settled(Sight<V>) | unchanged | elsewhere(List<Text>)
+
+pub spec fn says<V: Owned>(node: Node<V>?, path: [Text]) -> Answer<V> {
+  decreases path.size
+
+  match node {
+    none => :unchanged
+    some(:whiteout) => :settled(:absent)
+    some(:value(value)) => :settled(if path.size == 0 { :value(value) } else { :absent })
+    some(:branch(branch)) => if path.size == 0 {
+      :settled(:branch)
+    } else {
+      or_from(says(branch.children.get(path[0]), path[1..]), branch.base, path)
+    }
+  }
+}
+
+// Sends a path that's been left unchanged to a base.
+pub spec fn or_from<V: Owned>(answer: Answer<V>, base: Base, path: [Text]) -> Answer<V> {
+  if answer is not :unchanged { return answer }
+  match base {
+    :merged => :unchanged
+    :sealed => :settled(:absent)
+    :moved(source) => :elsewhere(source + path)
+  }
+}
+
+// What some layers show at a path. The last is the highest.
+pub spec fn seen<V: Owned>(layers: [Frozen<Node<V>>], path: [Text]) -> Sight<V> {
+  decreases layers.size
+
+  if layers.size == 0 { return :absent }
+  match says(some(layers[layers.size - 1].value), path) {
+    :settled(sight) => sight
+    :unchanged => seen(layers[..layers.size - 1], path)
+    :elsewhere(other) => seen(layers[..layers.size - 1], other)
+  }
+}
+
+// The same, with one more layer on top.
+pub spec fn seen_over<V: Owned>(top: Node<V>, lower: [Frozen<Node<V>>], path: [Text]) -> Sight<V> {
+  match says(some(top), path) {
+    :settled(sight) => sight
+    :unchanged => seen(lower, path)
+    :elsewhere(other) => seen(lower, other)
+  }
+}
+
+pub spec fn sight_of<V: Owned>(node: Node<V>?) -> Sight<V> {
+  match node {
+    some(:value(value)) => :value(value)
+    some(:branch(_)) => :branch
+    some(:whiteout) | none => :absent
+  }
+}
+
+// The node that a layer has at a path.
+pub spec fn node_at<V: Owned>(node: Node<V>?, path: [Text]) -> Node<V>? {
+  decreases path.size
+
+  if path.size == 0 { return node }
+  some(:branch(branch)) = node else return none
+  node_at(branch.children.get(path[0]), path[1..])
+}
+
+// What a layer would say about a path if it had no node there.
+pub spec fn beneath_at<V: Owned>(node: Node<V>?, path: [Text]) -> Answer<V> {
+  claim if result is :settled(sight) { sight is :absent }
+  decreases path.size
+
+  if path.size == 0 or node is none { return :unchanged }
+  some(:branch(branch)) = node else return :settled(:absent)
+  or_from(beneath_at(branch.children.get(path[0]), path[1..]), branch.base, path)
+}
+
+// Extends what's said about a branch's place to a path under it, if that's been left unchanged.
+pub spec fn or_under<V: Owned>(answer: Answer<V>, beneath: Answer<V>, rest: [Text]) -> Answer<V> {
+  if answer is not :unchanged { return answer }
+  if beneath is :elsewhere(source) { :elsewhere(source + rest) } else { beneath }
+}
+
+pub proof fn split_path<V: Owned>(node: Node<V>?, path: [Text], rest: [Text]) {
+  claim identical(
+    says(node, path + rest),
+    or_under(says(node_at(node, path), rest), beneath_at(node, path), rest),
+  )
+  decreases path.size
+
+  if path.size > 0 and node is some(:branch(branch)) {
+    split_path(branch.children.get(path[0]), path[1..], rest)
+    prove (path + rest)[1..] == path[1..] + rest
+  }
+}
+
+// Nothing shows under a path unless that's a branch.
+pub proof fn only_branches_hold<V: Owned>(layers: [Frozen<Node<V>>], path: [Text], rest: [Text]) {
+  claim if rest.size > 0 and seen(layers, path) is not :branch {
+    seen(layers, path + rest) is :absent
+  }
+
+  decreases layers.size
+
+  if layers.size > 0 {
+    top = some(layers[layers.size - 1].value)
+    split_path(top, path, rest)
+    split_path(top, path, [])
+    only_branches_hold(layers[..layers.size - 1], path, rest)
+    if beneath_at(top, path) is :elsewhere(source) {
+      only_branches_hold(layers[..layers.size - 1], source, rest)
+    }
+  }
+}
