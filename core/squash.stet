@@ -1,6 +1,9 @@
 // Turns adjacent layers into one that shows the same.
 
-import ./tree { Node, Spot }
+part proofs/squash
+
+import ./meaning { Answer, Sight, says, seen, seen_over, split_path }
+import ./tree { Branch, Node, Spot }
 import ./view
 
 // Returns one layer to stand for `upper` and the `middle` layers under it, on top of `lower`.
@@ -18,6 +21,9 @@ pub fn squash<V: Owned + Copy>(
 // Copies into a node all that it gets from the next layer down, so that it can do without that
 // layer. `root` is that layer's root, and `under` is its node at the place that this one covers.
 fn absorb<V: Owned + Copy>(edit node: Node<V>, under: read Node<V>?, root: Node<V>) {
+  claim absorbs(some(node), some(old node), under, root)
+
+  spec original = node
   :branch(branch) = edit node else return
   spot: Spot<V> = match branch.base {
     :merged => Spot { node: under, beneath: :merged }
@@ -25,11 +31,75 @@ fn absorb<V: Owned + Copy>(edit node: Node<V>, under: read Node<V>?, root: Node<
     :moved(source) => follow_pointer(root, source)
   }
 
+  spec before = branch
+  prove is_spot_for(spot, branch.base, under, root) by {
+    if branch.base is :moved(source) {
+      prove every rest: List<Text> { reads_as_base(spot, branch.base, under, root, rest) } by {
+        split_path(some(root), source, rest)
+      }
+    }
+  }
+
   branch.base = spot.base()
-  for name, edit child in branch.children { absorb(edit child, spot.child(name), root) }
-  some(:branch(inherited)) = spot.node else return
-  for name, child in inherited.children {
-    if not branch.children.has(name) { branch.children[name] = child }
+  absorb_children(edit branch.children, spot, root)
+  prove every path: List<Text> { absorbs_at(some(node), some(original), under, root, path) } by {
+    absorb_branch(branch, before, spot, under, root, path)
+  }
+}
+
+fn absorb_children<V: Owned + Copy>(
+  edit children: Map<Text, Node<V>>,
+  spot: Spot<V>,
+  root: Node<V>,
+) {
+  claim every name: Text {
+    absorbs(children.get(name), (old children).get(name), spot.child(name), root)
+  }
+
+  for at in 0..children.size {
+    invariant children.size == (old children).size
+    invariant every i in 0..children.size { children.key_at(i) == (old children).key_at(i) }
+    invariant every i in at..children.size {
+      identical(children.value_at(i), (old children).value_at(i))
+    }
+
+    invariant every i in 0..at {
+      absorbs(
+        some(children.value_at(i)),
+        some((old children).value_at(i)),
+        spot.child(children.key_at(i)),
+        root,
+      )
+    }
+
+    under = spot.child(children.key_at(at))
+    absorb(edit children.value_at(at), under, root)
+  }
+
+  prove every name: Text { children.has(name) == (old children).has(name) }
+  prove every name, child in children {
+    absorbs(some(child), (old children).get(name), spot.child(name), root)
+  }
+
+  spec own = children
+  if spot.node is some(:branch(inherited)) { add_missing(edit children, inherited.children) }
+  prove every name: Text {
+    absorbs(children.get(name), (old children).get(name), spot.child(name), root)
+  } by {
+    cases own.has(name)
+  }
+}
+
+fn add_missing<V: Owned + Copy>(edit children: Map<Text, Node<V>>, others: Map<Text, Node<V>>) {
+  claim every name: Text {
+    identical(
+      children.get(name),
+      if (old children).has(name) { (old children).get(name) } else { others.get(name) },
+    )
+  }
+
+  for name, child in others {
+    if not children.has(name) { children[name] = child }
   }
 }
 
