@@ -55,6 +55,20 @@ pub spec fn seen_over<V: Owned>(top: Node<V>, lower: [Frozen<Node<V>>], path: [T
   }
 }
 
+// What some layers show at `rest`, under a path that may be none, for nowhere.
+pub spec fn seen_at<V: Owned>(layers: [Frozen<Node<V>>], start: [Text]?, rest: [Text]) -> Sight<V> {
+  if start is some(path) { seen(layers, path + rest) } else { :absent }
+}
+
+// The path in the layers below that a branch inherits from, if it covers `beneath`.
+pub spec fn source_of(base: Base, beneath: [Text]?) -> [Text]? {
+  match base {
+    :merged => beneath
+    :sealed => none
+    :moved(source) => source
+  }
+}
+
 pub spec fn sight_of<V: Owned>(node: Node<V>?) -> Sight<V> {
   match node {
     some(:value(value)) => :value(value)

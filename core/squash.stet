@@ -2,7 +2,9 @@
 
 part proofs/squash
 
-import ./meaning { Answer, Sight, says, seen, seen_over, split_path }
+import ./meaning {
+  Answer, Sight, says, seen, seen_at, seen_over, source_of, split_path, only_branches_hold,
+}
 import ./tree { Branch, Node, Spot }
 import ./view
 
@@ -12,9 +14,43 @@ pub fn squash<V: Owned + Copy>(
   middle: [Frozen<Node<V>>],
   lower: [Frozen<Node<V>>],
 ) -> Node<V> {
-  for layer in reverse middle { absorb(edit upper, layer.value, layer.value) }
+  claim every path: List<Text> {
+    identical(seen_over(result, lower, path), seen_over(old upper, lower + middle, path))
+  }
+
+  for at, layer in reverse middle {
+    invariant every path: List<Text> {
+      identical(
+        seen_over(upper, lower + middle[..at], path),
+        seen_over(old upper, lower + middle, path),
+      )
+    }
+
+    spec before = upper
+    absorb(edit upper, layer.value, layer.value)
+    prove every path: List<Text> {
+      identical(
+        seen_over(upper, lower + middle[..at], path),
+        seen_over(before, lower + middle[..at + 1], path),
+      )
+    } by {
+      absorbed_layer(upper, before, lower + middle[..at + 1], path)
+      prove identical((lower + middle[..at + 1])[..lower.size + at], lower + middle[..at])
+    }
+  }
+
   var root_path: List<Text>? = some([])
+  spec untrimmed = upper
   trim(edit upper, edit root_path, lower)
+  prove every path: List<Text> {
+    identical(seen_over(upper, lower, path), seen_over(untrimmed, lower, path))
+  } by {
+    prove identical(
+      shown(some(upper), some([]), lower, path),
+      shown(some(untrimmed), some([]), lower, path),
+    )
+  }
+
   upper
 }
 
@@ -116,15 +152,25 @@ fn follow_pointer<V: Owned>(root: Node<V>, source: [Text]) -> Spot<V> {
 // path in those layers that the node covers, if it covers any. It's extended and restored on the
 // way through, since a copy for each level would take gigabytes in a deep tree.
 fn trim<V: Owned>(edit node: Node<V>, edit beneath: List<Text>?, lower: [Frozen<Node<V>>]) {
+  claim beneath == old beneath
+  claim shows_same(some(node), some(old node), beneath, lower)
+
+  spec original = node
   :branch(branch) = edit node else return
-  var source: List<Text>? = match branch.base {
-    :merged => return trim_children(edit branch.children, edit beneath, lower)
-    :sealed => none
-    :moved(path) => path
+  spec before = branch
+  if branch.base is :merged {
+    trim_children(edit branch.children, edit beneath, lower)
+  } else {
+    var source: List<Text>? = if branch.base is :moved(path) { path } else { none }
+    branch.base = view.base_for(lower, source, beneath)
+    trim_children(edit branch.children, edit source, lower)
   }
 
-  branch.base = view.base_for(lower, source, beneath)
-  trim_children(edit branch.children, edit source, lower)
+  prove every path: List<Text> {
+    identical(shown(some(node), beneath, lower, path), shown(some(original), beneath, lower, path))
+  } by {
+    trimmed_branch(branch, before, beneath, lower, path)
+  }
 }
 
 fn trim_children<V: Owned>(
@@ -132,15 +178,71 @@ fn trim_children<V: Owned>(
   edit source: List<Text>?,
   lower: [Frozen<Node<V>>],
 ) {
-  children.retain((name, child) => child is not :whiteout or has_child(lower, source, name))
-  for name, edit child in children {
-    if child is not :branch(_) { continue }
-    if edit source is some(path) { path.push(name) }
-    trim(edit child, edit source, lower)
+  claim source == old source
+  claim every name: Text {
+    shows_same(children.get(name), (old children).get(name), extended(source, name), lower)
+  }
+
+  drop_idle_whiteouts(edit children, source, lower)
+  spec kept = children
+  for at in 0..children.size {
+    invariant source == old source and children.size == kept.size
+    invariant every i in 0..children.size { children.key_at(i) == kept.key_at(i) }
+    invariant every i in at..children.size { identical(children.value_at(i), kept.value_at(i)) }
+    invariant every i in 0..at {
+      shows_same(
+        some(children.value_at(i)),
+        some(kept.value_at(i)),
+        extended(source, kept.key_at(i)),
+        lower,
+      )
+    }
+
+    if children.value_at(at) is not :branch(_) { continue }
+    if edit source is some(path) { path.push(children.key_at(at)) }
+    prove source == extended(old source, kept.key_at(at))
+    trim(edit children.value_at(at), edit source, lower)
     if edit source is some(path) { _ = path.pop() }
+  }
+
+  prove every name: Text { children.has(name) == kept.has(name) }
+  prove every name, child in children {
+    shows_same(some(child), kept.get(name), extended(source, name), lower)
+  }
+
+  prove every name: Text {
+    shows_same(children.get(name), kept.get(name), extended(source, name), lower)
+  } by {
+    cases kept.has(name)
+  }
+}
+
+fn drop_idle_whiteouts<V: Owned>(
+  edit children: Map<Text, Node<V>>,
+  source: List<Text>?,
+  lower: [Frozen<Node<V>>],
+) {
+  claim every name: Text {
+    shows_same(children.get(name), (old children).get(name), extended(source, name), lower)
+  }
+
+  children.retain((name, child) => child is not :whiteout or has_child(lower, source, name))
+  prove every name: Text {
+    identical(children.get(name), (old children).get(name))
+      or (children.get(name) is none
+        and (old children).get(name) is some(:whiteout)
+        and seen_at(lower, extended(source, name), []) is :absent)
+  }
+
+  prove every name: Text {
+    shows_same(children.get(name), (old children).get(name), extended(source, name), lower)
+  } by {
+    idle_whiteout(extended(source, name), lower)
   }
 }
 
 fn has_child<V: Owned>(layers: [Frozen<Node<V>>], parent: List<Text>?, name: Text) -> Bool {
+  claim result == (seen_at(layers, extended(parent, name), []) is not :absent)
+
   parent is some(path) and view.find_in(layers, path + [name]) is not none
 }

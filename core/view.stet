@@ -1,6 +1,6 @@
 // Reads a stack of layers as one tree.
 
-import ./meaning { seen, seen_over, sight_of, split_path }
+import ./meaning { only_branches_hold, seen, seen_at, seen_over, sight_of, source_of, split_path }
 import ./tree { Base, Node }
 
 // The value or branch that a path shows, with the position of the layer that holds it and its path
@@ -78,6 +78,14 @@ pub fn base_for<V: Owned>(
   source: List<Text>?,
   beneath: List<Text>?,
 ) -> Base {
+  claim every rest: List<Text> {
+    rest.size == 0
+      or identical(seen_at(layers, source_of(result, beneath), rest), seen_at(layers, source, rest))
+  } by {
+    if source is some(path) { only_branches_hold(layers, path, rest) }
+    if beneath is some(path) { only_branches_hold(layers, path, rest) }
+  }
+
   if source is some(path) and has_branch(layers, path) {
     return if source == beneath { :merged } else { :moved(path) }
   }

@@ -77,3 +77,116 @@ proof fn absorb_branch<V: Owned>(
 
   claim absorbs_at(some(:branch(both)), some(:branch(upper)), under, root, path)
 }
+
+proof fn absorbed_layer<V: Owned>(
+  both: Node<V>,
+  upper: Node<V>,
+  layers: [Frozen<Node<V>>],
+  path: [Text],
+) {
+  require layers.size > 0
+  require absorbs_at(
+    some(both),
+    some(upper),
+    some(layers[layers.size - 1].value),
+    layers[layers.size - 1].value,
+    path,
+  )
+
+  claim identical(seen_over(both, layers[..layers.size - 1], path), seen_over(upper, layers, path))
+}
+
+spec fn extended(start: [Text]?, name: Text) -> [Text]? {
+  if start is some(path) { path + [name] } else { none }
+}
+
+// What shows at a path under a node that covers `beneath` in the `lower` layers.
+spec fn shown<V: Owned>(
+  node: Node<V>?,
+  beneath: [Text]?,
+  lower: [Frozen<Node<V>>],
+  path: [Text],
+) -> Sight<V> {
+  match says(node, path) {
+    :settled(sight) => sight
+    :unchanged => seen_at(lower, beneath, path)
+    :elsewhere(other) => seen(lower, other)
+  }
+}
+
+spec fn shows_same<V: Owned>(
+  a: Node<V>?,
+  b: Node<V>?,
+  beneath: [Text]?,
+  lower: [Frozen<Node<V>>],
+) -> Bool {
+  every path: List<Text> {
+    identical(shown(a, beneath, lower, path), shown(b, beneath, lower, path))
+  }
+}
+
+proof fn idle_whiteout<V: Owned>(beneath: [Text]?, lower: [Frozen<Node<V>>]) {
+  claim if seen_at(lower, beneath, []) is :absent {
+    shows_same(none, some(:whiteout), beneath, lower)
+  }
+
+  if beneath is some(start) and seen(lower, start) is :absent {
+    prove every path: List<Text> { seen(lower, start + path) is :absent } by {
+      only_branches_hold(lower, start, path)
+    }
+  }
+}
+
+proof fn step_down<V: Owned>(
+  branch: Branch<V>,
+  beneath: [Text]?,
+  lower: [Frozen<Node<V>>],
+  path: [Text],
+) {
+  require path.size > 0
+
+  claim identical(
+    shown(some(:branch(branch)), beneath, lower, path),
+    shown(
+      branch.children.get(path[0]),
+      extended(source_of(branch.base, beneath), path[0]),
+      lower,
+      path[1..],
+    ),
+  )
+
+  if source_of(branch.base, beneath) is some(source) {
+    prove source + [path[0]] + path[1..] == source + path
+  }
+}
+
+proof fn trimmed_branch<V: Owned>(
+  after: Branch<V>,
+  before: Branch<V>,
+  beneath: [Text]?,
+  lower: [Frozen<Node<V>>],
+  path: [Text],
+) {
+  spec source = source_of(before.base, beneath)
+
+  require path.size == 0
+    or identical(seen_at(lower, source_of(after.base, beneath), path), seen_at(lower, source, path))
+  require if path.size > 0 {
+    shows_same(
+      after.children.get(path[0]),
+      before.children.get(path[0]),
+      extended(source, path[0]),
+      lower,
+    )
+  }
+
+  claim identical(
+    shown(some(:branch(after)), beneath, lower, path),
+    shown(some(:branch(before)), beneath, lower, path),
+  )
+
+  if path.size > 0 {
+    step_down(before, beneath, lower, path)
+    step_down(Branch { base: before.base, children: after.children }, beneath, lower, path)
+  }
+}
