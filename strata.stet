@@ -5,6 +5,7 @@
 
 pub module
 
+import ./core/meaning { AnyPath, Sight }
 import ./core/paths
 import ./core/squash
 import ./core/tree { Node }
@@ -155,12 +156,20 @@ pub fn Stack.freeze(edit self) -> ignorable Layer<V> {
 // Returns the value at a path, or none if that's a branch or nothing is there.
 pub fn Stack.get(self, path: Str) -> read V? {
   from self
+  claim identical(
+    result,
+    if @sight(paths.parse(path)) is :value(value) { some(value) } else { none },
+  )
 
   found = try view.find(@top, @lower, paths.parse(path))
   if found.node is :value(value) { value } else { none }
 }
 
-pub fn Stack.kind(self, path: Str) -> Kind? { @kind_at(paths.parse(path)) }
+pub fn Stack.kind(self, path: Str) -> Kind? {
+  claim result == @kind_seen(paths.parse(path))
+
+  @kind_at(paths.parse(path))
+}
 
 pub fn Stack.has(self, path: Str) -> Bool { @kind(path) is not none }
 
@@ -302,23 +311,42 @@ fn Stack.hide(edit self, path: [Text]) {
 // only the whiteouts, seals and pointers that the layers under it call for. If `last` is the
 // writable layer, then the new one is writable.
 pub fn Stack.squash<V: Owned + Copy>(edit self, first: Int, last: Int) fails NoSuchLayers {
+  claim succeeds == (0 <= first <= last < (old self).layer_count())
+  claim if succeeds {
+    @layer_count() == (old self).layer_count() - (last - first)
+  } else {
+    identical(self, old self)
+  }
+
+  claim @shows_same_as(old self)
+
   if not 0 <= first <= last <= @lower.size {
     fail NoSuchLayers { first, last, layer_count: @layer_count() }
   }
 
   if last == @lower.size { return @squash_into_top(first) }
-  root = squash.squash(@lower[last].value, @lower[first..last], @lower[..first])
-  @lower = @lower[..first] + [Frozen.of(root)] + @lower[last + 1..]
+  root = Frozen.of(squash.squash(@lower[last].value, @lower[first..last], @lower[..first]))
+  @lower = @lower[..first] + [root] + @lower[last + 1..]
+  proof meaning.replaced_layers(@lower, old @lower, first, last)
+  prove every path: AnyPath { identical(@sight(path.names), (old self).sight(path.names)) } by {
+    meaning.same_over(@top, @lower, old @lower, path.names)
+  }
 }
 
 // Squashes all the layers into the writable one, which then has only values and ordinary branches.
-pub fn Stack.flatten<V: Owned + Copy>(edit self) { @squash_into_top(0) }
+pub fn Stack.flatten<V: Owned + Copy>(edit self) {
+  claim @layer_count() == 1 and @shows_same_as(old self)
+
+  @squash_into_top(0)
+}
 
 fn Stack.squash_into_top<V: Owned + Copy>(edit self, first: Size) {
   require first <= @lower.size
+  claim @lower.size == first and @shows_same_as(old self)
 
   top = replace(edit @top, tree.empty_branch(:merged))
   @top = squash.squash(top, @lower[first..], @lower[..first])
+  prove identical(@lower[..first] + @lower[first..], @lower)
   @lower.truncate(first)
 }
 
@@ -349,4 +377,20 @@ fn Stack.check_ancestors(self, path: [Text]) fails Refused {
   }
 
   if @kind_at(path[..high]) is some(:value) { fail refused(path[..high], :is_value) }
+}
+
+// The claims above are written in terms of these definitions, which are never compiled.
+
+spec fn Stack.sight(self, path: [Text]) -> Sight<V> { meaning.seen_over(@top, @lower, path) }
+
+spec fn Stack.kind_seen(self, path: [Text]) -> Kind? {
+  match @sight(path) {
+    :absent => none
+    :value(_) => :value
+    :branch => :branch
+  }
+}
+
+spec fn Stack.shows_same_as(self, other: Stack<V>) -> Bool {
+  every path: AnyPath { identical(@sight(path.names), other.sight(path.names)) }
 }

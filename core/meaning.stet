@@ -2,6 +2,10 @@
 
 import ./tree { Base, Node }
 
+// `every path: List<Text>` would only cover the paths that fit in memory, and following a pointer
+// can make a path longer.
+pub spec data AnyPath { names: List<Text> }
+
 // What a path shows.
 pub spec type Sight<V: Owned> = absent | value(V) | branch
 
@@ -132,4 +136,84 @@ pub proof fn only_branches_hold<V: Owned>(layers: [Frozen<Node<V>>], path: [Text
       only_branches_hold(layers[..layers.size - 1], source, rest)
     }
   }
+}
+
+// A layer only depends on what the layers under it show, and not on how they hold it.
+pub proof fn same_over<V: Owned>(
+  top: Node<V>,
+  a: [Frozen<Node<V>>],
+  b: [Frozen<Node<V>>],
+  path: [Text],
+) {
+  require every other: AnyPath { identical(seen(a, other.names), seen(b, other.names)) }
+
+  claim identical(seen_over(top, a, path), seen_over(top, b, path))
+
+  spec asked = AnyPath {
+    names: if says(some(top), path) is :elsewhere(other) { other } else { path },
+  }
+
+  prove identical(seen(a, asked.names), seen(b, asked.names))
+}
+
+// If two stacks show the same up to some layer, and have the same layers above that, they show the
+// same.
+proof fn same_under<V: Owned>(
+  a: [Frozen<Node<V>>],
+  a_count: Size,
+  b: [Frozen<Node<V>>],
+  b_count: Size,
+) {
+  require a_count <= a.size, b_count <= b.size, identical(a[a_count..], b[b_count..])
+  require every path: AnyPath {
+    identical(seen(a[..a_count], path.names), seen(b[..b_count], path.names))
+  }
+
+  claim every path: AnyPath { identical(seen(a, path.names), seen(b, path.names)) }
+  decreases a.size
+
+  if a.size > a_count {
+    prove identical(a[..a.size - 1][..a_count], a[..a_count])
+      and identical(b[..b.size - 1][..b_count], b[..b_count])
+    same_under(a[..a.size - 1], a_count, b[..b.size - 1], b_count)
+    prove identical(a[a.size - 1], b[b.size - 1])
+    prove every path: AnyPath { identical(seen(a, path.names), seen(b, path.names)) } by {
+      same_over(a[a.size - 1].value, a[..a.size - 1], b[..b.size - 1], path.names)
+    }
+  } else {
+    prove identical(a[..a_count], a) and identical(b[..b_count], b)
+  }
+}
+
+// Layers may be replaced by one that shows what they did, whatever is above them.
+pub proof fn replaced_layers<V: Owned>(
+  after: [Frozen<Node<V>>],
+  before: [Frozen<Node<V>>],
+  first: Size,
+  last: Size,
+) {
+  require first <= last < before.size, first < after.size
+  require identical(after[..first], before[..first]),
+    identical(after[first + 1..], before[last + 1..])
+  require every path: AnyPath {
+    identical(
+      seen_over(after[first].value, before[..first], path.names),
+      seen_over(before[last].value, before[..first] + before[first..last], path.names),
+    )
+  }
+
+  claim every path: AnyPath { identical(seen(after, path.names), seen(before, path.names)) }
+
+  prove identical(before[..first] + before[first..last], before[..last + 1][..last])
+  prove identical(after[..first + 1][..first], before[..first])
+  prove every path: AnyPath {
+    identical(seen(after[..first + 1], path.names), seen(before[..last + 1], path.names))
+  } by {
+    prove identical(
+      seen(after[..first + 1], path.names),
+      seen_over(after[first].value, before[..first], path.names),
+    )
+  }
+
+  same_under(after, first + 1, before, last + 1)
 }

@@ -3,7 +3,7 @@
 part proofs/squash
 
 import ./meaning {
-  Answer, Sight, says, seen, seen_at, seen_over, source_of, split_path, only_branches_hold,
+  AnyPath, Answer, Sight, says, seen, seen_at, seen_over, source_of, split_path, only_branches_hold,
 }
 import ./tree { Branch, Node, Spot }
 import ./view
@@ -14,27 +14,30 @@ pub fn squash<V: Owned + Copy>(
   middle: [Frozen<Node<V>>],
   lower: [Frozen<Node<V>>],
 ) -> Node<V> {
-  claim every path: List<Text> {
-    identical(seen_over(result, lower, path), seen_over(old upper, lower + middle, path))
+  claim every path: AnyPath {
+    identical(
+      seen_over(result, lower, path.names),
+      seen_over(old upper, lower + middle, path.names),
+    )
   }
 
   for at, layer in reverse middle {
-    invariant every path: List<Text> {
+    invariant every path: AnyPath {
       identical(
-        seen_over(upper, lower + middle[..at], path),
-        seen_over(old upper, lower + middle, path),
+        seen_over(upper, lower + middle[..at], path.names),
+        seen_over(old upper, lower + middle, path.names),
       )
     }
 
     spec before = upper
     absorb(edit upper, layer.value, layer.value)
-    prove every path: List<Text> {
+    prove every path: AnyPath {
       identical(
-        seen_over(upper, lower + middle[..at], path),
-        seen_over(before, lower + middle[..at + 1], path),
+        seen_over(upper, lower + middle[..at], path.names),
+        seen_over(before, lower + middle[..at + 1], path.names),
       )
     } by {
-      absorbed_layer(upper, before, lower + middle[..at + 1], path)
+      absorbed_layer(upper, before, lower + middle[..at + 1], path.names)
       prove identical((lower + middle[..at + 1])[..lower.size + at], lower + middle[..at])
     }
   }
@@ -42,12 +45,12 @@ pub fn squash<V: Owned + Copy>(
   var root_path: List<Text>? = some([])
   spec untrimmed = upper
   trim(edit upper, edit root_path, lower)
-  prove every path: List<Text> {
-    identical(seen_over(upper, lower, path), seen_over(untrimmed, lower, path))
+  prove every path: AnyPath {
+    identical(seen_over(upper, lower, path.names), seen_over(untrimmed, lower, path.names))
   } by {
     prove identical(
-      shown(some(upper), some([]), lower, path),
-      shown(some(untrimmed), some([]), lower, path),
+      shown(some(upper), some([]), lower, path.names),
+      shown(some(untrimmed), some([]), lower, path.names),
     )
   }
 
@@ -70,16 +73,18 @@ fn absorb<V: Owned + Copy>(edit node: Node<V>, under: read Node<V>?, root: Node<
   spec before = branch
   prove is_spot_for(spot, branch.base, under, root) by {
     if branch.base is :moved(source) {
-      prove every rest: List<Text> { reads_as_base(spot, branch.base, under, root, rest) } by {
-        split_path(some(root), source, rest)
+      prove every rest: AnyPath { reads_as_base(spot, branch.base, under, root, rest.names) } by {
+        split_path(some(root), source, rest.names)
       }
     }
   }
 
   branch.base = spot.base()
   absorb_children(edit branch.children, spot, root)
-  prove every path: List<Text> { absorbs_at(some(node), some(original), under, root, path) } by {
-    absorb_branch(branch, before, spot, under, root, path)
+  prove every path: AnyPath {
+    absorbs_at(some(node), some(original), under, root, path.names)
+  } by {
+    absorb_branch(branch, before, spot, under, root, path.names)
   }
 }
 
@@ -166,10 +171,13 @@ fn trim<V: Owned>(edit node: Node<V>, edit beneath: List<Text>?, lower: [Frozen<
     trim_children(edit branch.children, edit source, lower)
   }
 
-  prove every path: List<Text> {
-    identical(shown(some(node), beneath, lower, path), shown(some(original), beneath, lower, path))
+  prove every path: AnyPath {
+    identical(
+      shown(some(node), beneath, lower, path.names),
+      shown(some(original), beneath, lower, path.names),
+    )
   } by {
-    trimmed_branch(branch, before, beneath, lower, path)
+    trimmed_branch(branch, before, beneath, lower, path.names)
   }
 }
 

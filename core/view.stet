@@ -1,6 +1,8 @@
 // Reads a stack of layers as one tree.
 
-import ./meaning { only_branches_hold, seen, seen_at, seen_over, sight_of, source_of, split_path }
+import ./meaning {
+  AnyPath, only_branches_hold, seen, seen_at, seen_over, sight_of, source_of, split_path,
+}
 import ./tree { Base, Node }
 
 // The value or branch that a path shows, with the position of the layer that holds it and its path
@@ -78,12 +80,15 @@ pub fn base_for<V: Owned>(
   source: List<Text>?,
   beneath: List<Text>?,
 ) -> Base {
-  claim every rest: List<Text> {
-    rest.size == 0
-      or identical(seen_at(layers, source_of(result, beneath), rest), seen_at(layers, source, rest))
+  claim every rest: AnyPath {
+    rest.names.size == 0
+      or identical(
+        seen_at(layers, source_of(result, beneath), rest.names),
+        seen_at(layers, source, rest.names),
+      )
   } by {
-    if source is some(path) { only_branches_hold(layers, path, rest) }
-    if beneath is some(path) { only_branches_hold(layers, path, rest) }
+    if source is some(path) { only_branches_hold(layers, path, rest.names) }
+    if beneath is some(path) { only_branches_hold(layers, path, rest.names) }
   }
 
   if source is some(path) and has_branch(layers, path) {

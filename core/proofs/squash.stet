@@ -30,7 +30,7 @@ spec fn absorbs_at<V: Owned>(
 
 // Whether one node says all that `upper` and the layer under it say together.
 spec fn absorbs<V: Owned>(both: Node<V>?, upper: Node<V>?, under: Node<V>?, root: Node<V>) -> Bool {
-  every path: List<Text> { absorbs_at(both, upper, under, root, path) }
+  every path: AnyPath { absorbs_at(both, upper, under, root, path.names) }
 }
 
 spec fn reads_as_base<V: Owned>(
@@ -53,7 +53,7 @@ spec fn is_spot_for<V: Owned>(
   under: Node<V>?,
   root: Node<V>,
 ) -> Bool {
-  every path: List<Text> { reads_as_base(spot, base, under, root, path) }
+  every path: AnyPath { reads_as_base(spot, base, under, root, path.names) }
 }
 
 proof fn absorb_branch<V: Owned>(
@@ -120,8 +120,8 @@ spec fn shows_same<V: Owned>(
   beneath: [Text]?,
   lower: [Frozen<Node<V>>],
 ) -> Bool {
-  every path: List<Text> {
-    identical(shown(a, beneath, lower, path), shown(b, beneath, lower, path))
+  every path: AnyPath {
+    identical(shown(a, beneath, lower, path.names), shown(b, beneath, lower, path.names))
   }
 }
 
@@ -131,8 +131,8 @@ proof fn idle_whiteout<V: Owned>(beneath: [Text]?, lower: [Frozen<Node<V>>]) {
   }
 
   if beneath is some(start) and seen(lower, start) is :absent {
-    prove every path: List<Text> { seen(lower, start + path) is :absent } by {
-      only_branches_hold(lower, start, path)
+    prove every path: AnyPath { seen(lower, start + path.names) is :absent } by {
+      only_branches_hold(lower, start, path.names)
     }
   }
 }
