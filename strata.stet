@@ -5,6 +5,8 @@
 
 pub module
 
+part core/proofs/strata
+
 import ./core/meaning { AnyPath, Sight }
 import ./core/paths
 import ./core/squash
@@ -182,6 +184,9 @@ pub fn Stack.origin(self, path: Str) -> Origin? {
 // Returns what's directly in a branch, sorted by the bytes of the names. Returns none if the path
 // isn't a branch.
 pub fn Stack.list(self, path: Str) -> List<Entry>? {
+  claim (result is not none) == (@sight(paths.parse(path)) is :branch)
+  claim if result is some(entries) { @is_listing(paths.parse(path), entries) }
+
   names = paths.parse(path)
   if @kind_at(names) is not some(:branch) { return none }
   view.children(@top, @lower, names).map(((name, node)) => Entry { name, kind: kind_of(node) })
@@ -391,6 +396,17 @@ spec fn Stack.kind_seen(self, path: [Text]) -> Kind? {
   }
 }
 
-spec fn Stack.shows_same_as(self, other: Stack<V>) -> Bool {
+// Whether these are just the names that a lookup finds in a branch, once each and in order.
+spec fn Stack.is_listing(self, path: [Text], entries: [Entry]) -> Bool {
+  (every entry in entries { @kind_seen(path + [entry.name]) == entry.kind })
+    and (every name: Text { @is_listed_if_seen(path, entries, name) })
+    and every i in 1..entries.size { entries[i - 1].name < entries[i].name }
+}
+
+pub spec fn Stack.shows_same_as(self, other: Stack<V>) -> Bool {
   every path: AnyPath { identical(@sight(path.names), other.sight(path.names)) }
+}
+
+spec fn Stack.is_listed_if_seen(self, path: [Text], entries: [Entry], name: Text) -> Bool {
+  @sight(path + [name]) is :absent or any entry in entries { entry.name == name }
 }
