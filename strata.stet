@@ -18,6 +18,10 @@ pub type Layer<V: Owned> { root: Frozen<Node<V>> }
 
 // Layers are numbered from 0 at the bottom, and the last is the writable one.
 pub type Stack<V: Owned> { lower: List<Frozen<Node<V>>>, top: Node<V> }
+  claim every pub method except [freeze, squash, flatten] { identical(@lower, old @lower) }
+  claim every pub method except [walk] {
+    if fails { identical(self, old self) }
+  }
 
 pub type Kind = value | branch
 
@@ -150,6 +154,8 @@ pub fn Stack.top_layer<V: Owned + Copy>(self) -> Layer<V> { Layer { root: Frozen
 
 // Makes the writable layer read-only, returns it, and starts an empty one above it.
 pub fn Stack.freeze(edit self) -> ignorable Layer<V> {
+  claim identical(@lower, old @lower + [result.root]) and identical(result.root.value, old @top)
+
   root = Frozen.of(replace(edit @top, tree.empty_branch(:merged)))
   @lower.push(root)
   Layer { root }
@@ -210,15 +216,37 @@ pub fn Stack.walk<V: Owned, E>(self, path: Str, visit: fn(Str, V) fails E) fails
 
 // Sets the value at a path, and makes any branches above it that are missing.
 pub fn Stack.put(edit self, path: Str, take value: V) fails Refused {
+  spec target = paths.parse(path)
+  claim if fails {
+    (old self).sight(target) is :branch or (old self).has_value_above(target)
+  }
+
+  claim if succeeds {
+    @sight(target) is :value(stored) and identical(stored, old value)
+  }
+
+  claim @only_differs_at(target, old self)
+
   names = paths.parse(path)
   if @kind_at(names) is some(:branch) { fail refused(names, :is_branch) }
   @check_ancestors(names)
   @top.write(names, :value(value))
+  proof meaning.split_path(some(@top), names, [])
 }
 
 // Makes a branch, and any above it that are missing. If it's already there, nothing changes.
 pub fn Stack.make_branch(edit self, path: Str) fails Refused {
+  spec target = paths.parse(path)
+  claim if fails {
+    (old self).sight(target) is :value(_) or (old self).has_value_above(target)
+  }
+
+  claim if succeeds { @sight(target) is :branch }
+  claim if (old self).sight(target) is :absent { @has_nothing_under(target) }
+  claim @only_differs_at(target, old self)
+
   names = paths.parse(path)
+  proof leaves_hold_nothing(self, names)
   match @kind_at(names) {
     some(:branch) => {}
     some(:value) => fail refused(names, :is_value)
@@ -226,18 +254,28 @@ pub fn Stack.make_branch(edit self, path: Str) fails Refused {
       @check_ancestors(names)
       is_recreated = @top.locate(names).node is some(:whiteout)
       @top.write(names, tree.empty_branch(if is_recreated { :sealed } else { :merged }))
+      proof meaning.split_path(some(old @top), names, [])
+      proof starts_empty(self, old self, names)
     }
   }
 }
 
 // Removes a value, or a branch and all that's in it.
 pub fn Stack.remove(edit self, path: Str) fails Refused {
+  spec target = paths.parse(path)
+  claim succeeds == (target.size > 0 and (old self).sight(target) is not :absent)
+  claim if succeeds { @sight(target) is :absent and @has_nothing_under(target) }
+  claim @only_differs_at(target, old self)
+
   names = paths.parse(path)
   if names.is_empty() { fail refused(names, :is_root) }
   if @kind_at(names) is none { fail refused(names, :missing) }
   _ = @top.erase(names)
   @hide(names)
+  spec hidden = self
   @tidy(paths.parent(names))
+  prove identical(@sight(names), hidden.sight(AnyPath { names }.names))
+  proof leaves_hold_nothing(self, names)
 }
 
 // Moves a value or a branch to a path that's free, and makes any branches above that which are
@@ -301,6 +339,11 @@ pub fn Stack.revert(edit self, path: Str) fails Refused {
 // Drops a branch from the writable layer if it was only there to hold edits that are now gone.
 // Otherwise `origin` would go on naming that layer.
 fn Stack.tidy(edit self, path: [Text]) {
+  claim identical(@lower, old @lower)
+  claim every other: AnyPath {
+    other.names.is_prefix_of(path) or identical(@sight(other.names), (old self).sight(other.names))
+  }
+
   spot = @top.locate(path)
   if not (spot.node is some(node) and node.is_bare()) { return }
   source = spot.beneath.source(path) else return
@@ -309,7 +352,14 @@ fn Stack.tidy(edit self, path: [Text]) {
 
 // Writes a whiteout at a path where the writable layer has nothing, if anything shows there.
 fn Stack.hide(edit self, path: [Text]) {
+  proved require meaning.node_at(some(@top), path) is none
+  claim (meaning.node_at(some(@top), path) is some(:whiteout))
+    == ((old self).sight(path) is not :absent)
+  claim @sight(path) is :absent and @only_differs_at(path, old self)
+  claim identical(@lower, old @lower)
+
   if @kind_at(path) is not none { @top.write(path, :whiteout) }
+  proof meaning.split_path(some(@top), path, [])
 }
 
 // Replaces the layers from `first` to `last`, inclusive, with one that shows the same. It keeps
@@ -371,6 +421,8 @@ fn Stack.check_branch(self, path: [Text]) fails Refused {
 
 // Fails if there's a value above the path, which a branch would have to replace.
 fn Stack.check_ancestors(self, path: [Text]) fails Refused {
+  claim if fails { @has_value_above(path) }
+
   if path.is_empty() or @kind_at(paths.parent(path)) is some(:branch) { return }
 
   // Only the highest ancestor that isn't a branch can be a value. A binary search finds it, since
@@ -409,4 +461,19 @@ pub spec fn Stack.shows_same_as(self, other: Stack<V>) -> Bool {
 
 spec fn Stack.is_listed_if_seen(self, path: [Text], entries: [Entry], name: Text) -> Bool {
   @sight(path + [name]) is :absent or any entry in entries { entry.name == name }
+}
+
+// Whether every path that's not at, above or under this one shows the same in both stacks.
+spec fn Stack.only_differs_at(self, path: [Text], other: Stack<V>) -> Bool {
+  every at: AnyPath {
+    if meaning.apart(at.names, path) { identical(@sight(at.names), other.sight(at.names)) }
+  }
+}
+
+spec fn Stack.has_nothing_under(self, path: [Text]) -> Bool {
+  every rest: AnyPath { rest.names.size == 0 or @sight(path + rest.names) is :absent }
+}
+
+spec fn Stack.has_value_above(self, path: [Text]) -> Bool {
+  any depth in 0..path.size { @sight(path[..depth]) is :value(_) }
 }

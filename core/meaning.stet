@@ -106,6 +106,9 @@ pub spec fn or_under<V: Owned>(answer: Answer<V>, beneath: Answer<V>, rest: [Tex
   if beneath is :elsewhere(source) { :elsewhere(source + rest) } else { beneath }
 }
 
+// Whether neither path is at or under the other.
+pub spec fn apart(a: [Text], b: [Text]) -> Bool { not a.is_prefix_of(b) and not b.is_prefix_of(a) }
+
 pub proof fn split_path<V: Owned>(node: Node<V>?, path: [Text], rest: [Text]) {
   claim identical(
     says(node, path + rest),
@@ -216,4 +219,21 @@ pub proof fn replaced_layers<V: Owned>(
   }
 
   same_under(after, first + 1, before, last + 1)
+}
+
+// The same as `only_branches_hold`, with one more layer on top.
+pub proof fn only_branches_hold_over<V: Owned>(
+  top: Node<V>,
+  lower: [Frozen<Node<V>>],
+  path: [Text],
+  rest: [Text],
+) {
+  claim if rest.size > 0 and seen_over(top, lower, path) is not :branch {
+    seen_over(top, lower, path + rest) is :absent
+  }
+
+  split_path(some(top), path, rest)
+  split_path(some(top), path, [])
+  only_branches_hold(lower, path, rest)
+  if beneath_at(some(top), path) is :elsewhere(source) { only_branches_hold(lower, source, rest) }
 }

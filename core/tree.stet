@@ -1,6 +1,6 @@
 // The tree that one layer holds. Nothing here looks at any other layer.
 
-import ./meaning { beneath_at, node_at, or_from }
+import ./meaning { AnyPath, apart, beneath_at, node_at, or_from, says }
 
 pub type Node<V: Owned> = value(V) | whiteout | branch(Branch<V>)
 
@@ -64,6 +64,14 @@ pub fn Spot.child(self, name: Str) -> read Node<V>? {
 
 // Puts a node at a path, in place of whatever was there, and adds the branches that lead to it.
 pub fn Node.write(edit self, path: [Text], take node: Node<V>) {
+  claim identical(node_at(some(self), path), some(old node))
+  claim identical(beneath_at(some(self), path), beneath_at(some(old self), path))
+  claim every other: AnyPath {
+    if apart(other.names, path) { says_same(self, old self, other.names) }
+  } by {
+    step_into(path, other.names)
+  }
+
   [name, ..] = path else {
     self = node
     return
@@ -77,6 +85,14 @@ pub fn Node.write(edit self, path: [Text], take node: Node<V>) {
 
 // Takes out the node at a path below this one, so that the layer says nothing there.
 pub fn Node.erase(edit self, path: [Text]) -> Node<V>? {
+  claim path.size == 0 or node_at(some(self), path) is none
+  claim identical(beneath_at(some(self), path), beneath_at(some(old self), path))
+  claim every other: AnyPath {
+    if not path.is_prefix_of(other.names) { says_same(self, old self, other.names) }
+  } by {
+    step_into(path, other.names)
+  }
+
   [name, ..] = path else return none
   :branch(branch) = edit self else return none
   if path.size == 1 { return branch.children.swap_remove(name) }
@@ -91,6 +107,12 @@ pub fn Node.is_bare(self) -> Bool {
 
 // Erases the node at a path if it's bare, and then each branch above it that this leaves bare.
 pub fn Node.prune(edit self, path: [Text]) {
+  claim every other: AnyPath {
+    if not other.names.is_prefix_of(path) { says_same(self, old self, other.names) }
+  } by {
+    step_into(path, other.names)
+  }
+
   [name, ..] = path else return
   :branch(branch) = edit self else return
   edit child = branch.children.get(name) else return
@@ -111,4 +133,22 @@ fn Branch.drop_whiteouts(edit self) {
   for _, edit child in @children {
     if edit child is :branch(inner) and inner.base is :merged { inner.drop_whiteouts() }
   }
+}
+
+pub spec fn says_same<V: Owned>(a: Node<V>, b: Node<V>, path: [Text]) -> Bool {
+  identical(says(some(a), path), says(some(b), path))
+}
+
+// Names the rest of `other`, so that what's known of a child is applied to it.
+proof fn step_into(path: [Text], other: [Text]) {
+  claim path.is_prefix_of(other)
+    == (path.size == 0
+      or (other.size > 0
+        and path[0] == other[0]
+        and path[1..].is_prefix_of(AnyPath { names: other[1..] }.names)))
+  claim other.is_prefix_of(path)
+    == (other.size == 0
+      or (path.size > 0
+        and path[0] == other[0]
+        and AnyPath { names: other[1..] }.names.is_prefix_of(path[1..])))
 }

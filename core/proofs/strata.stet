@@ -65,3 +65,39 @@ proof fn is_listed<V: Owned>(stack: Stack<V>, path: [Text], entries: [Entry], en
 
   prove stack.is_listed_if_seen(path, entries, entry.name)
 }
+
+proof fn leaves_hold_nothing<V: Owned>(stack: Stack<V>, path: [Text]) {
+  claim stack.sight(path) is :branch or stack.has_nothing_under(path)
+
+  if stack.sight(path) is not :branch {
+    prove every rest: AnyPath {
+      rest.names.size == 0 or stack.sight(path + rest.names) is :absent
+    } by {
+      meaning.only_branches_hold_over(stack.top, stack.lower, path, rest.names)
+    }
+  }
+}
+
+// A new branch shows nothing if it's sealed, or if nothing showed through where it was made.
+proof fn starts_empty<V: Owned>(after: Stack<V>, before: Stack<V>, path: [Text]) {
+  require identical(after.lower, before.lower), before.has_nothing_under(path)
+  require identical(
+    meaning.beneath_at(some(after.top), path),
+    meaning.beneath_at(some(before.top), path),
+  )
+  require meaning.node_at(some(after.top), path) is some(:branch(branch))
+    and branch.children.size == 0
+    and (branch.base is :sealed
+      or (branch.base is :merged and meaning.node_at(some(before.top), path) is none))
+
+  claim after.sight(path) is :branch and after.has_nothing_under(path)
+
+  meaning.split_path(some(after.top), path, [])
+  prove every rest: AnyPath {
+    rest.names.size == 0 or after.sight(path + rest.names) is :absent
+  } by {
+    meaning.split_path(some(after.top), path, rest.names)
+    meaning.split_path(some(before.top), path, rest.names)
+    prove rest.names.size == 0 or before.sight(path + rest.names) is :absent
+  }
+}
