@@ -282,6 +282,13 @@ pub fn Stack.remove(edit self, path: Str) fails Refused {
 // missing. A lower value is copied up, but a lower branch only gets a pointer to its old place, so
 // the cost doesn't depend on what it holds.
 pub fn Stack.rename<V: Owned + Copy>(edit self, old_path: Str, new_path: Str) fails Refused {
+  claim every at: AnyPath {
+    if meaning.apart(at.names, paths.parse(old_path))
+        and meaning.apart(at.names, paths.parse(new_path)) {
+      identical(@sight(at.names), (old self).sight(at.names))
+    }
+  }
+
   from_names = paths.parse(old_path)
   to_names = paths.parse(new_path)
   if from_names.is_empty() { fail refused(from_names, :is_root) }
@@ -313,6 +320,8 @@ fn Stack.stand_in<V: Owned + Copy>(self, path: [Text]) -> Node<V> {
 
 // Hides what a branch gets from the lower layers, and keeps what the writable layer has in it.
 pub fn Stack.seal(edit self, path: Str) fails Refused {
+  claim @only_differs_at(paths.parse(path), old self)
+
   names = paths.parse(path)
   @check_branch(names)
   if names.is_empty() { return @top.seal() }
@@ -324,6 +333,8 @@ pub fn Stack.seal(edit self, path: Str) fails Refused {
 // Forgets what the writable layer says at and under a path, so that it shows what its parent gets
 // from the layers below. The parent has to exist. Reverting the root forgets every edit.
 pub fn Stack.revert(edit self, path: Str) fails Refused {
+  claim @only_differs_at(paths.parse(path), old self)
+
   names = paths.parse(path)
   if names.is_empty() {
     @top = tree.empty_branch(:merged)

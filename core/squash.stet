@@ -59,6 +59,7 @@ pub fn squash<V: Owned + Copy>(
 
 // Copies into a node all that it gets from the next layer down, so that it can do without that
 // layer. `root` is that layer's root, and `under` is its node at the place that this one covers.
+// allow(may-not-terminate): each call goes one level down the tree.
 fn absorb<V: Owned + Copy>(edit node: Node<V>, under: read Node<V>?, root: Node<V>) {
   claim absorbs(some(node), some(old node), under, root)
 
@@ -156,6 +157,7 @@ fn follow_pointer<V: Owned>(root: Node<V>, source: [Text]) -> Spot<V> {
 // Drops the whiteouts, seals and pointers that make no difference over `lower`. `beneath` is the
 // path in those layers that the node covers, if it covers any. It's extended and restored on the
 // way through, since a copy for each level would take gigabytes in a deep tree.
+// allow(may-not-terminate): each call goes one level down the tree.
 fn trim<V: Owned>(edit node: Node<V>, edit beneath: List<Text>?, lower: [Frozen<Node<V>>]) {
   claim beneath == old beneath
   claim shows_same(some(node), some(old node), beneath, lower)

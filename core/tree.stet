@@ -63,6 +63,7 @@ pub fn Spot.child(self, name: Str) -> read Node<V>? {
 }
 
 // Puts a node at a path, in place of whatever was there, and adds the branches that lead to it.
+// allow(may-not-terminate): each call takes one name off the path.
 pub fn Node.write(edit self, path: [Text], take node: Node<V>) {
   claim identical(node_at(some(self), path), some(old node))
   claim identical(beneath_at(some(self), path), beneath_at(some(old self), path))
@@ -128,6 +129,7 @@ pub fn Node.seal(edit self) {
 }
 
 // Drops the whiteouts that hide something in this branch's base.
+// allow(may-not-terminate): each call goes one level down the tree.
 fn Branch.drop_whiteouts(edit self) {
   @children.retain((_, child) => child is not :whiteout)
   for _, edit child in @children {
