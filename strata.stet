@@ -272,9 +272,7 @@ pub fn Stack.remove(edit self, path: Str) fails Refused {
   if @kind_at(names) is none { fail refused(names, :missing) }
   _ = @top.erase(names)
   @hide(names)
-  spec hidden = self
   @tidy(paths.parent(names))
-  prove identical(@sight(names), hidden.sight(AnyPath { names }.names))
   proof leaves_hold_nothing(self, names)
 }
 
@@ -394,9 +392,6 @@ pub fn Stack.squash<V: Owned + Copy>(edit self, first: Int, last: Int) fails NoS
   root = Frozen.of(squash.squash(@lower[last].value, @lower[first..last], @lower[..first]))
   @lower = @lower[..first] + [root] + @lower[last + 1..]
   proof meaning.replaced_layers(@lower, old @lower, first, last)
-  prove every path: AnyPath { identical(@sight(path.names), (old self).sight(path.names)) } by {
-    meaning.same_over(@top, @lower, old @lower, path.names)
-  }
 }
 
 // Squashes all the layers into the writable one, which then has only values and ordinary branches.
@@ -412,7 +407,6 @@ fn Stack.squash_into_top<V: Owned + Copy>(edit self, first: Size) {
 
   top = replace(edit @top, tree.empty_branch(:merged))
   @top = squash.squash(top, @lower[first..], @lower[..first])
-  prove identical(@lower[..first] + @lower[first..], @lower)
   @lower.truncate(first)
 }
 

@@ -118,7 +118,6 @@ pub proof fn split_path<V: Owned>(node: Node<V>?, path: [Text], rest: [Text]) {
 
   if path.size > 0 and node is some(:branch(branch)) {
     split_path(branch.children.get(path[0]), path[1..], rest)
-    prove (path + rest)[1..] == path[1..] + rest
   }
 }
 
@@ -151,12 +150,6 @@ pub proof fn same_over<V: Owned>(
   require every other: AnyPath { identical(seen(a, other.names), seen(b, other.names)) }
 
   claim identical(seen_over(top, a, path), seen_over(top, b, path))
-
-  spec asked = AnyPath {
-    names: if says(some(top), path) is :elsewhere(other) { other } else { path },
-  }
-
-  prove identical(seen(a, asked.names), seen(b, asked.names))
 }
 
 // If two stacks show the same up to some layer, and have the same layers above that, they show the
@@ -176,15 +169,10 @@ proof fn same_under<V: Owned>(
   decreases a.size
 
   if a.size > a_count {
-    prove identical(a[..a.size - 1][..a_count], a[..a_count])
-      and identical(b[..b.size - 1][..b_count], b[..b_count])
     same_under(a[..a.size - 1], a_count, b[..b.size - 1], b_count)
-    prove identical(a[a.size - 1], b[b.size - 1])
     prove every path: AnyPath { identical(seen(a, path.names), seen(b, path.names)) } by {
       same_over(a[a.size - 1].value, a[..a.size - 1], b[..b.size - 1], path.names)
     }
-  } else {
-    prove identical(a[..a_count], a) and identical(b[..b_count], b)
   }
 }
 
@@ -207,17 +195,6 @@ pub proof fn replaced_layers<V: Owned>(
 
   claim every path: AnyPath { identical(seen(after, path.names), seen(before, path.names)) }
 
-  prove identical(before[..first] + before[first..last], before[..last + 1][..last])
-  prove identical(after[..first + 1][..first], before[..first])
-  prove every path: AnyPath {
-    identical(seen(after[..first + 1], path.names), seen(before[..last + 1], path.names))
-  } by {
-    prove identical(
-      seen(after[..first + 1], path.names),
-      seen_over(after[first].value, before[..first], path.names),
-    )
-  }
-
   same_under(after, first + 1, before, last + 1)
 }
 
@@ -234,6 +211,5 @@ pub proof fn only_branches_hold_over<V: Owned>(
 
   split_path(some(top), path, rest)
   split_path(some(top), path, [])
-  only_branches_hold(lower, path, rest)
   if beneath_at(some(top), path) is :elsewhere(source) { only_branches_hold(lower, source, rest) }
 }

@@ -38,21 +38,11 @@ pub fn squash<V: Owned + Copy>(
       )
     } by {
       absorbed_layer(upper, before, lower + middle[..at + 1], path.names)
-      prove identical((lower + middle[..at + 1])[..lower.size + at], lower + middle[..at])
     }
   }
 
   var root_path: List<Text>? = some([])
-  spec untrimmed = upper
   trim(edit upper, edit root_path, lower)
-  prove every path: AnyPath {
-    identical(seen_over(upper, lower, path.names), seen_over(untrimmed, lower, path.names))
-  } by {
-    prove identical(
-      shown(some(upper), some([]), lower, path.names),
-      shown(some(untrimmed), some([]), lower, path.names),
-    )
-  }
 
   upper
 }
@@ -71,7 +61,6 @@ fn absorb<V: Owned + Copy>(edit node: Node<V>, under: read Node<V>?, root: Node<
     :moved(source) => follow_pointer(root, source)
   }
 
-  spec before = branch
   prove is_spot_for(spot, branch.base, under, root) by {
     if branch.base is :moved(source) {
       prove every rest: AnyPath { reads_as_base(spot, branch.base, under, root, rest.names) } by {
@@ -84,8 +73,6 @@ fn absorb<V: Owned + Copy>(edit node: Node<V>, under: read Node<V>?, root: Node<
   absorb_children(edit branch.children, spot, root)
   prove every path: AnyPath {
     absorbs_at(some(node), some(original), under, root, path.names)
-  } by {
-    absorb_branch(branch, before, spot, under, root, path.names)
   }
 }
 
@@ -99,8 +86,6 @@ fn absorb_children<V: Owned + Copy>(
   }
 
   for at in 0..children.size {
-    invariant children.size == (old children).size
-    invariant every i in 0..children.size { children.key_at(i) == (old children).key_at(i) }
     invariant every i in at..children.size {
       identical(children.value_at(i), (old children).value_at(i))
     }
@@ -123,12 +108,9 @@ fn absorb_children<V: Owned + Copy>(
     absorbs(some(child), (old children).get(name), spot.child(name), root)
   }
 
-  spec own = children
   if spot.node is some(:branch(inherited)) { add_missing(edit children, inherited.children) }
   prove every name: Text {
     absorbs(children.get(name), (old children).get(name), spot.child(name), root)
-  } by {
-    cases own.has(name)
   }
 }
 
@@ -237,12 +219,6 @@ fn drop_idle_whiteouts<V: Owned>(
   }
 
   children.retain((name, child) => child is not :whiteout or has_child(lower, source, name))
-  prove every name: Text {
-    identical(children.get(name), (old children).get(name))
-      or (children.get(name) is none
-        and (old children).get(name) is some(:whiteout)
-        and seen_at(lower, extended(source, name), []) is :absent)
-  }
 
   prove every name: Text {
     shows_same(children.get(name), (old children).get(name), extended(source, name), lower)

@@ -164,7 +164,6 @@ pub fn base_for<V: Owned>(
       )
   } by {
     if source is some(path) { only_branches_hold(layers, path, rest.names) }
-    if beneath is some(path) { only_branches_hold(layers, path, rest.names) }
   }
 
   if source is some(path) and has_branch(layers, path) {

@@ -56,28 +56,6 @@ spec fn is_spot_for<V: Owned>(
   every path: AnyPath { reads_as_base(spot, base, under, root, path.names) }
 }
 
-proof fn absorb_branch<V: Owned>(
-  both: Branch<V>,
-  upper: Branch<V>,
-  spot: Spot<V>,
-  under: Node<V>?,
-  root: Node<V>,
-  path: [Text],
-) {
-  require reads_as_base(spot, upper.base, under, root, path), both.base == spot.base()
-  require if path.size > 0 {
-    absorbs_at(
-      both.children.get(path[0]),
-      upper.children.get(path[0]),
-      spot.child(path[0]),
-      root,
-      path[1..],
-    )
-  }
-
-  claim absorbs_at(some(:branch(both)), some(:branch(upper)), under, root, path)
-}
-
 proof fn absorbed_layer<V: Owned>(
   both: Node<V>,
   upper: Node<V>,
@@ -154,10 +132,6 @@ proof fn step_down<V: Owned>(
       path[1..],
     ),
   )
-
-  if source_of(branch.base, beneath) is some(source) {
-    prove source + [path[0]] + path[1..] == source + path
-  }
 }
 
 proof fn trimmed_branch<V: Owned>(
@@ -185,8 +159,5 @@ proof fn trimmed_branch<V: Owned>(
     shown(some(:branch(before)), beneath, lower, path),
   )
 
-  if path.size > 0 {
-    step_down(before, beneath, lower, path)
-    step_down(Branch { base: before.base, children: after.children }, beneath, lower, path)
-  }
+  if path.size > 0 { step_down(before, beneath, lower, path) }
 }

@@ -9,7 +9,6 @@ pub proof fn same_answers<V: Owned>(a: Stack<V>, b: Stack<V>, path: Str) {
   claim a.list(path) == b.list(path)
 
   spec asked = AnyPath { names: paths.parse(path) }
-  prove identical(a.sight(asked.names), b.sight(asked.names))
   if a.list(path) is some(first) and b.list(path) is some(second) {
     listed_in_both(a, b, asked.names, first, second)
     listed_in_both(b, a, asked.names, second, first)
@@ -18,19 +17,7 @@ pub proof fn same_answers<V: Owned>(a: Stack<V>, b: Stack<V>, path: Str) {
       second.map(entry => entry.name),
       (x, y) => x < y,
     )
-    prove every i in 0..first.size { first[i] == second[i] } by {
-      same_child(a, b, asked.names, first[i].name)
-    }
   }
-}
-
-proof fn same_child<V: Owned>(a: Stack<V>, b: Stack<V>, path: [Text], name: Text) {
-  require a.shows_same_as(b)
-
-  claim identical(a.sight(path + [name]), b.sight(path + [name]))
-
-  spec asked = AnyPath { names: path + [name] }
-  prove identical(a.sight(asked.names), b.sight(asked.names))
 }
 
 proof fn listed_in_both<V: Owned>(
@@ -44,11 +31,6 @@ proof fn listed_in_both<V: Owned>(
 
   claim every entry in first {
     any other in second { other.name == entry.name }
-  }
-
-  prove every entry in first { b.sight(path + [entry.name]) is not :absent } by {
-    same_child(a, b, path, entry.name)
-    prove a.kind_seen(path + [entry.name]) == entry.kind
   }
 
   prove every entry in first {
@@ -92,12 +74,10 @@ proof fn starts_empty<V: Owned>(after: Stack<V>, before: Stack<V>, path: [Text])
 
   claim after.sight(path) is :branch and after.has_nothing_under(path)
 
-  meaning.split_path(some(after.top), path, [])
   prove every rest: AnyPath {
     rest.names.size == 0 or after.sight(path + rest.names) is :absent
   } by {
     meaning.split_path(some(after.top), path, rest.names)
     meaning.split_path(some(before.top), path, rest.names)
-    prove rest.names.size == 0 or before.sight(path + rest.names) is :absent
   }
 }
