@@ -22,6 +22,14 @@ fn total(stack: Stack<Int>) -> Int {
   sum
 }
 
+// This would take hours if a rename copied the branch.
+fn rename_there_and_back(edit stack: Stack<Int>) {
+  for _ in 0..100_000 {
+    stack.rename("assets", "moved")
+    stack.rename("moved", "assets")
+  }
+}
+
 fn try_wide_tree() {
   count = side * side * side
   var stack = Stack<Int>.new()
@@ -29,6 +37,10 @@ fn try_wide_tree() {
     for index in 0..count { stack.put(leaf("assets", index), 1) }
   })
 
+  timed(
+    "rename their branch 200,000 times in the writable layer",
+    () => rename_there_and_back(edit stack),
+  )
   stack.freeze()
   timed("look them up under one layer", () => {
     for index in 0..count {
@@ -36,13 +48,10 @@ fn try_wide_tree() {
     }
   })
 
-  timed("rename their branch there and back 100,000 times", () => {
-    for _ in 0..100_000 {
-      stack.rename("assets", "moved")
-      stack.rename("moved", "assets")
-    }
-  })
-
+  timed(
+    "rename their branch 200,000 times in a lower layer",
+    () => rename_there_and_back(edit stack),
+  )
   timed("add {mod_count} layers that each remove 1,000 values", () => {
     for layer in 0..mod_count {
       for index in layer..count by 1000 { stack.remove(leaf("assets", index)) }
