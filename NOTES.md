@@ -17,3 +17,22 @@
 5. Squashing layers leaves every lookup and listing unchanged.
 6. A whiteout is written only when a lower layer has something there to hide.
 7. A listing has exactly the names that a lookup finds, once each and in order.
+
+## Other rules
+- Empty names in a path are skipped, so `/a//b/` is `a/b`. Any other text is an ordinary name, even
+  `.` and `..`, and names are compared byte for byte.
+- The root is always a branch. It can be sealed and reverted, but not removed or renamed.
+- Removing a path that isn't there is refused. Removing a branch's last entry keeps the branch.
+- Renaming a path to itself does nothing. Renaming makes any missing branches above the new path.
+- Renaming a lower value copies it, so its origin becomes the writable layer.
+- A branch's origin is the highest layer that has it, even if that's only to hold an edit inside it.
+- Sealing a renamed branch drops its pointer. A branch that was moved into a sealed one keeps its
+  entries, and one that only held whiteouts stays, empty.
+- A higher layer's branch hides a lower value at its path, and a higher value hides a lower branch.
+- A layer may be put over layers that it wasn't made for. A whiteout with nothing under it then does
+  nothing, and a pointer to nothing gives a branch with just that layer's entries.
+- A squashed layer drops the whiteouts, seals and pointers that make no difference over the layers
+  under it. So it may act differently from the originals if it's later put over other layers.
+- Squashing renumbers the layers above, and edits that were squashed together can't be told apart
+  by `revert`. After `flatten`, reverting a path removes it.
+- `Layer.of` refuses a path that's given twice, or is under a value or a whiteout.

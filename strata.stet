@@ -179,7 +179,11 @@ pub fn Stack.kind(self, path: Str) -> Kind? {
   @kind_at(paths.parse(path))
 }
 
-pub fn Stack.has(self, path: Str) -> Bool { @kind(path) is not none }
+pub fn Stack.has(self, path: Str) -> Bool {
+  claim result == (@kind(path) is not none)
+
+  @kind(path) is not none
+}
 
 // Says which layer supplied an entry. For a branch, that's the highest layer that has it.
 pub fn Stack.origin(self, path: Str) -> Origin? {
@@ -460,12 +464,12 @@ spec fn Stack.is_listing(self, path: [Text], entries: [Entry]) -> Bool {
     and every i in 1..entries.size { entries[i - 1].name < entries[i].name }
 }
 
-pub spec fn Stack.shows_same_as(self, other: Stack<V>) -> Bool {
-  every path: AnyPath { identical(@sight(path.names), other.sight(path.names)) }
-}
-
 spec fn Stack.is_listed_if_seen(self, path: [Text], entries: [Entry], name: Text) -> Bool {
   @sight(path + [name]) is :absent or any entry in entries { entry.name == name }
+}
+
+pub spec fn Stack.shows_same_as(self, other: Stack<V>) -> Bool {
+  every path: AnyPath { identical(@sight(path.names), other.sight(path.names)) }
 }
 
 // Whether every path that's not at, above or under this one shows the same in both stacks.
