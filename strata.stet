@@ -180,7 +180,7 @@ pub fn Stack.kind(self, path: Str) -> Kind? {
 }
 
 pub fn Stack.has(self, path: Str) -> Bool {
-  claim result == (@kind(path) is not none)
+  claim result == (@sight(paths.parse(path)) is not :absent)
 
   @kind(path) is not none
 }
