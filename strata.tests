@@ -18,6 +18,14 @@ test "the highest layer wins, and branches merge" {
   expect not stack.has("title/size") and not stack.has("colors")
 }
 
+test "only a slash is special in a path, and names are compared byte for byte" {
+  names = [" ", ".", "..", "E", "a\\b", "e", "e ", "e\u{301}", "\u{e9}"]
+  var stack = Stack<Int>.new()
+  for value, name in reverse names { stack.put("odd/{name}", value) }
+  expect stack.names("") == "odd" and stack.names("odd") == names.join(" ")
+  for value, name in names { expect stack.get("odd/{name}") == value }
+}
+
 test "stacks that share a layer don't see each other's edits" {
   shared_layer = base()
   var first = Stack.over([shared_layer])
@@ -44,9 +52,9 @@ test "put replaces neither a branch nor a value above it" {
 
 fn Stack.names(self, path: Str) -> Text? { (try @list(path)).map(entry => entry.name).join(" ") }
 
-fn contents(stack: Stack<Int>) -> Text {
+fn contents(stack: Stack<Int>, start: Str = "") -> Text {
   var lines = List<Text>()
-  stack.walk("", (path, value) => lines.push("{path}={value}"))
+  stack.walk(start, (path, value) => lines.push("{path}={value}"))
   lines.join(" ")
 }
 
@@ -83,6 +91,18 @@ test "walk visits values in order, and stops at a failure" {
   expect stack.walk("fonts/mono", (path, _) => { fail Stopped { path } }) fails Stopped {
     path: "fonts/mono/bold",
   }
+}
+
+test "walk starts at any path, and gives each one as the stack shows it" {
+  var stack = Stack.over([base()])
+  expect contents(stack, "/fonts//body") == "fonts/body=1"
+  expect contents(stack, "fonts//mono/") == "fonts/mono/bold=2 fonts/mono/light=3"
+  expect contents(stack, each("colors", "title/size")) == ""
+
+  stack.rename("fonts", "faces")
+  expect contents(stack, "faces/body") == "faces/body=1"
+  expect contents(stack, "faces/mono") == "faces/mono/bold=2 faces/mono/light=3"
+  expect contents(stack, "fonts") == ""
 }
 
 test "a removed entry is gone, with all that was under it" {

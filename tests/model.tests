@@ -12,6 +12,9 @@ pub fn key(path: Str) -> Text {
   path.split('/').filter(name => name != "").map(name => "{name}/").join("")
 }
 
+// Returns a path as the package gives it back.
+pub fn plain(path: Str) -> Str { path.trim_suffix("/") }
+
 pub fn parent(path: Str) -> Str {
   slash = path.trim_suffix("/").find_last('/') else return ""
   path[..slash + 1]
@@ -32,6 +35,13 @@ pub fn Model.list(self, path: Str) -> List<Entry>? {
   }
 
   entries.sorted_by(entry => entry.name[..])
+}
+
+// Returns the values at and under a path, depth first.
+pub fn Model.walk(self, path: Str) -> List<(Text, Int)> {
+  if @items.get(path) is some(:value(value)) { return [(plain(path), value)] }
+  entries = @list(path) else return []
+  entries.flat_map(entry => @walk("{path}{entry.name}/"))
 }
 
 fn Model.delete(edit self, path: Str) { @items.retain((other, _) => not other.starts_with(path)) }

@@ -113,12 +113,26 @@ fn predict(edit view: Model, step: Step, below: Model, marks: [(Text, Mark<Int>)
   none
 }
 
+fn walked(stack: Stack<Int>, start: Str) -> List<(Text, Int)> {
+  var visits = List<(Text, Int)>()
+  stack.walk(start, (path, value) => visits.push((path, value)))
+  visits
+}
+
+// Returns the same path, with empty names all through it.
+fn respell(path: Str) -> Text { "/" + path.replace("/", "//") }
+
 // Tries every path that the model has, and each name under it.
 fn expect_shows(stack: Stack<Int>, view: Model) {
   layers = all_layers(stack).map(layer => layer.marks())
   for path, item in view.items {
     expect stack.list(path) == view.list(path)
-    for name in names { expect stack.kind(path + name) == view.kind("{path}{name}/") }
+    expect walked(stack, respell(path)) == view.walk(path)
+    for name in names {
+      expect stack.kind(path + name) == view.kind("{path}{name}/")
+      expect stack.has(path + name) or walked(stack, path + name).is_empty()
+    }
+
     origin = stack.origin(path) else panic("{path} has no origin")
     if item is :value(value) {
       expect stack.get(path) == value
