@@ -200,6 +200,27 @@ test "origin names the layer that supplied an entry" {
   expect stack.origin("fonts/mono")?.layer == 0 and stack.origin("colors") is none
 }
 
+test "origin gives the path where a renamed entry is stored" {
+  var stack = Stack.over([base()])
+  stack.rename("fonts", "faces")
+  expect stack.origin("faces") == Origin { layer: 1, path: "faces" }
+  expect stack.origin("faces/mono") == Origin { layer: 0, path: "fonts/mono" }
+  expect stack.origin("fonts") is none
+}
+
+test "a branch's origin is a lower layer again once the edits in it are gone" {
+  var stack = Stack.over([base()])
+  stack.put("fonts/mono/wide", 10)
+  expect stack.origin("fonts")?.layer == 1
+  match each("remove", "rename", "revert") {
+    "remove" => stack.remove("fonts/mono/wide")
+    "rename" => stack.rename("fonts/mono/wide", "wide")
+    else => stack.revert("fonts/mono/wide")
+  }
+
+  expect stack.origin("fonts/mono")?.layer == 0 and stack.origin("fonts")?.layer == 0
+}
+
 test "revert brings back what the lower layers have, and leaves no trace" {
   var stack = Stack.over([base()])
   original = contents(stack)

@@ -1,7 +1,7 @@
 // A slow, plain model of a stack, which holds every entry under its full path. It has no layers to
 // search, and shares no logic with the package.
 
-import strata { Entry, Kind, Mark, Reason }
+import strata { Entry, Kind, Mark, Origin, Reason }
 
 pub type Item = value(Int) | branch
 
@@ -123,4 +123,19 @@ pub fn Model.under(self, marks: [(Text, Mark<Int>)]) -> Model {
   }
 
   view
+}
+
+// Returns the highest layer that has a mark for a path which shows. On the way down, the path
+// changes by each layer's innermost pointer above it.
+pub fn origin_of(layers: [List<(Text, Mark<Int>)>], path: Str) -> Origin {
+  layer = layers.size - 1
+  if path == "" { return Origin { layer, path } }
+  var below: Text = path
+  for (spelled, mark) in layers[layer] {
+    rest = path.strip_prefix(key(spelled)) else continue
+    if rest == "" { return Origin { layer, path: spelled } }
+    if mark is :moved_from(source) { below = key(source) + rest }
+  }
+
+  origin_of(layers[..layer], below)
 }

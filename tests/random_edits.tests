@@ -2,7 +2,7 @@
 
 import random
 import strata { Layer, Mark, Reason, Stack }
-import ./model { Model, key, parent }
+import ./model { Model, key, origin_of, parent }
 
 type Step =
   | put(Text, Int)
@@ -130,10 +130,13 @@ fn expect_shows(stack: Stack<Int>, view: Model) {
     expect walked(stack, respell(path)) == view.walk(path)
     for name in names {
       expect stack.kind(path + name) == view.kind("{path}{name}/")
-      expect stack.has(path + name) or walked(stack, path + name).is_empty()
+      if not stack.has(path + name) {
+        expect walked(stack, path + name).is_empty() and stack.origin(path + name) is none
+      }
     }
 
     origin = stack.origin(path) else panic("{path} has no origin")
+    expect origin == origin_of(layers, path)
     if item is :value(value) {
       expect stack.get(path) == value
       expect layers[origin.layer].has((origin.path, :value(value)))
@@ -148,6 +151,17 @@ fn idle_whiteouts(below: Model, marks: [(Text, Mark<Int>)]) -> Int {
   view = below.under(marks)
   marks.count(((path, mark)) => {
     mark is :whiteout and below.under(marks.filter(((other, _)) => other != path)) == view
+  })
+}
+
+// Counts the ordinary branches that hold nothing and could be dropped with no change to what's
+// shown. Each would make `origin` name a layer that has nothing to do with the branch.
+fn idle_branches(below: Model, marks: [(Text, Mark<Int>)]) -> Int {
+  view = below.under(marks)
+  marks.count(((path, mark)) => {
+    mark is :branch
+      and not marks.any(((other, _)) => other.starts_with(key(path)))
+      and below.under(marks.filter(((other, _)) => other != path)) == view
   })
 }
 
@@ -168,6 +182,7 @@ test "a stack agrees with the model" (seed: u64) {
     expect Layer.of(new_marks.reversed()).marks() == new_marks
     expect refusal is none or new_marks == marks
     expect idle_whiteouts(below, new_marks) <= idle_whiteouts(below, marks)
+    expect idle_branches(below, new_marks) <= idle_branches(below, marks)
     expect stack.lower_layers().map(layer => layer.marks())
       == if step is :freeze { lower + [marks] } else { lower }
   }
