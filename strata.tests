@@ -50,6 +50,17 @@ test "put replaces neither a branch nor a value above it" {
   expect "{Refused { path: "fonts", reason: :is_branch }}" == "/fonts is a branch"
 }
 
+test "a refusal names the value that's in the way, however deep it is" {
+  value = "a/".repeat(each(0..8)) + "value"
+  path = value + "/b".repeat(each(1..8))
+  var stack = Stack.over([base()])
+  stack.put(value, 10)
+  refusal = Refused { path: value, reason: :is_value }
+  expect stack.put(path, 11) fails put_refusal and put_refusal == refusal
+  expect stack.make_branch(path) fails branch_refusal and branch_refusal == refusal
+  expect stack.rename("title", path) fails rename_refusal and rename_refusal == refusal
+}
+
 fn Stack.names(self, path: Str) -> Text? { (try @list(path)).map(entry => entry.name).join(" ") }
 
 fn contents(stack: Stack<Int>, start: Str = "") -> Text {

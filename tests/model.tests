@@ -1,7 +1,7 @@
 // A slow, plain model of a stack, which holds every entry under its full path. It has no layers to
 // search, and shares no logic with the package.
 
-import strata { Entry, Kind, Mark, Origin, Reason }
+import strata { Entry, Kind, Mark, Origin, Reason, Refused }
 
 pub type Item = value(Int) | branch
 
@@ -52,8 +52,14 @@ fn Model.copy_in(edit self, path: Str, source: Model, source_path: Str) {
   }
 }
 
-fn Model.is_under_value(self, path: Str) -> Bool {
-  @items.any((other, item) => item is :value(_) and other != path and path.starts_with(other))
+fn refused(path: Str, reason: Reason) -> Refused { Refused { path: plain(path), reason } }
+
+fn Model.value_at_or_above(self, path: Str) -> Refused? {
+  for other, item in @items {
+    if item is :value(_) and path.starts_with(other) { return refused(other, :is_value) }
+  }
+
+  none
 }
 
 fn Model.add(edit self, path: Str, item: Item) {
@@ -61,35 +67,35 @@ fn Model.add(edit self, path: Str, item: Item) {
   if path != "" { @add(parent(path), :branch) }
 }
 
-// Each edit returns the reason if it should be refused.
+// Each edit returns the refusal that it should get, if any.
 
-pub fn Model.put(edit self, path: Str, value: Int) -> Reason? {
-  if @kind(path) == :branch { return :is_branch }
-  if @is_under_value(path) { return :is_value }
+pub fn Model.put(edit self, path: Str, value: Int) -> Refused? {
+  if @kind(path) == :branch { return refused(path, :is_branch) }
+  if @value_at_or_above(parent(path)) is some(refusal) { return refusal }
   @add(path, :value(value))
   none
 }
 
-pub fn Model.make_branch(edit self, path: Str) -> Reason? {
-  if @kind(path) == :value or @is_under_value(path) { return :is_value }
+pub fn Model.make_branch(edit self, path: Str) -> Refused? {
+  if @value_at_or_above(path) is some(refusal) { return refusal }
   @add(path, :branch)
   none
 }
 
-pub fn Model.remove(edit self, path: Str) -> Reason? {
-  if path == "" { return :is_root }
-  if not @items.has(path) { return :missing }
+pub fn Model.remove(edit self, path: Str) -> Refused? {
+  if path == "" { return refused(path, :is_root) }
+  if not @items.has(path) { return refused(path, :missing) }
   @delete(path)
   none
 }
 
-pub fn Model.rename(edit self, source: Str, target: Str) -> Reason? {
-  if source == "" { return :is_root }
-  if not @items.has(source) { return :missing }
+pub fn Model.rename(edit self, source: Str, target: Str) -> Refused? {
+  if source == "" { return refused(source, :is_root) }
+  if not @items.has(source) { return refused(source, :missing) }
   if source == target { return none }
-  if @items.has(target) { return :exists }
-  if @is_under_value(target) { return :is_value }
-  if target.starts_with(source) { return :inside_itself }
+  if @items.has(target) { return refused(target, :exists) }
+  if @value_at_or_above(target) is some(refusal) { return refusal }
+  if target.starts_with(source) { return refused(target, :inside_itself) }
   earlier = copy self
   @delete(source)
   @add(target, :branch)
@@ -97,10 +103,10 @@ pub fn Model.rename(edit self, source: Str, target: Str) -> Reason? {
   none
 }
 
-pub fn Model.why_not_a_branch(self, path: Str) -> Reason? {
+pub fn Model.why_not_a_branch(self, path: Str) -> Refused? {
   match @kind(path) {
-    none => :missing
-    some(:value) => :is_value
+    none => refused(path, :missing)
+    some(:value) => refused(path, :is_value)
     some(:branch) => none
   }
 }

@@ -1,7 +1,7 @@
 // Makes random edits to a stack and to the model, and checks the rules in NOTES.md after each one.
 
 import random
-import strata { Layer, Mark, Reason, Stack }
+import strata { Layer, Mark, Refused, Stack }
 import ./model { Model, key, origin_of, parent }
 
 type Step =
@@ -86,25 +86,25 @@ fn apply(edit stack: Stack<Int>, step: Step) {
   }
 }
 
-fn refusal_of(edit stack: Stack<Int>, step: Step) -> Reason? {
-  apply(edit stack, step) catch refusal { return refusal.reason }
+fn refusal_of(edit stack: Stack<Int>, step: Step) -> Refused? {
+  apply(edit stack, step) catch refusal { return refusal }
   none
 }
 
 // Sealing and reverting depend on what the writable layer holds, so those steps edit its marks.
-fn predict(edit view: Model, step: Step, below: Model, marks: [(Text, Mark<Int>)]) -> Reason? {
+fn predict(edit view: Model, step: Step, below: Model, marks: [(Text, Mark<Int>)]) -> Refused? {
   match step {
     :put(path, value) => return view.put(path, value)
     :make_branch(path) => return view.make_branch(path)
     :remove(path) => return view.remove(path)
     :rename(source, target) => return view.rename(source, target)
     :seal(path) => {
-      if view.why_not_a_branch(path) is some(reason) { return reason }
+      if view.why_not_a_branch(path) is some(refusal) { return refusal }
       changed = marks.filter(((at, _)) => key(at) != path) + [(path, :sealed)]
       view = below.under(changed.sorted_by(((at, _)) => key(at).size))
     }
     :revert(path) => {
-      if view.why_not_a_branch(parent(path)) is some(reason) { return reason }
+      if view.why_not_a_branch(parent(path)) is some(refusal) { return refusal }
       view = below.under(marks.filter(((at, _)) => not key(at).starts_with(path)))
     }
     :freeze => {}
