@@ -344,6 +344,15 @@ test "a branch that was moved into a sealed one keeps its entries" {
   expect contents(stack) == "fonts/code/light=3 title=4"
 }
 
+test "a renamed branch keeps its seal, even if that has nothing to hide yet" {
+  var stack = Stack<Int>.new()
+  stack.put("drafts/serif", 10)
+  stack.seal("drafts")
+  stack.rename("drafts", "fonts")
+  expect stack.top_layer().marks() == [("fonts", :sealed), ("fonts/serif", :value(10))]
+  expect contents(Stack.resume([base()], stack.top_layer())) == "fonts/serif=10 title=4"
+}
+
 test "a squashed layer keeps the markers that the layers under it need, and no others" {
   var stack = Stack.over([base()])
   stack.rename("fonts", "faces")

@@ -165,6 +165,21 @@ fn idle_branches(below: Model, marks: [(Text, Mark<Int>)]) -> Int {
   })
 }
 
+fn sealed_paths(marks: [(Text, Mark<Int>)]) -> List<Text> {
+  marks.filter(((_, mark)) => mark is :sealed).map(((path, _)) => key(path))
+}
+
+// Returns where a step should leave a seal, or none if it takes the seal away. A seal with nothing
+// to hide doesn't show in the view, but it matters once the layer is put over others.
+fn seal_after(step: Step, path: Str) -> Text? {
+  match step {
+    :remove(gone) | :revert(gone) if path.starts_with(gone) => none
+    :rename(source, target) if path.starts_with(source) => target + path[source.size..]
+    :freeze => none
+    else => path
+  }
+}
+
 test "a stack agrees with the model" (seed: u64) {
   var rng = random.new(seed)
   var stack = any_stack(edit rng)
@@ -185,6 +200,12 @@ test "a stack agrees with the model" (seed: u64) {
     expect idle_branches(below, new_marks) <= idle_branches(below, marks)
     expect stack.lower_layers().map(layer => layer.marks())
       == if step is :freeze { lower + [marks] } else { lower }
+
+    if refusal is none {
+      seals = sealed_paths(new_marks)
+      expect sealed_paths(marks).filter_map(path => seal_after(step, path)).all(at => seals.has(at))
+      if step is :seal(path) { expect seals.has(path) }
+    }
   }
 }
 
