@@ -2,7 +2,7 @@
 
 import random
 import strata { Layer, Mark, Refused, Stack }
-import ./model { Model, key, origin_of, parent }
+import ./model { Model, key, origin_of, parent, plain }
 
 type Step =
   | put(Text, Int)
@@ -39,20 +39,25 @@ fn any_step(edit rng: random.Rng, view: Model) -> Step {
   }
 }
 
+fn any_mark(edit rng: random.Rng) -> (Text, Mark<Int>) {
+  path = if rng.below(40) == 0 { "" } else { any_path(edit rng) }
+  mark: Mark<Int> = match rng.below(10) {
+    0..=3 => :value(rng.below(1000))
+    4..=5 => :whiteout
+    6 => :branch
+    7 => :sealed
+    else => :moved_from(if rng.below(10) == 0 { "" } else { any_path(edit rng) })
+  }
+
+  (path, mark)
+}
+
 // Returns a layer that was made for no stack in particular, so its markers may hide or point to
 // nothing.
 fn any_layer(edit rng: random.Rng) -> Layer<Int> {
   var marks = List<(Text, Mark<Int>)>()
   for _ in 0..rng.below(16) {
-    path = if rng.below(40) == 0 { "" } else { any_path(edit rng) }
-    mark: Mark<Int> = match rng.below(10) {
-      0..=3 => :value(rng.below(1000))
-      4..=5 => :whiteout
-      6 => :branch
-      7 => :sealed
-      else => :moved_from(if rng.below(10) == 0 { "" } else { any_path(edit rng) })
-    }
-
+    (path, mark) = any_mark(edit rng)
     _ = Layer.of(marks + [(path, mark)]) catch _ { continue }
     marks.push((path, mark))
   }
@@ -234,4 +239,44 @@ test "squashing any layers changes no lookup or listing" (seed: u64) {
   stack.flatten()
   expect_shows(stack, view)
   expect stack.top_layer().marks().all(((_, mark)) => mark is :value(_) | :branch)
+}
+
+// Whether one of the marks would be lost if a layer were built from them.
+fn is_contradictory(marks: [(Text, Mark<Int>)]) -> Bool {
+  marks.any(((path, mark)) => {
+    if mark is :value(_) | :whiteout {
+      path == "" or marks.count(((other, _)) => other.starts_with(path)) > 1
+    } else {
+      marks.count(((other, _)) => other == path) > 1
+    }
+  })
+}
+
+// The tests above read layers by `marks`, so they wouldn't notice if `Layer.of` lost one.
+test "a layer has just the marks that it was given, and the branches above them" (seed: u64) {
+  var rng = random.new(seed)
+  given = List.filled_by(rng.below(6), _ => any_mark(edit rng))
+  layer = Layer.of(given.map(((path, mark)) => (respell(path), mark))) catch _ {
+    expect is_contradictory(given)
+    return
+  }
+
+  expect not is_contradictory(given)
+  var expected = Map<Text, Mark<Int>>()
+  for (path, mark) in given {
+    expected[plain(path)] = if mark is :moved_from(source) {
+      :moved_from(plain(source))
+    } else {
+      mark
+    }
+
+    var above: Str = parent(path)
+    while above != "" {
+      _ = expected.get_or_insert(plain(above), :branch)
+      above = parent(above)
+    }
+  }
+
+  expected.retain((path, mark) => not (path == "" and mark is :branch))
+  expect layer.marks() == expected.into_list().sorted_by(((path, _)) => path.split('/').list())
 }
