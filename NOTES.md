@@ -6,8 +6,11 @@
 - **What does reverting a path bring back, if a branch above it was changed too?** Only the path's own
   changes are forgotten. So in a renamed branch it gets what it had under the old name, in a sealed
   branch it gets nothing, and in a removed branch the revert is refused.
-- **Does reverting one end of a rename undo the other?** No. Reverting the old path shows the entry
-  in both places, and reverting the new one leaves it removed. Reverting both undoes the rename.
+- **Does reverting one end of a rename undo the other?** No. Reverting the old path shows a lower
+  entry in both places, and reverting the new one leaves it removed. Reverting both isn't an undo
+  either. Each path shows what the lower layers give it, so all that the writable layer had put in
+  the entry is lost, and any branches that the rename made above the new path stay. To undo a rename
+  and keep those edits, rename it back.
 
 ## Rules that must always hold
 1. My edits never alter a lower layer.

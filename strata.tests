@@ -302,6 +302,40 @@ test "renaming a branch back leaves no trace" {
   expect stack.top_layer().marks().is_empty()
 }
 
+test "reverting one end of a rename leaves the other" {
+  var renamed = Stack.over([base()])
+  renamed.rename("fonts/mono", "code")
+
+  var without_old = copy renamed, without_new = copy renamed
+  without_old.revert("fonts/mono")
+  expect without_old.names("fonts/mono") == "bold light"
+    and without_old.names("code") == "bold light"
+  without_new.revert("code")
+  expect contents(without_new) == "fonts/body=1 title=4" and not without_new.has("code")
+}
+
+test "reverting both ends of a rename loses the branch's edits, and keeps the new parents" {
+  var stack = Stack.over([base()])
+  stack.put("fonts/body", 10)
+  stack.put("fonts/serif", 11)
+  stack.rename("fonts", "ui/theme/faces")
+  (first, second) = each(("fonts", "ui/theme/faces"), ("ui/theme/faces", "fonts"))
+  stack.revert(first)
+  stack.revert(second)
+  expect contents(stack) == contents(Stack.over([base()]))
+  expect stack.top_layer().marks() == [("ui", :branch), ("ui/theme", :branch)]
+}
+
+test "renaming a branch back keeps its edits" {
+  var stack = Stack.over([base()])
+  stack.put("fonts/serif", 10)
+  stack.remove("fonts/body")
+  marks = stack.top_layer().marks()
+  stack.rename("fonts", "faces")
+  stack.rename("faces", "fonts")
+  expect stack.top_layer().marks() == marks
+}
+
 test "a branch that takes a removed one's name gets none of its entries" {
   var stack = Stack.over([base()])
   stack.put("drafts/mono/wide", 10)
