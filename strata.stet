@@ -15,9 +15,12 @@ import ./core/view
 
 // A tree that can't change. Copies share their memory, so any number of stacks can use one layer.
 pub type Layer<V: Owned> { root: Frozen<Node<V>> }
+  claim @root.value is :branch(_)
 
 // Layers are numbered from 0 at the bottom, and the last is the writable one.
 pub type Stack<V: Owned> { lower: List<Frozen<Node<V>>>, top: Node<V> }
+  // The root is always a branch.
+  claim @top is :branch(_) and every root in @lower { root.value is :branch(_) }
   claim every pub method except [freeze, squash, flatten] { identical(@lower, old @lower) }
   claim every pub method except [walk] {
     if fails { identical(self, old self) }
@@ -155,6 +158,7 @@ pub fn Stack.top_layer<V: Owned + Copy>(self) -> Layer<V> { Layer { root: Frozen
 // Makes the writable layer read-only, returns it, and starts an empty one above it.
 pub fn Stack.freeze(edit self) -> ignorable Layer<V> {
   claim identical(@lower, old @lower + [result.root]) and identical(result.root.value, old @top)
+  claim @shows_same_as(old self)
 
   root = Frozen.of(replace(edit @top, tree.empty_branch(:merged)))
   @lower.push(root)

@@ -66,6 +66,7 @@ pub fn Spot.child(self, name: Str) -> read Node<V>? {
 // allow(may-not-terminate): each call takes one name off the path.
 pub fn Node.write(edit self, path: [Text], take node: Node<V>) {
   claim identical(node_at(some(self), path), some(old node))
+  claim path.size == 0 or self is :branch(_)
   claim identical(beneath_at(some(self), path), beneath_at(some(old self), path))
   claim every other: AnyPath {
     if apart(other.names, path) { says_same(self, old self, other.names) }
@@ -87,6 +88,7 @@ pub fn Node.write(edit self, path: [Text], take node: Node<V>) {
 // Takes out the node at a path below this one, so that the layer says nothing there.
 pub fn Node.erase(edit self, path: [Text]) -> Node<V>? {
   claim path.size == 0 or node_at(some(self), path) is none
+  claim (self is :branch(_)) == (old self is :branch(_))
   claim identical(beneath_at(some(self), path), beneath_at(some(old self), path))
   claim every other: AnyPath {
     if not path.is_prefix_of(other.names) { says_same(self, old self, other.names) }
@@ -108,6 +110,7 @@ pub fn Node.is_bare(self) -> Bool {
 
 // Erases the node at a path if it's bare, and then each branch above it that this leaves bare.
 pub fn Node.prune(edit self, path: [Text]) {
+  claim (self is :branch(_)) == (old self is :branch(_))
   claim every other: AnyPath {
     if not other.names.is_prefix_of(path) { says_same(self, old self, other.names) }
   } by {
