@@ -225,13 +225,12 @@ pub fn Stack.walk<V: Owned, E>(self, path: Str, visit: fn(Str, V) fails E) fails
 // Sets the value at a path, and makes any branches above it that are missing.
 pub fn Stack.put(edit self, path: Str, take value: V) fails Refused {
   spec target = paths.parse(path)
-  claim if fails {
-    (old self).sight(target) is :branch or (old self).has_value_above(target)
-  }
-
+  claim fails == ((old self).sight(target) is :branch or (old self).has_value_above(target))
   claim if succeeds {
     @sight(target) is :value(stored) and identical(stored, old value)
   }
+
+  claim if succeeds { @has_branches_above(target) and @has_nothing_under(target) }
 
   claim @only_differs_at(target, old self)
 
@@ -240,21 +239,22 @@ pub fn Stack.put(edit self, path: Str, take value: V) fails Refused {
   @check_ancestors(names)
   @top.write(names, :value(value))
   proof meaning.split_path(some(@top), names, [])
+  proof branches_lead_to(self, names)
+  proof leaves_hold_nothing(self, names)
 }
 
 // Makes a branch, and any above it that are missing. If it's already there, nothing changes.
 pub fn Stack.make_branch(edit self, path: Str) fails Refused {
   spec target = paths.parse(path)
-  claim if fails {
-    (old self).sight(target) is :value(_) or (old self).has_value_above(target)
-  }
-
-  claim if succeeds { @sight(target) is :branch }
+  claim fails == ((old self).sight(target) is :value(_) or (old self).has_value_above(target))
+  claim if succeeds { @sight(target) is :branch and @has_branches_above(target) }
+  claim if (old self).sight(target) is :branch { identical(self, old self) }
   claim if (old self).sight(target) is :absent { @has_nothing_under(target) }
   claim @only_differs_at(target, old self)
 
   names = paths.parse(path)
   proof leaves_hold_nothing(self, names)
+  proof branches_lead_to(self, names)
   match @kind_at(names) {
     some(:branch) => {}
     some(:value) => fail refused(names, :is_value)
@@ -264,6 +264,7 @@ pub fn Stack.make_branch(edit self, path: Str) fails Refused {
       @top.write(names, tree.empty_branch(if is_recreated { :sealed } else { :merged }))
       proof meaning.split_path(some(old @top), names, [])
       proof starts_empty(self, old self, names)
+      proof branches_lead_to(self, names)
     }
   }
 }
@@ -434,19 +435,28 @@ fn Stack.check_branch(self, path: [Text]) fails Refused {
 
 // Fails if there's a value above the path, which a branch would have to replace.
 fn Stack.check_ancestors(self, path: [Text]) fails Refused {
-  claim if fails { @has_value_above(path) }
+  claim fails == @has_value_above(path)
 
-  if path.is_empty() or @kind_at(paths.parent(path)) is some(:branch) { return }
+  if path.is_empty() { return }
+  proof branches_lead_to(self, paths.parent(path))
+  if @kind_at(paths.parent(path)) is some(:branch) { return }
 
   // Only the highest ancestor that isn't a branch can be a value. A binary search finds it, since
   // looking up each one in turn would be quadratic in the path's length.
   var low = 0, high = path.size - 1
   while high - low > 1 {
+    invariant 0 <= low < high < path.size
+    invariant @sight(path[..low]) is :branch and @sight(path[..high]) is not :branch
+
     middle = (low + high) / 2
     if @kind_at(path[..middle]) is some(:branch) { low = middle } else { high = middle }
   }
 
   if @kind_at(path[..high]) is some(:value) { fail refused(path[..high], :is_value) }
+  prove every depth in 0..path.size { @sight(path[..depth]) is not :value(_) } by {
+    branches_lead_to(self, path[..low])
+    branches_lead_to(self, path[..depth])
+  }
 }
 
 // The claims above are written in terms of these definitions, which are never compiled.
@@ -489,4 +499,8 @@ spec fn Stack.has_nothing_under(self, path: [Text]) -> Bool {
 
 spec fn Stack.has_value_above(self, path: [Text]) -> Bool {
   any depth in 0..path.size { @sight(path[..depth]) is :value(_) }
+}
+
+spec fn Stack.has_branches_above(self, path: [Text]) -> Bool {
+  every depth in 0..path.size { @sight(path[..depth]) is :branch }
 }

@@ -60,6 +60,16 @@ proof fn leaves_hold_nothing<V: Owned>(stack: Stack<V>, path: [Text]) {
   }
 }
 
+proof fn branches_lead_to<V: Owned>(stack: Stack<V>, path: [Text]) {
+  claim stack.sight(path) is :absent or stack.has_branches_above(path)
+
+  if stack.sight(path) is not :absent {
+    prove every depth in 0..path.size { stack.sight(path[..depth]) is :branch } by {
+      meaning.only_branches_hold_over(stack.top, stack.lower, path[..depth], path[depth..])
+    }
+  }
+}
+
 // A new branch shows nothing if it's sealed, or if nothing showed through where it was made.
 proof fn starts_empty<V: Owned>(after: Stack<V>, before: Stack<V>, path: [Text]) {
   require identical(after.lower, before.lower), before.has_nothing_under(path)
