@@ -274,7 +274,7 @@ pub fn Stack.remove(edit self, path: Str) fails Refused {
   spec target = paths.parse(path)
   claim succeeds == (target.size > 0 and (old self).sight(target) is not :absent)
   claim if succeeds { @sight(target) is :absent and @has_nothing_under(target) }
-  claim @only_differs_at(target, old self)
+  claim @only_differs_within(target, old self)
 
   names = paths.parse(path)
   if names.is_empty() { fail refused(names, :is_root) }
@@ -358,14 +358,16 @@ pub fn Stack.revert(edit self, path: Str) fails Refused {
 // Otherwise `origin` would go on naming that layer.
 fn Stack.tidy(edit self, path: [Text]) {
   claim identical(@lower, old @lower)
-  claim every other: AnyPath {
-    other.names.is_prefix_of(path) or identical(@sight(other.names), (old self).sight(other.names))
-  }
+  claim @shows_same_as(old self)
 
+  spec before = self
   spot = @top.locate(path)
   if not (spot.node is some(node) and node.is_bare()) { return }
   source = spot.beneath.source(path) else return
   if view.has_branch(@lower, source) { @top.prune(path) }
+  proof meaning.split_path(some(before.top), path, [])
+  proof meaning.split_path(some(@top), path, [])
+  proof same_above(self, before, path)
 }
 
 // Writes a whiteout at a path where the writable layer has nothing, if anything shows there.
@@ -373,11 +375,13 @@ fn Stack.hide(edit self, path: [Text]) {
   proved require meaning.node_at(some(@top), path) is none
   claim (meaning.node_at(some(@top), path) is some(:whiteout))
     == ((old self).sight(path) is not :absent)
-  claim @sight(path) is :absent and @only_differs_at(path, old self)
+  claim @sight(path) is :absent and @only_differs_within(path, old self)
   claim identical(@lower, old @lower)
 
+  proof branches_lead_to(self, path)
   if @kind_at(path) is not none { @top.write(path, :whiteout) }
   proof meaning.split_path(some(@top), path, [])
+  proof written_under_branches(self, path)
 }
 
 // Replaces the layers from `first` to `last`, inclusive, with one that shows the same. It keeps
@@ -490,6 +494,13 @@ pub spec fn Stack.shows_same_as(self, other: Stack<V>) -> Bool {
 spec fn Stack.only_differs_at(self, path: [Text], other: Stack<V>) -> Bool {
   every at: AnyPath {
     if meaning.apart(at.names, path) { identical(@sight(at.names), other.sight(at.names)) }
+  }
+}
+
+// The same, and the branches above the path are as they were too.
+spec fn Stack.only_differs_within(self, path: [Text], other: Stack<V>) -> Bool {
+  every at: AnyPath {
+    path.is_prefix_of(at.names) or identical(@sight(at.names), other.sight(at.names))
   }
 }
 

@@ -110,6 +110,9 @@ pub fn Node.is_bare(self) -> Bool {
 
 // Erases the node at a path if it's bare, and then each branch above it that this leaves bare.
 pub fn Node.prune(edit self, path: [Text]) {
+  claim node_at(some(self), path) is none
+    or identical(node_at(some(self), path), node_at(some(old self), path))
+  claim identical(beneath_at(some(self), path), beneath_at(some(old self), path))
   claim (self is :branch(_)) == (old self is :branch(_))
   claim every other: AnyPath {
     if not other.names.is_prefix_of(path) { says_same(self, old self, other.names) }

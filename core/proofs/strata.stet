@@ -70,6 +70,29 @@ proof fn branches_lead_to<V: Owned>(stack: Stack<V>, path: [Text]) {
   }
 }
 
+proof fn written_under_branches<V: Owned>(stack: Stack<V>, path: [Text]) {
+  claim meaning.node_at(some(stack.top), path) is none or stack.has_branches_above(path)
+
+  if meaning.node_at(some(stack.top), path) is not none {
+    prove every depth in 0..path.size { stack.sight(path[..depth]) is :branch } by {
+      meaning.split_node(some(stack.top), path[..depth], path[depth..])
+      meaning.split_path(some(stack.top), path[..depth], [])
+    }
+  }
+}
+
+// Two stacks that both have a branch at a path agree at and above it.
+proof fn same_above<V: Owned>(a: Stack<V>, b: Stack<V>, path: [Text]) {
+  claim if a.sight(path) is :branch and b.sight(path) is :branch {
+    every at: AnyPath {
+      if at.names.is_prefix_of(path) { identical(a.sight(at.names), b.sight(at.names)) }
+    }
+  }
+
+  branches_lead_to(a, path)
+  branches_lead_to(b, path)
+}
+
 // A new branch shows nothing if it's sealed, or if nothing showed through where it was made.
 proof fn starts_empty<V: Owned>(after: Stack<V>, before: Stack<V>, path: [Text]) {
   require identical(after.lower, before.lower), before.has_nothing_under(path)
