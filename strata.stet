@@ -340,17 +340,41 @@ pub fn Stack.seal(edit self, path: Str) fails Refused {
 // Forgets what the writable layer says at and under a path, so that it shows what its parent gets
 // from the layers below. The parent has to exist. Reverting the root forgets every edit.
 pub fn Stack.revert(edit self, path: Str) fails Refused {
-  claim @only_differs_at(paths.parse(path), old self)
+  spec target = paths.parse(path)
+  claim succeeds == (target.size == 0 or (old self).sight(target[..target.size - 1]) is :branch)
+  claim if succeeds {
+    every rest: AnyPath {
+      target.size + rest.names.size == 0
+        or identical(@sight(target + rest.names), (old self).inherited(target, rest.names))
+    }
+  }
+
+  claim if succeeds {
+    if target.size == 0 { @top.is_bare() } else { @stored(target) is none }
+  }
+
+  claim @only_differs_within(target, old self)
 
   names = paths.parse(path)
   if names.is_empty() {
     @top = tree.empty_branch(:merged)
+    prove every rest: AnyPath {
+      rest.names.size == 0
+        or identical(@sight(names + rest.names), (old self).inherited(names, rest.names))
+    }
+
     return
   }
 
   parent = paths.parent(names)
   @check_branch(parent)
   _ = @top.erase(names)
+  prove every rest: AnyPath {
+    identical(@sight(names + rest.names), (old self).inherited(names, rest.names))
+  } by {
+    meaning.split_path(some(@top), names, rest.names)
+  }
+
   @tidy(parent)
 }
 
@@ -359,6 +383,9 @@ pub fn Stack.revert(edit self, path: Str) fails Refused {
 fn Stack.tidy(edit self, path: [Text]) {
   claim identical(@lower, old @lower)
   claim @shows_same_as(old self)
+  claim every at: AnyPath {
+    at.names.is_prefix_of(path) or tree.same_spot(@top, old @top, at.names)
+  }
 
   spec before = self
   spot = @top.locate(path)
@@ -372,9 +399,8 @@ fn Stack.tidy(edit self, path: [Text]) {
 
 // Writes a whiteout at a path where the writable layer has nothing, if anything shows there.
 fn Stack.hide(edit self, path: [Text]) {
-  proved require meaning.node_at(some(@top), path) is none
-  claim (meaning.node_at(some(@top), path) is some(:whiteout))
-    == ((old self).sight(path) is not :absent)
+  proved require @stored(path) is none
+  claim (@stored(path) is some(:whiteout)) == ((old self).sight(path) is not :absent)
   claim @sight(path) is :absent and @only_differs_within(path, old self)
   claim identical(@lower, old @lower)
 
@@ -466,6 +492,14 @@ fn Stack.check_ancestors(self, path: [Text]) fails Refused {
 // The claims above are written in terms of these definitions, which are never compiled.
 
 spec fn Stack.sight(self, path: [Text]) -> Sight<V> { meaning.seen_over(@top, @lower, path) }
+
+// The node that the writable layer has at a path.
+spec fn Stack.stored(self, path: [Text]) -> Node<V>? { meaning.node_at(some(@top), path) }
+
+// What would show at `rest` under a path, if the writable layer had no node at that path.
+spec fn Stack.inherited(self, path: [Text], rest: [Text]) -> Sight<V> {
+  meaning.seen_at(@lower, meaning.covered(@top, path), rest)
+}
 
 spec fn Stack.kind_seen(self, path: [Text]) -> Kind? {
   match @sight(path) {

@@ -100,6 +100,15 @@ pub spec fn beneath_at<V: Owned>(node: Node<V>?, path: [Text]) -> Answer<V> {
   or_from(beneath_at(branch.children.get(path[0]), path[1..]), branch.base, path)
 }
 
+// The path in the layers below that a layer lets through to a path, if it lets any through.
+pub spec fn covered<V: Owned>(root: Node<V>, path: [Text]) -> [Text]? {
+  match beneath_at(some(root), path) {
+    :settled(_) => none
+    :unchanged => path
+    :elsewhere(source) => source
+  }
+}
+
 // Extends what's said about a branch's place to a path under it, if that's been left unchanged.
 pub spec fn or_under<V: Owned>(answer: Answer<V>, beneath: Answer<V>, rest: [Text]) -> Answer<V> {
   if answer is not :unchanged { return answer }

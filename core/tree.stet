@@ -115,6 +115,12 @@ pub fn Node.prune(edit self, path: [Text]) {
   claim identical(beneath_at(some(self), path), beneath_at(some(old self), path))
   claim (self is :branch(_)) == (old self is :branch(_))
   claim every other: AnyPath {
+    other.names.is_prefix_of(path) or same_spot(self, old self, other.names)
+  } by {
+    step_into(path, other.names)
+  }
+
+  claim every other: AnyPath {
     if not other.names.is_prefix_of(path) { says_same(self, old self, other.names) }
   } by {
     step_into(path, other.names)
@@ -145,6 +151,12 @@ fn Branch.drop_whiteouts(edit self) {
 
 pub spec fn says_same<V: Owned>(a: Node<V>, b: Node<V>, path: [Text]) -> Bool {
   identical(says(some(a), path), says(some(b), path))
+}
+
+// Whether two layers have the same node at a path, and let the same through to it.
+pub spec fn same_spot<V: Owned>(a: Node<V>, b: Node<V>, path: [Text]) -> Bool {
+  identical(node_at(some(a), path), node_at(some(b), path))
+    and identical(beneath_at(some(a), path), beneath_at(some(b), path))
 }
 
 // Names the rest of `other`, so that what's known of a child is applied to it.

@@ -71,9 +71,9 @@ proof fn branches_lead_to<V: Owned>(stack: Stack<V>, path: [Text]) {
 }
 
 proof fn written_under_branches<V: Owned>(stack: Stack<V>, path: [Text]) {
-  claim meaning.node_at(some(stack.top), path) is none or stack.has_branches_above(path)
+  claim stack.stored(path) is none or stack.has_branches_above(path)
 
-  if meaning.node_at(some(stack.top), path) is not none {
+  if stack.stored(path) is not none {
     prove every depth in 0..path.size { stack.sight(path[..depth]) is :branch } by {
       meaning.split_node(some(stack.top), path[..depth], path[depth..])
       meaning.split_path(some(stack.top), path[..depth], [])
