@@ -327,14 +327,34 @@ fn Stack.stand_in<V: Owned + Copy>(self, path: [Text]) -> Node<V> {
 
 // Hides what a branch gets from the lower layers, and keeps what the writable layer has in it.
 pub fn Stack.seal(edit self, path: Str) fails Refused {
-  claim @only_differs_at(paths.parse(path), old self)
+  spec target = paths.parse(path)
+  claim succeeds == ((old self).sight(target) is :branch)
+  claim if succeeds {
+    @stored(target) is some(:branch(branch)) and branch.base is :sealed
+  }
+
+  claim if succeeds { @shows_only_own(target, old self) }
+  claim @only_differs_within(target, old self)
+
+  // It never brings back what was removed, changes a value or loses one of the writable layer's.
+  claim every rest: AnyPath { @only_hides(target + rest.names, old self) } by {
+    if succeeds { sealing_only_hides(self, old self, target, rest.names) }
+  }
 
   names = paths.parse(path)
   @check_branch(names)
-  if names.is_empty() { return @top.seal() }
-  var node: Node<V> = @top.erase(names) else tree.empty_branch(:merged)
-  node.seal()
-  @top.write(names, node)
+  proof meaning.split_path(some(@top), names, [])
+  proof branches_lead_to(self, names)
+  if names.is_empty() {
+    @top.seal()
+  } else {
+    var node: Node<V> = @top.erase(names) else tree.empty_branch(:merged)
+    node.seal()
+    @top.write(names, node)
+  }
+
+  proof written_under_branches(self, names)
+  proof was_sealed(self, old self, names)
 }
 
 // Forgets what the writable layer says at and under a path, so that it shows what its parent gets
@@ -536,6 +556,23 @@ spec fn Stack.only_differs_within(self, path: [Text], other: Stack<V>) -> Bool {
   every at: AnyPath {
     path.is_prefix_of(at.names) or identical(@sight(at.names), other.sight(at.names))
   }
+}
+
+// Whether a branch shows just what the writable layer had in it before. That includes the entries
+// of branches that were moved into it.
+spec fn Stack.shows_only_own(self, path: [Text], before: Stack<V>) -> Bool {
+  every rest: AnyPath {
+    identical(
+      @sight(path + rest.names),
+      meaning.held(before.stored(path), before.lower, rest.names),
+    )
+  }
+}
+
+// Whether a path shows what it did, or else nothing in place of a lower layer's entry.
+spec fn Stack.only_hides(self, path: [Text], before: Stack<V>) -> Bool {
+  identical(@sight(path), before.sight(path))
+    or (@sight(path) is :absent and before.stored(path) is none)
 }
 
 spec fn Stack.has_nothing_under(self, path: [Text]) -> Bool {

@@ -64,6 +64,30 @@ pub spec fn seen_at<V: Owned>(layers: [Frozen<Node<V>>], start: [Text]?, rest: [
   if start is some(path) { seen(layers, path + rest) } else { :absent }
 }
 
+// What shows at a path under a node that covers `beneath` in the `lower` layers.
+pub spec fn shown<V: Owned>(
+  node: Node<V>?,
+  beneath: [Text]?,
+  lower: [Frozen<Node<V>>],
+  path: [Text],
+) -> Sight<V> {
+  match says(node, path) {
+    :settled(sight) => sight
+    :unchanged => seen_at(lower, beneath, path)
+    :elsewhere(other) => seen(lower, other)
+  }
+}
+
+// What shows at a path in a branch, if it gets nothing from its base. Its node may be none.
+pub spec fn held<V: Owned>(node: Node<V>?, lower: [Frozen<Node<V>>], path: [Text]) -> Sight<V> {
+  if path.size == 0 { return :branch }
+  shown(child_of(node, path[0]), none, lower, path[1..])
+}
+
+pub spec fn child_of<V: Owned>(node: Node<V>?, name: Text) -> Node<V>? {
+  if node is some(:branch(branch)) { branch.children.get(name) } else { none }
+}
+
 // The path in the layers below that a branch inherits from, if it covers `beneath`.
 pub spec fn source_of(base: Base, beneath: [Text]?) -> [Text]? {
   match base {

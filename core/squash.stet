@@ -3,7 +3,8 @@
 part proofs/squash
 
 import ./meaning {
-  AnyPath, Answer, Sight, says, seen, seen_at, seen_over, source_of, split_path, only_branches_hold,
+  AnyPath, Answer, Sight, says, seen, seen_at, seen_over, shown, source_of, split_path,
+  only_branches_hold,
 }
 import ./tree { Branch, Node, Spot }
 import ./view

@@ -1,6 +1,8 @@
 // The tree that one layer holds. Nothing here looks at any other layer.
 
-import ./meaning { AnyPath, apart, beneath_at, node_at, or_from, says }
+part proofs/tree
+
+import ./meaning { AnyPath, apart, beneath_at, child_of, node_at, or_from, says }
 
 pub type Node<V: Owned> = value(V) | whiteout | branch(Branch<V>)
 
@@ -88,6 +90,7 @@ pub fn Node.write(edit self, path: [Text], take node: Node<V>) {
 // Takes out the node at a path below this one, so that the layer says nothing there.
 pub fn Node.erase(edit self, path: [Text]) -> Node<V>? {
   claim path.size == 0 or node_at(some(self), path) is none
+  claim path.size == 0 or identical(result, node_at(some(old self), path))
   claim (self is :branch(_)) == (old self is :branch(_))
   claim identical(beneath_at(some(self), path), beneath_at(some(old self), path))
   claim every other: AnyPath {
@@ -135,6 +138,11 @@ pub fn Node.prune(edit self, path: [Text]) {
 
 // Cuts a branch off from the layers below. Branches that were moved into it keep their pointers.
 pub fn Node.seal(edit self) {
+  claim if old self is :branch(_) { self is :branch(sealed) and sealed.base is :sealed }
+  claim every name: Text {
+    is_cleared(child_of(some(self), name), child_of(some(old self), name))
+  }
+
   :branch(branch) = edit self else return
   branch.base = :sealed
   branch.drop_whiteouts()
@@ -143,10 +151,18 @@ pub fn Node.seal(edit self) {
 // Drops the whiteouts that hide something in this branch's base.
 // allow(may-not-terminate): each call goes one level down the tree.
 fn Branch.drop_whiteouts(edit self) {
+  claim @base == old @base
+  claim every name: Text { is_cleared(@children.get(name), (old @children).get(name)) }
+
   @children.retain((_, child) => child is not :whiteout)
+  spec kept = @children
   for _, edit child in @children {
+    spec before = child
     if edit child is :branch(inner) and inner.base is :merged { inner.drop_whiteouts() }
+    proof cleared_branch(child, before)
   }
+
+  prove every name: Text { is_cleared(@children.get(name), kept.get(name)) }
 }
 
 pub spec fn says_same<V: Owned>(a: Node<V>, b: Node<V>, path: [Text]) -> Bool {
@@ -159,16 +175,11 @@ pub spec fn same_spot<V: Owned>(a: Node<V>, b: Node<V>, path: [Text]) -> Bool {
     and identical(beneath_at(some(a), path), beneath_at(some(b), path))
 }
 
-// Names the rest of `other`, so that what's known of a child is applied to it.
-proof fn step_into(path: [Text], other: [Text]) {
-  claim path.is_prefix_of(other)
-    == (path.size == 0
-      or (other.size > 0
-        and path[0] == other[0]
-        and path[1..].is_prefix_of(AnyPath { names: other[1..] }.names)))
-  claim other.is_prefix_of(path)
-    == (other.size == 0
-      or (path.size > 0
-        and path[0] == other[0]
-        and AnyPath { names: other[1..] }.names.is_prefix_of(path[1..])))
+// Whether a node says what another did, as long as nothing shows through to it.
+pub spec fn is_cleared<V: Owned>(after: Node<V>?, before: Node<V>?) -> Bool {
+  every path: AnyPath { is_cleared_at(after, before, path.names) }
+}
+
+pub spec fn is_cleared_at<V: Owned>(after: Node<V>?, before: Node<V>?, path: [Text]) -> Bool {
+  identical(or_from(says(after, path), :sealed, path), or_from(says(before, path), :sealed, path))
 }

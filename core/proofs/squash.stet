@@ -78,20 +78,6 @@ spec fn extended(start: [Text]?, name: Text) -> [Text]? {
   if start is some(path) { path + [name] } else { none }
 }
 
-// What shows at a path under a node that covers `beneath` in the `lower` layers.
-spec fn shown<V: Owned>(
-  node: Node<V>?,
-  beneath: [Text]?,
-  lower: [Frozen<Node<V>>],
-  path: [Text],
-) -> Sight<V> {
-  match says(node, path) {
-    :settled(sight) => sight
-    :unchanged => seen_at(lower, beneath, path)
-    :elsewhere(other) => seen(lower, other)
-  }
-}
-
 spec fn shows_same<V: Owned>(
   a: Node<V>?,
   b: Node<V>?,

@@ -114,3 +114,52 @@ proof fn starts_empty<V: Owned>(after: Stack<V>, before: Stack<V>, path: [Text])
     meaning.split_path(some(before.top), path, rest.names)
   }
 }
+
+proof fn was_sealed<V: Owned>(after: Stack<V>, before: Stack<V>, path: [Text]) {
+  require identical(after.lower, before.lower)
+  require after.stored(path) is some(:branch(branch)) and branch.base is :sealed
+  require every name: Text {
+    tree.is_cleared(
+      meaning.child_of(after.stored(path), name),
+      meaning.child_of(before.stored(path), name),
+    )
+  }
+
+  claim after.shows_only_own(path, before)
+
+  prove every rest: AnyPath {
+    identical(
+      after.sight(path + rest.names),
+      meaning.held(before.stored(path), before.lower, rest.names),
+    )
+  } by {
+    meaning.split_path(some(after.top), path, rest.names)
+    if rest.names.size > 0 {
+      spec inner = AnyPath { names: rest.names[1..] }
+      prove tree.is_cleared_at(
+        meaning.child_of(after.stored(path), rest.names[0]),
+        meaning.child_of(before.stored(path), rest.names[0]),
+        inner.names,
+      )
+    }
+  }
+}
+
+proof fn sealing_only_hides<V: Owned>(
+  after: Stack<V>,
+  before: Stack<V>,
+  path: [Text],
+  rest: [Text],
+) {
+  require before.sight(path) is :branch
+  require identical(after.sight(path + rest), meaning.held(before.stored(path), before.lower, rest))
+
+  claim after.only_hides(path + rest, before)
+
+  meaning.split_path(some(before.top), path, rest)
+  meaning.split_path(some(before.top), path, [])
+  meaning.split_node(some(before.top), path, rest)
+  if rest.size > 0 {
+    meaning.split_path(meaning.child_of(before.stored(path), rest[0]), rest[1..], [])
+  }
+}
