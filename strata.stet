@@ -289,9 +289,19 @@ pub fn Stack.remove(edit self, path: Str) fails Refused {
 // missing. A lower value is copied up, but a lower branch only gets a pointer to its old place, so
 // the cost doesn't depend on what it holds.
 pub fn Stack.rename<V: Owned + Copy>(edit self, old_path: Str, new_path: Str) fails Refused {
+  spec start = paths.parse(old_path)
+  spec target = paths.parse(new_path)
+  claim succeeds == (old self).can_rename(start, target)
+  claim if start == target { identical(self, old self) }
+
+  // The new path shows all that the old one did, and nothing else. The old one is then gone.
+  claim if succeeds {
+    @shows_at(target, old self, start) and @has_branches_above(target)
+  }
+
+  claim if succeeds and start != target { @sight(start) is :absent and @has_nothing_under(start) }
   claim every at: AnyPath {
-    if meaning.apart(at.names, paths.parse(old_path))
-        and meaning.apart(at.names, paths.parse(new_path)) {
+    if meaning.apart(at.names, target) and not start.is_prefix_of(at.names) {
       identical(@sight(at.names), (old self).sight(at.names))
     }
   }
@@ -300,13 +310,20 @@ pub fn Stack.rename<V: Owned + Copy>(edit self, old_path: Str, new_path: Str) fa
   to_names = paths.parse(new_path)
   if from_names.is_empty() { fail refused(from_names, :is_root) }
   if @kind_at(from_names) is none { fail refused(from_names, :missing) }
+  proof branches_lead_to(self, from_names)
   if to_names == from_names { return }
   if @kind_at(to_names) is not none { fail refused(to_names, :exists) }
   @check_ancestors(to_names)
   if paths.is_within(to_names, from_names) { fail refused(to_names, :inside_itself) }
 
+  spec before = self
+  prove meaning.apart(from_names, to_names)
+  proof meaning.split_path(some(@top), from_names, [])
   source = @top.locate(from_names).base().source(from_names)
+  prove source == before.inherits_from(from_names)
   var node = @top.erase(from_names) else @stand_in(from_names)
+  proof meaning.split_path(some(@top), from_names, [])
+  prove before.is_shown_by(from_names, node)
   @hide(from_names)
 
   // A seal is kept even where it has nothing to hide, since the caller may have asked for it.
@@ -314,9 +331,16 @@ pub fn Stack.rename<V: Owned + Copy>(edit self, old_path: Str, new_path: Str) fa
     branch.base = view.base_for(@lower, source, @top.locate(to_names).beneath.source(to_names))
   }
 
+  prove before.is_carried_by(from_names, node, meaning.covered(@top, to_names))
   @top.write(to_names, node)
+  proof was_moved(self, before, from_names, to_names)
+  prove @sight(from_names) is :absent
   @tidy(to_names)
   @tidy(paths.parent(from_names))
+  prove @shows_at(to_names, before, from_names)
+  prove identical(@sight(to_names + AnyPath { names: [] }.names), before.sight(from_names))
+  proof branches_lead_to(self, to_names)
+  proof leaves_hold_nothing(self, from_names)
 }
 
 // Returns a node for the writable layer that shows the same as a lower layer's entry.
@@ -556,6 +580,21 @@ spec fn Stack.only_differs_within(self, path: [Text], other: Stack<V>) -> Bool {
   every at: AnyPath {
     path.is_prefix_of(at.names) or identical(@sight(at.names), other.sight(at.names))
   }
+}
+
+// Whether a path shows, at and under it, just what another path did before.
+spec fn Stack.shows_at(self, path: [Text], before: Stack<V>, old_path: [Text]) -> Bool {
+  every rest: AnyPath {
+    identical(@sight(path + rest.names), before.sight(old_path + rest.names))
+  }
+}
+
+spec fn Stack.can_rename(self, start: [Text], target: [Text]) -> Bool {
+  if start.size == 0 or @sight(start) is :absent { return false }
+  target == start
+    or (@sight(target) is :absent
+      and not @has_value_above(target)
+      and not start.is_prefix_of(target))
 }
 
 // Whether a branch shows just what the writable layer had in it before. That includes the entries

@@ -163,3 +163,58 @@ proof fn sealing_only_hides<V: Owned>(
     meaning.split_path(meaning.child_of(before.stored(path), rest[0]), rest[1..], [])
   }
 }
+
+// The path in the lower layers that the branch at a path gets its other entries from.
+spec fn Stack.inherits_from(self, path: [Text]) -> [Text]? {
+  match @stored(path) {
+    none => meaning.covered(@top, path)
+    some(:branch(branch)) => meaning.source_of(branch.base, meaning.covered(@top, path))
+    some(:value(_) | :whiteout) => none
+  }
+}
+
+// Whether a node shows what a path does, and has the same children as the writable layer has there.
+spec fn Stack.is_shown_by(self, path: [Text], node: Node<V>) -> Bool {
+  node is not :whiteout
+    and identical(meaning.sight_of(some(node)), @sight(path))
+    and every name: Text {
+      identical(meaning.child_of(some(node), name), meaning.child_of(@stored(path), name))
+    }
+}
+
+// The same, and it would inherit the same entries if it were put where it covers `beneath`.
+spec fn Stack.is_carried_by(self, path: [Text], node: Node<V>, beneath: [Text]?) -> Bool {
+  @is_shown_by(path, node)
+    and if node is :branch(branch) {
+      every rest: AnyPath {
+        rest.names.size == 0
+          or identical(
+            meaning.seen_at(@lower, meaning.source_of(branch.base, beneath), rest.names),
+            meaning.seen_at(@lower, @inherits_from(path), rest.names),
+          )
+      }
+    }
+}
+
+proof fn was_moved<V: Owned>(after: Stack<V>, before: Stack<V>, start: [Text], target: [Text]) {
+  require identical(after.lower, before.lower)
+  require after.stored(target) is some(node)
+    and before.is_carried_by(start, node, meaning.covered(after.top, target))
+
+  claim after.shows_at(target, before, start)
+
+  prove every rest: AnyPath {
+    identical(after.sight(target + rest.names), before.sight(start + rest.names))
+  } by {
+    meaning.split_path(some(after.top), target, rest.names)
+    meaning.split_path(some(before.top), start, rest.names)
+    meaning.split_path(some(before.top), start, [])
+    meaning.only_branches_hold_over(before.top, before.lower, start, rest.names)
+    if rest.names.size > 0 {
+      prove identical(
+        meaning.child_of(after.stored(target), rest.names[0]),
+        meaning.child_of(before.stored(start), rest.names[0]),
+      )
+    }
+  }
+}
