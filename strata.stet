@@ -306,6 +306,10 @@ pub fn Stack.rename<V: Owned + Copy>(edit self, old_path: Str, new_path: Str) fa
     }
   }
 
+  // Nothing in a branch is copied up from a lower layer, and a seal stays on it.
+  claim if succeeds { @stores_under(target, old self, start) }
+  claim if succeeds and (old self).is_sealed(start) { @is_sealed(target) }
+
   from_names = paths.parse(old_path)
   to_names = paths.parse(new_path)
   if from_names.is_empty() { fail refused(from_names, :is_root) }
@@ -338,6 +342,11 @@ pub fn Stack.rename<V: Owned + Copy>(edit self, old_path: Str, new_path: Str) fa
   @tidy(to_names)
   @tidy(paths.parent(from_names))
   prove @shows_at(to_names, before, from_names)
+  prove every rest: AnyPath {
+    not (to_names + rest.names).is_prefix_of(paths.parent(from_names))
+  }
+
+  prove @stores_under(to_names, before, from_names)
   prove identical(@sight(to_names + AnyPath { names: [] }.names), before.sight(from_names))
   proof branches_lead_to(self, to_names)
   proof leaves_hold_nothing(self, from_names)
@@ -353,11 +362,7 @@ fn Stack.stand_in<V: Owned + Copy>(self, path: [Text]) -> Node<V> {
 pub fn Stack.seal(edit self, path: Str) fails Refused {
   spec target = paths.parse(path)
   claim succeeds == ((old self).sight(target) is :branch)
-  claim if succeeds {
-    @stored(target) is some(:branch(branch)) and branch.base is :sealed
-  }
-
-  claim if succeeds { @shows_only_own(target, old self) }
+  claim if succeeds { @is_sealed(target) and @shows_only_own(target, old self) }
   claim @only_differs_within(target, old self)
 
   // It never brings back what was removed, changes a value or loses one of the writable layer's.
@@ -587,6 +592,18 @@ spec fn Stack.shows_at(self, path: [Text], before: Stack<V>, old_path: [Text]) -
   every rest: AnyPath {
     identical(@sight(path + rest.names), before.sight(old_path + rest.names))
   }
+}
+
+// Whether the writable layer has just the nodes under a path that it had under another before.
+spec fn Stack.stores_under(self, path: [Text], before: Stack<V>, old_path: [Text]) -> Bool {
+  every rest: AnyPath {
+    rest.names.size == 0
+      or identical(@stored(path + rest.names), before.stored(old_path + rest.names))
+  }
+}
+
+spec fn Stack.is_sealed(self, path: [Text]) -> Bool {
+  @stored(path) is some(:branch(branch)) and branch.base is :sealed
 }
 
 spec fn Stack.can_rename(self, start: [Text], target: [Text]) -> Bool {

@@ -117,7 +117,7 @@ proof fn starts_empty<V: Owned>(after: Stack<V>, before: Stack<V>, path: [Text])
 
 proof fn was_sealed<V: Owned>(after: Stack<V>, before: Stack<V>, path: [Text]) {
   require identical(after.lower, before.lower)
-  require after.stored(path) is some(:branch(branch)) and branch.base is :sealed
+  require after.is_sealed(path)
   require every name: Text {
     tree.is_cleared(
       meaning.child_of(after.stored(path), name),
@@ -201,7 +201,15 @@ proof fn was_moved<V: Owned>(after: Stack<V>, before: Stack<V>, start: [Text], t
   require after.stored(target) is some(node)
     and before.is_carried_by(start, node, meaning.covered(after.top, target))
 
-  claim after.shows_at(target, before, start)
+  claim after.shows_at(target, before, start) and after.stores_under(target, before, start)
+
+  prove every rest: AnyPath {
+    rest.names.size == 0
+      or identical(after.stored(target + rest.names), before.stored(start + rest.names))
+  } by {
+    meaning.split_node(some(after.top), target, rest.names)
+    meaning.split_node(some(before.top), start, rest.names)
+  }
 
   prove every rest: AnyPath {
     identical(after.sight(target + rest.names), before.sight(start + rest.names))
