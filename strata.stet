@@ -5,7 +5,7 @@
 
 pub module
 
-part core/proofs/strata
+part core/proofs/strata, core/proofs/whiteouts
 
 import ./core/meaning { AnyPath, Sight }
 import ./core/paths
@@ -25,6 +25,10 @@ pub type Stack<V: Owned> { lower: List<Frozen<Node<V>>>, top: Node<V> }
   claim every pub method except [walk] {
     if fails { identical(self, old self) }
   }
+
+  // A whiteout is written only where it has something to hide. `rename` says so for itself, since
+  // it moves whiteouts.
+  claim every pub method except [rename, squash, flatten] { @adds_no_idle_whiteout(old self) }
 
 pub type Kind = value | branch
 
@@ -238,6 +242,7 @@ pub fn Stack.put(edit self, path: Str, take value: V) fails Refused {
   if @kind_at(names) is some(:branch) { fail refused(names, :is_branch) }
   @check_ancestors(names)
   @top.write(names, :value(value))
+  proof wrote_leaf(self, old self, names)
   proof meaning.split_path(some(@top), names, [])
   proof branches_lead_to(self, names)
   proof leaves_hold_nothing(self, names)
@@ -264,6 +269,7 @@ pub fn Stack.make_branch(edit self, path: Str) fails Refused {
       @top.write(names, tree.empty_branch(if is_recreated { :sealed } else { :merged }))
       proof meaning.split_path(some(old @top), names, [])
       proof starts_empty(self, old self, names)
+      proof wrote_leaf(self, old self, names)
       proof branches_lead_to(self, names)
     }
   }
@@ -309,6 +315,7 @@ pub fn Stack.rename<V: Owned + Copy>(edit self, old_path: Str, new_path: Str) fa
   // Nothing in a branch is copied up from a lower layer, and a seal stays on it.
   claim if succeeds { @stores_under(target, old self, start) }
   claim if succeeds and (old self).is_sealed(start) { @is_sealed(target) }
+  claim if succeeds { @only_moves_idle_whiteouts(target, old self, start) }
 
   from_names = paths.parse(old_path)
   to_names = paths.parse(new_path)
@@ -329,6 +336,8 @@ pub fn Stack.rename<V: Owned + Copy>(edit self, old_path: Str, new_path: Str) fa
   proof meaning.split_path(some(@top), from_names, [])
   prove before.is_shown_by(from_names, node)
   @hide(from_names)
+  spec emptied = self
+  prove @adds_no_idle_whiteout(before)
 
   // A seal is kept even where it has nothing to hide, since the caller may have asked for it.
   if edit node is :branch(branch) and branch.base is not :sealed {
@@ -338,6 +347,7 @@ pub fn Stack.rename<V: Owned + Copy>(edit self, old_path: Str, new_path: Str) fa
   prove before.is_carried_by(from_names, node, meaning.covered(@top, to_names))
   @top.write(to_names, node)
   proof was_moved(self, before, from_names, to_names)
+  proof moved_whiteouts(self, emptied, before, from_names, to_names)
   prove @sight(from_names) is :absent
   @tidy(to_names)
   @tidy(paths.parent(from_names))
@@ -384,6 +394,7 @@ pub fn Stack.seal(edit self, path: Str) fails Refused {
 
   proof written_under_branches(self, names)
   proof was_sealed(self, old self, names)
+  proof sealed_whiteouts(self, old self, names)
 }
 
 // Forgets what the writable layer says at and under a path, so that it shows what its parent gets
@@ -431,7 +442,7 @@ pub fn Stack.revert(edit self, path: Str) fails Refused {
 // Otherwise `origin` would go on naming that layer.
 fn Stack.tidy(edit self, path: [Text]) {
   claim identical(@lower, old @lower)
-  claim @shows_same_as(old self)
+  claim @shows_same_as(old self) and @adds_no_idle_whiteout(old self)
   claim every at: AnyPath {
     at.names.is_prefix_of(path) or tree.same_spot(@top, old @top, at.names)
   }
@@ -444,6 +455,14 @@ fn Stack.tidy(edit self, path: [Text]) {
   proof meaning.split_path(some(before.top), path, [])
   proof meaning.split_path(some(@top), path, [])
   proof same_above(self, before, path)
+  prove @adds_no_idle_whiteout(before) by {
+    prove every at: AnyPath {
+      if @is_idle_whiteout(at.names) { before.is_idle_whiteout(at.names) }
+    } by {
+      meaning.split_path(some(@top), at.names, [])
+      branches_lead_to(self, path)
+    }
+  }
 }
 
 // Writes a whiteout at a path where the writable layer has nothing, if anything shows there.
@@ -451,10 +470,15 @@ fn Stack.hide(edit self, path: [Text]) {
   proved require @stored(path) is none
   claim (@stored(path) is some(:whiteout)) == ((old self).sight(path) is not :absent)
   claim @sight(path) is :absent and @only_differs_within(path, old self)
-  claim identical(@lower, old @lower)
+  claim identical(@lower, old @lower) and @adds_no_idle_whiteout(old self)
 
   proof branches_lead_to(self, path)
-  if @kind_at(path) is not none { @top.write(path, :whiteout) }
+  proof meaning.split_path(some(@top), path, [])
+  if @kind_at(path) is not none {
+    @top.write(path, :whiteout)
+    proof wrote_leaf(self, old self, path)
+  }
+
   proof meaning.split_path(some(@top), path, [])
   proof written_under_branches(self, path)
 }
@@ -641,4 +665,34 @@ spec fn Stack.has_value_above(self, path: [Text]) -> Bool {
 
 spec fn Stack.has_branches_above(self, path: [Text]) -> Bool {
   every depth in 0..path.size { @sight(path[..depth]) is :branch }
+}
+
+// Whether the writable layer has a whiteout at a path, though nothing would show there without it.
+spec fn Stack.is_idle_whiteout(self, path: [Text]) -> Bool {
+  @stored(path) is some(:whiteout) and @inherited(path, []) is :absent
+}
+
+// A layer that was made over other layers may have such whiteouts from the start.
+spec fn Stack.adds_no_idle_whiteout(self, before: Stack<V>) -> Bool {
+  every at: AnyPath {
+    if @is_idle_whiteout(at.names) { before.is_idle_whiteout(at.names) }
+  }
+}
+
+// The same, where what's under `path` used to be under `old_path`.
+spec fn Stack.only_moves_idle_whiteouts(
+  self,
+  path: [Text],
+  before: Stack<V>,
+  old_path: [Text],
+) -> Bool {
+  every at: AnyPath {
+    if @is_idle_whiteout(at.names) {
+      before.is_idle_whiteout(moved_back(at.names, path, old_path))
+    }
+  }
+}
+
+spec fn moved_back(at: [Text], path: [Text], old_path: [Text]) -> [Text] {
+  if path.is_prefix_of(at) { old_path + at[path.size..] } else { at }
 }

@@ -163,6 +163,18 @@ pub proof fn split_node<V: Owned>(node: Node<V>?, path: [Text], rest: [Text]) {
   }
 }
 
+pub proof fn split_beneath<V: Owned>(node: Node<V>?, path: [Text], rest: [Text]) {
+  claim identical(
+    beneath_at(node, path + rest),
+    or_under(beneath_at(node_at(node, path), rest), beneath_at(node, path), rest),
+  )
+  decreases path.size
+
+  if path.size > 0 and node is some(:branch(branch)) {
+    split_beneath(branch.children.get(path[0]), path[1..], rest)
+  }
+}
+
 // Nothing shows under a path unless that's a branch.
 pub proof fn only_branches_hold<V: Owned>(layers: [Frozen<Node<V>>], path: [Text], rest: [Text]) {
   claim if rest.size > 0 and seen(layers, path) is not :branch {

@@ -74,6 +74,14 @@ pub fn Node.write(edit self, path: [Text], take node: Node<V>) {
     if apart(other.names, path) { says_same(self, old self, other.names) }
   } by {
     step_into(path, other.names)
+    step_up(self, old self, path, other.names)
+  }
+
+  claim every other: AnyPath {
+    path.is_prefix_of(other.names) or has_no_new_whiteout(self, old self, other.names)
+  } by {
+    step_into(path, other.names)
+    step_up(self, old self, path, other.names)
   }
 
   [name, ..] = path else {
@@ -97,6 +105,12 @@ pub fn Node.erase(edit self, path: [Text]) -> Node<V>? {
     if not path.is_prefix_of(other.names) { says_same(self, old self, other.names) }
   } by {
     step_into(path, other.names)
+    step_up(self, old self, path, other.names)
+  }
+
+  claim every other: AnyPath { has_no_new_whiteout(self, old self, other.names) } by {
+    step_into(path, other.names)
+    step_up(self, old self, path, other.names)
   }
 
   [name, ..] = path else return none
@@ -121,12 +135,14 @@ pub fn Node.prune(edit self, path: [Text]) {
     other.names.is_prefix_of(path) or same_spot(self, old self, other.names)
   } by {
     step_into(path, other.names)
+    step_up(self, old self, path, other.names)
   }
 
   claim every other: AnyPath {
     if not other.names.is_prefix_of(path) { says_same(self, old self, other.names) }
   } by {
     step_into(path, other.names)
+    step_up(self, old self, path, other.names)
   }
 
   [name, ..] = path else return
@@ -175,11 +191,22 @@ pub spec fn same_spot<V: Owned>(a: Node<V>, b: Node<V>, path: [Text]) -> Bool {
     and identical(beneath_at(some(a), path), beneath_at(some(b), path))
 }
 
-// Whether a node says what another did, as long as nothing shows through to it.
+// Whether any whiteout at a path was there before, and covered the same place.
+pub spec fn has_no_new_whiteout<V: Owned>(after: Node<V>, before: Node<V>, path: [Text]) -> Bool {
+  node_at(some(after), path) is not some(:whiteout) or same_spot(after, before, path)
+}
+
+// Whether a node says what another did, as long as nothing shows through to it. Each whiteout that
+// it still has is under a pointer or a seal of its own.
 pub spec fn is_cleared<V: Owned>(after: Node<V>?, before: Node<V>?) -> Bool {
   every path: AnyPath { is_cleared_at(after, before, path.names) }
 }
 
 pub spec fn is_cleared_at<V: Owned>(after: Node<V>?, before: Node<V>?, path: [Text]) -> Bool {
   identical(or_from(says(after, path), :sealed, path), or_from(says(before, path), :sealed, path))
+    and if node_at(after, path) is some(:whiteout) {
+      node_at(before, path) is some(:whiteout)
+        and identical(beneath_at(after, path), beneath_at(before, path))
+        and beneath_at(after, path) is not :unchanged
+    }
 }
