@@ -28,7 +28,7 @@ pub type Stack<V: Owned> { lower: List<Frozen<Node<V>>>, top: Node<V> }
 
   // A whiteout is written only where it has something to hide. `rename` says so for itself, since
   // it moves whiteouts.
-  claim every pub method except [rename, squash, flatten] { @adds_no_idle_whiteout(old self) }
+  claim every pub method except [rename] { @adds_no_idle_whiteout(old self) }
 
 pub type Kind = value | branch
 
@@ -496,6 +496,18 @@ pub fn Stack.squash<V: Owned + Copy>(edit self, first: Int, last: Int) fails NoS
 
   claim @shows_same_as(old self)
 
+  // The other layers stay as they are, and each whiteout in the new one hides something.
+  claim if succeeds {
+    identical(@lower[..first], (old @lower)[..first])
+      and if last == old @lower.size {
+        meaning.has_no_idle_whiteout(@top, @lower)
+      } else {
+        meaning.has_no_idle_whiteout(@lower[first].value, @lower[..first])
+          and identical(@lower[first + 1..], (old @lower)[last + 1..])
+          and identical(@top, old @top)
+      }
+  }
+
   if not 0 <= first <= last <= @lower.size {
     fail NoSuchLayers { first, last, layer_count: @layer_count() }
   }
@@ -509,13 +521,15 @@ pub fn Stack.squash<V: Owned + Copy>(edit self, first: Int, last: Int) fails NoS
 // Squashes all the layers into the writable one, which then has only values and ordinary branches.
 pub fn Stack.flatten<V: Owned + Copy>(edit self) {
   claim @layer_count() == 1 and @shows_same_as(old self)
+  claim every at: AnyPath { @stored(at.names) is not some(:whiteout) }
 
   @squash_into_top(0)
 }
 
 fn Stack.squash_into_top<V: Owned + Copy>(edit self, first: Size) {
   require first <= @lower.size
-  claim @lower.size == first and @shows_same_as(old self)
+  claim identical(@lower, (old @lower)[..first]) and @shows_same_as(old self)
+  claim meaning.has_no_idle_whiteout(@top, @lower)
 
   top = replace(edit @top, tree.empty_branch(:merged))
   @top = squash.squash(top, @lower[first..], @lower[..first])
@@ -667,9 +681,8 @@ spec fn Stack.has_branches_above(self, path: [Text]) -> Bool {
   every depth in 0..path.size { @sight(path[..depth]) is :branch }
 }
 
-// Whether the writable layer has a whiteout at a path, though nothing would show there without it.
 spec fn Stack.is_idle_whiteout(self, path: [Text]) -> Bool {
-  @stored(path) is some(:whiteout) and @inherited(path, []) is :absent
+  meaning.is_idle_whiteout(@top, @lower, path)
 }
 
 // A layer that was made over other layers may have such whiteouts from the start.

@@ -133,6 +133,20 @@ pub spec fn covered<V: Owned>(root: Node<V>, path: [Text]) -> [Text]? {
   }
 }
 
+// Whether a layer has a whiteout at a path, though nothing would show there without it.
+pub spec fn is_idle_whiteout<V: Owned>(
+  root: Node<V>,
+  lower: [Frozen<Node<V>>],
+  path: [Text],
+) -> Bool {
+  node_at(some(root), path) is some(:whiteout)
+    and seen_at(lower, covered(root, path), []) is :absent
+}
+
+pub spec fn has_no_idle_whiteout<V: Owned>(root: Node<V>, lower: [Frozen<Node<V>>]) -> Bool {
+  every path: AnyPath { not is_idle_whiteout(root, lower, path.names) }
+}
+
 // Extends what's said about a branch's place to a path under it, if that's been left unchanged.
 pub spec fn or_under<V: Owned>(answer: Answer<V>, beneath: Answer<V>, rest: [Text]) -> Answer<V> {
   if answer is not :unchanged { return answer }

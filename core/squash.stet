@@ -22,6 +22,8 @@ pub fn squash<V: Owned + Copy>(
     )
   }
 
+  claim result is :whiteout or meaning.has_no_idle_whiteout(result, lower)
+
   for at, layer in reverse middle {
     invariant every path: AnyPath {
       identical(
@@ -44,6 +46,11 @@ pub fn squash<V: Owned + Copy>(
 
   var root_path: List<Text>? = some([])
   trim(edit upper, edit root_path, lower)
+  prove every path: AnyPath {
+    if is_trimmed_at(some(upper), root_path, lower, path.names) {
+      not meaning.is_idle_whiteout(upper, lower, path.names)
+    }
+  }
 
   upper
 }
@@ -144,6 +151,7 @@ fn follow_pointer<V: Owned>(root: Node<V>, source: [Text]) -> Spot<V> {
 fn trim<V: Owned>(edit node: Node<V>, edit beneath: List<Text>?, lower: [Frozen<Node<V>>]) {
   claim beneath == old beneath
   claim shows_same(some(node), some(old node), beneath, lower)
+  claim old node is :whiteout or is_trimmed(some(node), beneath, lower)
 
   spec original = node
   :branch(branch) = edit node else return
@@ -164,6 +172,10 @@ fn trim<V: Owned>(edit node: Node<V>, edit beneath: List<Text>?, lower: [Frozen<
   } by {
     trimmed_branch(branch, before, beneath, lower, path.names)
   }
+
+  prove every path: AnyPath { is_trimmed_at(some(node), beneath, lower, path.names) } by {
+    trimmed_children(branch, source_of(before.base, beneath), beneath, lower, path.names)
+  }
 }
 
 fn trim_children<V: Owned>(
@@ -174,6 +186,10 @@ fn trim_children<V: Owned>(
   claim source == old source
   claim every name: Text {
     shows_same(children.get(name), (old children).get(name), extended(source, name), lower)
+  }
+
+  claim every name: Text {
+    is_trimmed(children.get(name), extended(source, name), lower)
   }
 
   drop_idle_whiteouts(edit children, source, lower)
@@ -191,6 +207,11 @@ fn trim_children<V: Owned>(
       )
     }
 
+    invariant every i in 0..at {
+      is_trimmed(some(children.value_at(i)), extended(source, kept.key_at(i)), lower)
+    }
+
+    prove identical(kept.get(kept.key_at(at)), some(children.value_at(at)))
     if children.value_at(at) is not :branch(_) { continue }
     if edit source is some(path) { path.push(children.key_at(at)) }
     prove source == extended(old source, kept.key_at(at))
@@ -208,6 +229,8 @@ fn trim_children<V: Owned>(
   } by {
     cases kept.has(name)
   }
+
+  prove every name, child in children { is_trimmed(some(child), extended(source, name), lower) }
 }
 
 fn drop_idle_whiteouts<V: Owned>(
@@ -217,6 +240,11 @@ fn drop_idle_whiteouts<V: Owned>(
 ) {
   claim every name: Text {
     shows_same(children.get(name), (old children).get(name), extended(source, name), lower)
+  }
+
+  claim every name: Text {
+    children.get(name) is some(:branch(_))
+      or is_trimmed(children.get(name), extended(source, name), lower)
   }
 
   children.retain((name, child) => child is not :whiteout or has_child(lower, source, name))

@@ -147,3 +147,53 @@ proof fn trimmed_branch<V: Owned>(
 
   if path.size > 0 { step_down(before, beneath, lower, path) }
 }
+
+// What would show at a path under a node that covers `beneath`, if there were no node at that path.
+spec fn hidden<V: Owned>(
+  node: Node<V>?,
+  beneath: [Text]?,
+  lower: [Frozen<Node<V>>],
+  path: [Text],
+) -> Sight<V> {
+  match meaning.beneath_at(node, path) {
+    :settled(_) => :absent
+    :unchanged => seen_at(lower, beneath, path)
+    :elsewhere(other) => seen(lower, other)
+  }
+}
+
+spec fn is_trimmed_at<V: Owned>(
+  node: Node<V>?,
+  beneath: [Text]?,
+  lower: [Frozen<Node<V>>],
+  path: [Text],
+) -> Bool {
+  meaning.node_at(node, path) is not some(:whiteout)
+    or hidden(node, beneath, lower, path) is not :absent
+}
+
+// Whether each whiteout at or under a node hides something.
+spec fn is_trimmed<V: Owned>(node: Node<V>?, beneath: [Text]?, lower: [Frozen<Node<V>>]) -> Bool {
+  every path: AnyPath { is_trimmed_at(node, beneath, lower, path.names) }
+}
+
+// A branch is trimmed if its children were trimmed over a source that shows what its base does.
+proof fn trimmed_children<V: Owned>(
+  branch: Branch<V>,
+  source: [Text]?,
+  beneath: [Text]?,
+  lower: [Frozen<Node<V>>],
+  path: [Text],
+) {
+  require if path.size > 0 {
+    identical(seen_at(lower, source_of(branch.base, beneath), path), seen_at(lower, source, path))
+      and is_trimmed(branch.children.get(path[0]), extended(source, path[0]), lower)
+  }
+
+  claim is_trimmed_at(some(:branch(branch)), beneath, lower, path)
+
+  if path.size > 0 {
+    spec rest = AnyPath { names: path[1..] }
+    prove is_trimmed_at(branch.children.get(path[0]), extended(source, path[0]), lower, rest.names)
+  }
+}
