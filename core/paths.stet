@@ -2,6 +2,8 @@
 
 // Empty names are skipped, so "/a//b/" is the same as "a/b", and "" is the root.
 pub fn parse(path: Str) -> List<Text> {
+  claim result == path.parts('/').filter(name => name.size > 0)
+
   var names = List<Text>()
   for name in path.split('/') {
     if not name.is_empty() { names.push(name) }
