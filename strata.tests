@@ -1,3 +1,5 @@
+import cores
+
 fn base() -> Layer<Int> {
   var stack = Stack<Int>.new()
   stack.put("fonts/body", 1)
@@ -31,6 +33,22 @@ test "stacks that share a layer don't see each other's edits" {
   var first = Stack.over([shared_layer])
   first.put("title", 10)
   expect first.get("title") == 10 and Stack.over([shared_layer]).get("title") == 4
+}
+
+test "stacks on several cores can edit over one layer at the same time" {
+  shared_layer = base()
+  marks = shared_layer.marks()
+  results = simulate(only: [], () => cores.map([10, 11, 12], value => {
+    var stack = Stack.over([shared_layer])
+    stack.put("fonts/body", value)
+    stack.remove("fonts/mono")
+    stack.rename("fonts", "faces")
+    stack.flatten()
+    contents(stack)
+  }))
+
+  expect results == ["faces/body=10 title=4", "faces/body=11 title=4", "faces/body=12 title=4"]
+  expect shared_layer.marks() == marks
 }
 
 test "a value hides a lower branch, even under a higher one" {
