@@ -70,25 +70,47 @@ Only the call stack limits a tree's depth. A native program handles 100,000 leve
 few times that. If paths come from strangers, limit their length.
 
 ## What's proved
+**Reading**
 - `get`, `kind` and `has` answer as core/meaning.stet defines. A listing has exactly the names that
   lookups find in that branch, with their kinds, once each and in order.
-- Squashing any adjacent layers, or flattening, changes no answer of `get`, `kind`, `has` or `list`.
-- No edit alters a lower layer, and one that's refused changes nothing.
-- An edit changes no path that isn't at, above or under one that it was given.
-- After `remove`, nothing shows at or under the path. A branch that `make_branch` creates is empty,
-  even where one was removed. After `put`, the path shows the value.
-- `remove` is refused only for the root or a missing path, and `put` and `make_branch` only if a
-  value or a branch is in the way.
-- The step of `remove` and `rename` that writes a whiteout does so exactly when something would show
-  there without it.
+- A path is split at each `/`, and empty names are skipped. The root is always a branch.
 
-The proofs are checked for Int values, which the package never looks inside. They don't cover calls
-that panic, as when memory or the stack runs out.
+**Every edit**
+- No edit alters a lower layer, and one that's refused changes nothing.
+- An edit changes what shows only at and under the paths that it was given, except that `put`,
+  `make_branch` and `rename` make the missing branches above a new entry. They never replace a value
+  there.
+- No edit leaves a whiteout with nothing to hide, unless the writable layer already had that one and
+  it hid nothing then. That takes a layer that was made for other layers and given to `Stack.resume`.
+
+| Edit | What it leaves | It's refused just when |
+|-|-|-|
+| `put` | The path shows the value | The path is a branch, or is under a value |
+| `make_branch` | A new branch is empty, even where one was removed. If it was there, nothing changes | The path is a value, or is under one |
+| `remove` | Nothing shows at or under the path | The path is the root, or is missing |
+| `rename` | The new path shows just what the old one did, all the way down, and the old one is gone. Nothing in a branch is copied up from a lower layer, and its seal is kept. If the paths are the same, nothing changes | The old path is the root or is missing, or the new one is a different path that's taken, is under a value or is inside the old one |
+| `seal` | The branch is marked as sealed, and shows just the writable layer's entries, with what's in any branches that were moved into it. Nothing new shows, and no value changes | The path isn't a branch |
+| `revert` | The writable layer has nothing at or under the path, which shows what its parent gets from the layers below | The path has a parent, and that isn't a branch |
+
+**Layers**
+- Squashing any adjacent layers, flattening or freezing changes no answer of `get`, `kind`, `has` or
+  `list`. A squash is refused just when the stack doesn't have those layers.
+- A squash leaves the other layers as they are, and each whiteout in the new one hides something. No
+  whiteout is left after `flatten`.
+
+The proofs are checked for Int values, which the package never looks inside. They only cover calls
+that return or are refused. That a call ends, and doesn't panic, is only tested.
 
 ## What's only tested
 tests/ compares random edits and squashes with a plain model. That and the examples in strata.tests
 check the rest:
-- what `rename`, `seal` and `revert` leave at their own paths, and when they're refused
-- what an edit does to the branches above its path, and that it never replaces a value there
-- that no edit or squash leaves a new whiteout with nothing to hide
-- how a path's text is split into names, `origin`, `walk`, and converting layers to and from marks
+- `walk` and `origin`, and that an edit leaves no needless empty branch for `origin` to name
+- the path and the reason that a refusal gives
+- that a seal with nothing to hide lasts through edits in and around its branch
+- that `flatten` leaves no seals or pointers
+- converting layers to and from marks, and that `Stack.over`, `Stack.resume`, `lower_layers` and
+  `top_layer` pass on the right layers in the right order
+- that stacks on several cores can share a layer
+
+No cost is proved. test/scale.stet renames a branch of a million values 400,000 times, which it
+couldn't finish if a rename copied them.
