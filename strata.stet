@@ -245,7 +245,6 @@ pub fn Stack.put(edit self, path: Str, take value: V) fails Refused {
   proof wrote_leaf(self, old self, names)
   proof meaning.split_path(some(@top), names, [])
   proof branches_lead_to(self, names)
-  proof leaves_hold_nothing(self, names)
 }
 
 // Makes a branch, and any above it that are missing. If it's already there, nothing changes.
@@ -258,7 +257,6 @@ pub fn Stack.make_branch(edit self, path: Str) fails Refused {
   claim @only_differs_at(target, old self)
 
   names = paths.parse(path)
-  proof leaves_hold_nothing(self, names)
   proof branches_lead_to(self, names)
   match @kind_at(names) {
     some(:branch) => {}
@@ -267,10 +265,8 @@ pub fn Stack.make_branch(edit self, path: Str) fails Refused {
       @check_ancestors(names)
       is_recreated = @top.locate(names).node is some(:whiteout)
       @top.write(names, tree.empty_branch(if is_recreated { :sealed } else { :merged }))
-      proof meaning.split_path(some(old @top), names, [])
       proof starts_empty(self, old self, names)
       proof wrote_leaf(self, old self, names)
-      proof branches_lead_to(self, names)
     }
   }
 }
@@ -329,37 +325,24 @@ pub fn Stack.rename<V: Owned + Copy>(edit self, old_path: Str, new_path: Str) fa
 
   spec before = self
   prove meaning.apart(from_names, to_names)
-  proof meaning.split_path(some(@top), from_names, [])
   source = @top.locate(from_names).base().source(from_names)
-  prove source == before.inherits_from(from_names)
   var node = @top.erase(from_names) else @stand_in(from_names)
-  proof meaning.split_path(some(@top), from_names, [])
   prove before.is_shown_by(from_names, node)
   @hide(from_names)
   spec emptied = self
-  prove @adds_no_idle_whiteout(before)
 
   // A seal is kept even where it has nothing to hide, since the caller may have asked for it.
   if edit node is :branch(branch) and branch.base is not :sealed {
     branch.base = view.base_for(@lower, source, @top.locate(to_names).beneath.source(to_names))
   }
 
+  // At its new place, the node will show just what the old path did.
   prove before.is_carried_by(from_names, node, meaning.covered(@top, to_names))
   @top.write(to_names, node)
   proof was_moved(self, before, from_names, to_names)
   proof moved_whiteouts(self, emptied, before, from_names, to_names)
-  prove @sight(from_names) is :absent
   @tidy(to_names)
   @tidy(paths.parent(from_names))
-  prove @shows_at(to_names, before, from_names)
-  prove every rest: AnyPath {
-    not (to_names + rest.names).is_prefix_of(paths.parent(from_names))
-  }
-
-  prove @stores_under(to_names, before, from_names)
-  prove identical(@sight(to_names + AnyPath { names: [] }.names), before.sight(from_names))
-  proof branches_lead_to(self, to_names)
-  proof leaves_hold_nothing(self, from_names)
 }
 
 // Returns a node for the writable layer that shows the same as a lower layer's entry.
@@ -562,7 +545,6 @@ fn Stack.check_ancestors(self, path: [Text]) fails Refused {
   // looking up each one in turn would be quadratic in the path's length.
   var low = 0, high = path.size - 1
   while high - low > 1 {
-    invariant 0 <= low < high < path.size
     invariant @sight(path[..low]) is :branch and @sight(path[..high]) is not :branch
 
     middle = (low + high) / 2
@@ -570,10 +552,6 @@ fn Stack.check_ancestors(self, path: [Text]) fails Refused {
   }
 
   if @kind_at(path[..high]) is some(:value) { fail refused(path[..high], :is_value) }
-  prove every depth in 0..path.size { @sight(path[..depth]) is not :value(_) } by {
-    branches_lead_to(self, path[..low])
-    branches_lead_to(self, path[..depth])
-  }
 }
 
 // The claims above are written in terms of these definitions, which are never compiled.

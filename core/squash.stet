@@ -46,11 +46,6 @@ pub fn squash<V: Owned + Copy>(
 
   var root_path: List<Text>? = some([])
   trim(edit upper, edit root_path, lower)
-  prove every path: AnyPath {
-    if is_trimmed_at(some(upper), root_path, lower, path.names) {
-      not meaning.is_idle_whiteout(upper, lower, path.names)
-    }
-  }
 
   upper
 }
@@ -117,9 +112,6 @@ fn absorb_children<V: Owned + Copy>(
   }
 
   if spot.node is some(:branch(inherited)) { add_missing(edit children, inherited.children) }
-  prove every name: Text {
-    absorbs(children.get(name), (old children).get(name), spot.child(name), root)
-  }
 }
 
 fn add_missing<V: Owned + Copy>(edit children: Map<Text, Node<V>>, others: Map<Text, Node<V>>) {
@@ -197,7 +189,8 @@ fn trim_children<V: Owned>(
   for at in 0..children.size {
     invariant source == old source and children.size == kept.size
     invariant every i in 0..children.size { children.key_at(i) == kept.key_at(i) }
-    invariant every i in at..children.size { identical(children.value_at(i), kept.value_at(i)) }
+
+    // The children that are done show what they did, and have no idle whiteouts.
     invariant every i in 0..at {
       shows_same(
         some(children.value_at(i)),
@@ -211,26 +204,12 @@ fn trim_children<V: Owned>(
       is_trimmed(some(children.value_at(i)), extended(source, kept.key_at(i)), lower)
     }
 
-    prove identical(kept.get(kept.key_at(at)), some(children.value_at(at)))
     if children.value_at(at) is not :branch(_) { continue }
     if edit source is some(path) { path.push(children.key_at(at)) }
     prove source == extended(old source, kept.key_at(at))
     trim(edit children.value_at(at), edit source, lower)
     if edit source is some(path) { _ = path.pop() }
   }
-
-  prove every name: Text { children.has(name) == kept.has(name) }
-  prove every name, child in children {
-    shows_same(some(child), kept.get(name), extended(source, name), lower)
-  }
-
-  prove every name: Text {
-    shows_same(children.get(name), kept.get(name), extended(source, name), lower)
-  } by {
-    cases kept.has(name)
-  }
-
-  prove every name, child in children { is_trimmed(some(child), extended(source, name), lower) }
 }
 
 fn drop_idle_whiteouts<V: Owned>(

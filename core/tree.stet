@@ -80,7 +80,6 @@ pub fn Node.write(edit self, path: [Text], take node: Node<V>) {
   claim every other: AnyPath {
     path.is_prefix_of(other.names) or has_no_new_whiteout(self, old self, other.names)
   } by {
-    step_into(path, other.names)
     step_up(self, old self, path, other.names)
   }
 
@@ -110,7 +109,6 @@ pub fn Node.erase(edit self, path: [Text]) -> Node<V>? {
 
   claim every other: AnyPath { has_no_new_whiteout(self, old self, other.names) } by {
     step_into(path, other.names)
-    step_up(self, old self, path, other.names)
   }
 
   [name, ..] = path else return none
@@ -140,9 +138,6 @@ pub fn Node.prune(edit self, path: [Text]) {
 
   claim every other: AnyPath {
     if not other.names.is_prefix_of(path) { says_same(self, old self, other.names) }
-  } by {
-    step_into(path, other.names)
-    step_up(self, old self, path, other.names)
   }
 
   [name, ..] = path else return

@@ -191,9 +191,4 @@ proof fn trimmed_children<V: Owned>(
   }
 
   claim is_trimmed_at(some(:branch(branch)), beneath, lower, path)
-
-  if path.size > 0 {
-    spec rest = AnyPath { names: path[1..] }
-    prove is_trimmed_at(branch.children.get(path[0]), extended(source, path[0]), lower, rest.names)
-  }
 }

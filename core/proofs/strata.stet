@@ -90,7 +90,6 @@ proof fn same_above<V: Owned>(a: Stack<V>, b: Stack<V>, path: [Text]) {
   }
 
   branches_lead_to(a, path)
-  branches_lead_to(b, path)
 }
 
 // A new branch shows nothing if it's sealed, or if nothing showed through where it was made.
@@ -157,7 +156,6 @@ proof fn sealing_only_hides<V: Owned>(
   claim after.only_hides(path + rest, before)
 
   meaning.split_path(some(before.top), path, rest)
-  meaning.split_path(some(before.top), path, [])
   meaning.split_node(some(before.top), path, rest)
   if rest.size > 0 {
     meaning.split_path(meaning.child_of(before.stored(path), rest[0]), rest[1..], [])

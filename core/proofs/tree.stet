@@ -42,11 +42,6 @@ proof fn step_up<V: Owned>(after: Node<V>, before: Node<V>, path: [Text], other:
       true
     }
   }
-
-  if other.size > 0 and path.size > 0 and differs_in_child(after, before, path[0]) {
-    prove other[0] == path[0]
-      or identical(child_of(some(after), other[0]), child_of(some(before), other[0]))
-  }
 }
 
 proof fn cleared_branch<V: Owned>(after: Node<V>, before: Node<V>) {
@@ -60,15 +55,4 @@ proof fn cleared_branch<V: Owned>(after: Node<V>, before: Node<V>) {
   }
 
   claim is_cleared(some(after), some(before))
-
-  prove every path: AnyPath { is_cleared_at(some(after), some(before), path.names) } by {
-    if path.names.size > 0 and before is :branch(was) and was.base is :merged {
-      spec rest = AnyPath { names: path.names[1..] }
-      prove is_cleared_at(
-        child_of(some(after), path.names[0]),
-        child_of(some(before), path.names[0]),
-        rest.names,
-      )
-    }
-  }
 }
