@@ -81,7 +81,7 @@ few times that. If paths come from strangers, limit their length.
   `make_branch` and `rename` make the missing branches above a new entry. They never replace a value
   there.
 - No edit leaves a whiteout with nothing to hide, unless the writable layer already had that one and
-  it hid nothing then. That takes a layer that was made for other layers and given to `Stack.resume`.
+  it hid nothing then. A layer that's given to `Stack.resume` may have some.
 
 | Edit | What it leaves | It's refused just when |
 |-|-|-|
