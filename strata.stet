@@ -392,8 +392,9 @@ pub fn Stack.revert(edit self, path: Str) fails Refused {
     }
   }
 
-  claim if succeeds {
-    if target.size == 0 { @top.is_bare() } else { @stored(target) is none }
+  claim if succeeds and target.size > 0 { @stored(target) is none }
+  claim if target.size == 0 {
+    @top is :branch(root) and root.base is :merged and root.children.size == 0
   }
 
   claim @only_differs_within(target, old self)
