@@ -31,3 +31,72 @@ test "many layers are flattened quickly" {
 
   expect flat.layer_count() == 1 and total(flat) == size
 }
+
+// Ways for a stack to be large. Each has about `size` entries, all in the branch "mods".
+type Shape =
+  | wide
+  | deep
+  | deep_by_renames
+  | layers_with_own_branches
+  | layers_with_one_branch
+  | wide_over_many_layers
+  | chain_of_pointers
+
+fn layer_of(paths: [Text]) -> Layer<Int> { Layer.of(paths.map(path => (path, Mark<Int>.value(1)))) }
+
+fn Shape.build(self) -> Stack<Int> {
+  titles = List.filled_by(size, at => "mods/{at}/title")
+  match self {
+    :wide => Stack.over([layer_of(titles)])
+    :deep => Stack.resume([layer_of(["mods/".repeat(size)])], layer_of(["mods/".repeat(size)]))
+    :deep_by_renames => {
+      var stack = Stack.over([layer_of(["mods/title"])])
+      for _ in 0..size {
+        stack.rename("mods", "outer/inner")
+        stack.rename("outer", "mods")
+      }
+
+      stack
+    }
+    :layers_with_own_branches => Stack.over(titles.map(path => layer_of([path])))
+    :layers_with_one_branch => Stack.over(List.filled_by(size, at => layer_of(["mods/all/{at}"])))
+    :wide_over_many_layers =>
+      Stack.resume(List.filled(size, layer_of(["mods/a"])), layer_of(titles))
+    :chain_of_pointers => Stack.over(List.filled_by(size, at => {
+      (here, below) = if (size - at) % 2 == 1 { ("mods", "old") } else { ("old", "mods") }
+      Layer<Int>.of([(here, :moved_from(below)), (below, :whiteout), ("{here}/{at}", :value(1))])
+    }))
+  }
+}
+
+// Layer.marks is left out, since it has to return the whole path of each branch in a deep tree.
+type Call = origin | list | walk | put | remove | rename | seal | revert | reopen | squash | flatten
+
+fn Call.make(self, edit stack: Stack<Int>) {
+  match self {
+    :origin => expect stack.origin("mods") is not none and stack.origin("mods/missing") is none
+    :list => expect stack.list("mods") is not none
+    :walk => expect total(stack) > 0
+    :put => {
+      stack.put("mods/new", 1)
+      stack.put("new/".repeat(size), 1)
+    }
+    :remove => stack.remove("mods")
+    :rename => stack.rename("mods", "new/".repeat(size))
+    :seal => stack.seal("mods")
+    :revert => stack.revert("mods")
+    :reopen => stack = Stack.resume(stack.lower_layers(), stack.top_layer())
+    :squash => stack.squash(0, stack.layer_count() - 2)
+    :flatten => stack.flatten()
+  }
+}
+
+test "no call is quadratic in a stack's width, depth or number of layers" {
+  shape = each(Shape.all)
+  call = each(Call.all)
+  stack = shape.build()
+  expect tasks.isolated(limits, f: () => {
+    var edited = copy stack
+    call.make(edit edited)
+  }) succeeds
+}
