@@ -9,6 +9,7 @@ part core/proofs/strata, core/proofs/whiteouts
 
 import ./core/meaning { AnyPath, Sight }
 import ./core/paths
+import ./core/places { Place }
 import ./core/squash
 import ./core/tree { Node }
 import ./core/view
@@ -205,22 +206,31 @@ pub fn Stack.list(self, path: Str) -> List<Entry>? {
   claim (result is not none) == (@sight(paths.parse(path)) is :branch)
   claim if result is some(entries) { @is_listing(paths.parse(path), entries) }
 
-  names = paths.parse(path)
-  if @kind_at(names) is not some(:branch) { return none }
-  view.children(@top, @lower, names).map(((name, node)) => Entry { name, kind: kind_of(node) })
+  place = places.at(@top, @lower, paths.parse(path))
+  if place.node() is not some(:branch(_)) { return none }
+  place.children().map(((name, child)) => {
+    Entry { name, kind: kind_of(child.node() else panic("a child has a node")) }
+  })
 }
 
 // Calls `visit` with the path and value of everything at or under a path, depth first and in the
 // order of `list`. It stops at the first call that fails.
 pub fn Stack.walk<V: Owned, E>(self, path: Str, visit: fn(Str, V) fails E) fails E {
-  start = view.find(@top, @lower, paths.parse(path)) else return
-  var pending: List<(Text, read Node<V>)> = [(paths.show(paths.parse(path)), start.node)]
-  while pending.pop() is some((at, node)) {
-    if node is :value(value) {
+  names = paths.parse(path)
+  var at = paths.show(names)
+
+  // Each place comes with the size of its parent's path, which `at` starts with, and its own name.
+  var pending: List<(Size, Str, Place<V>)> = [(at.size, "", places.at(@top, @lower, names))]
+  while pending.pop() is some((parent_size, name, place)) {
+    at.truncate(parent_size)
+    if not at.is_empty() and not name.is_empty() { at.push('/') }
+    at.add(name)
+    if place.node() is some(:value(value)) {
       visit(at, value)
     } else {
-      for (name, child) in reverse view.children(@top, @lower, paths.parse(at)) {
-        pending.push((paths.child(at, name), child))
+      var children = place.children()
+      while children.pop() is some((child_name, child)) {
+        pending.push((at.size, child_name, child))
       }
     }
   }
