@@ -6,6 +6,9 @@ import ./tree { Base, Node }
 // can make a path longer.
 pub spec data AnyPath { names: List<Text> }
 
+// Any name that such a path may have.
+pub spec data AnyName { text: Text }
+
 // What a path shows.
 pub spec type Sight<V: Owned> = absent | value(V) | branch
 
@@ -56,6 +59,20 @@ pub spec fn seen_over<V: Owned>(top: Node<V>, lower: [Frozen<Node<V>>], path: [T
     :settled(sight) => sight
     :unchanged => seen(lower, path)
     :elsewhere(other) => seen(lower, other)
+  }
+}
+
+// What some layers say together. If they don't settle a path, it's the one to look up under them.
+pub spec fn said<V: Owned>(layers: [Frozen<Node<V>>], path: [Text]) -> Answer<V> {
+  claim result is not :unchanged
+  claim identical(seen(layers, path), if result is :settled(sight) { sight } else { :absent })
+  decreases layers.size
+
+  if layers.size == 0 { return :elsewhere(path) }
+  match says(some(layers[layers.size - 1].value), path) {
+    :settled(sight) => :settled(sight)
+    :unchanged => said(layers[..layers.size - 1], path)
+    :elsewhere(other) => said(layers[..layers.size - 1], other)
   }
 }
 
@@ -205,6 +222,28 @@ pub proof fn only_branches_hold<V: Owned>(layers: [Frozen<Node<V>>], path: [Text
     if beneath_at(top, path) is :elsewhere(source) {
       only_branches_hold(layers[..layers.size - 1], source, rest)
     }
+  }
+}
+
+// What some layers say together is what they show over any others.
+pub proof fn said_over<V: Owned>(
+  layers: [Frozen<Node<V>>],
+  lower: [Frozen<Node<V>>],
+  path: [Text],
+) {
+  claim identical(
+    seen(lower + layers, path),
+    if said(layers, path) is :elsewhere(other) { seen(lower, other) } else { seen(layers, path) },
+  )
+  decreases layers.size
+
+  if layers.size > 0 {
+    answer = says(some(layers[layers.size - 1].value), path)
+    said_over(
+      layers[..layers.size - 1],
+      lower,
+      if answer is :elsewhere(other) { other } else { path },
+    )
   }
 }
 

@@ -2,37 +2,70 @@
 
 part proofs/places
 
-import ./meaning { AnyPath, Sight, says, seen, seen_at, seen_over, sight_of, split_path }
-import ./tree { Branch, Node }
+import ./meaning {
+  AnyName, AnyPath, Answer, Sight, or_from, said, says, seen_over, sight_of, split_path,
+}
+import ./tree { Base, Branch, Node }
 
-// The nodes that the layers have for one path, from the highest down.
-pub type Place<V: Owned> { parts: List<Part<V>> }
+// The nodes that some layers have for one path, from the highest down. `beneath` is where the
+// names that none of them has come from, in any layers under those.
+pub type Place<V: Owned> { parts: List<Part<V>>, beneath: Base }
 
 // `below` is the layers under the one that has the node, which is where its pointers lead.
-data Part<V: Owned> { node: read Node<V>, below: [Frozen<Node<V>>] }
+pub data Part<V: Owned> { node: read Node<V>, below: [Frozen<Node<V>>] }
+
+pub fn empty<V: Owned>(take beneath: Base) -> Place<V> { Place { parts: [], beneath } }
 
 // Finds a path in `top`, and then in the layers under it.
 pub fn at<V: Owned>(top: Node<V>, lower: [Frozen<Node<V>>], take path: List<Text>) -> Place<V> {
   from top, lower
-  spec start = old path
   claim every rest: AnyPath {
-    identical(result.shows(rest.names), seen_over(top, lower, start + rest.names))
+    identical(result.shows(rest.names), seen_over(top, lower, old path + rest.names))
   }
 
   var parts = List<Part<V>>()
-  var source = add_part(edit parts, top, lower, path)
-  for layer, root in reverse lower {
+  source = add_part(edit parts, top, lower, path)
+  add_layers(parts, lower, source)
+}
+
+// Finds a path in some layers, from the last to the first.
+pub fn among<V: Owned>(take layers: [Frozen<Node<V>>], take path: List<Text>) -> Place<V> {
+  from layers
+  claim every rest: AnyPath {
+    identical(result.says(rest.names), said(layers, old path + rest.names))
+  }
+
+  claim height(result.parts) <= layers.size
+
+  add_layers([], layers, path)
+}
+
+// Completes a place with what some layers have at `source`, if that isn't none.
+fn add_layers<V: Owned>(
+  take parts: List<Part<V>>,
+  take layers: [Frozen<Node<V>>],
+  take source: List<Text>?,
+) -> Place<V> {
+  from parts, layers
+  claim every rest: AnyPath {
+    identical(result.says(rest.names), continued(old parts, layers, old source, rest.names))
+  }
+
+  claim height(result.parts) <= max(height(old parts), layers.size)
+
+  for layer, root in reverse layers {
+    invariant height(parts) <= max(height(old parts), layers.size)
     invariant every rest: AnyPath {
       identical(
-        decided(parts, rest.names) else seen_at(lower[..layer], source, rest.names),
-        seen_over(top, lower, start + rest.names),
+        continued(parts, layers[..layer], source, rest.names),
+        continued(old parts, layers, old source, rest.names),
       )
     }
 
-    source = add_part(edit parts, root.value, lower[..layer], source else break)
+    source = add_part(edit parts, root.value, layers[..layer], source else break)
   }
 
-  Place { parts }
+  Place { parts, beneath: if source is some(path) { :moved(path) } else { :sealed } }
 }
 
 // Adds the node that one layer has at a path. Returns the path to go on with in the layers below,
@@ -44,10 +77,15 @@ fn add_part<V: Owned>(
   take path: List<Text>,
 ) -> List<Text>? {
   from root, below
+  claim height(parts) <= max(height(old parts), below.size + 1)
   claim every rest: AnyPath {
+    spec whole = old path + rest.names
     identical(
-      decided(parts, rest.names) else seen_at(below, result, rest.names),
-      decided(old parts, rest.names) else seen_over(root, below, old path + rest.names),
+      continued(parts, below, result, rest.names),
+      or_else(
+        decided(old parts, rest.names),
+        or_else(onward(some(root), below, whole), said(below, whole)),
+      ),
     )
   } by {
     split_path(some(root), old path, rest.names)
@@ -71,6 +109,21 @@ pub fn Place.node(self) -> read Node<V>? {
   (try @parts.first()).node
 }
 
+// Takes out the highest part, and leaves the place that it covers.
+pub fn Place.take_first(edit self) -> Part<V> {
+  require @parts.size > 0
+  claim every path: AnyPath {
+    identical(
+      or_else(onward(some(result.node), result.below, path.names), @says(path.names)),
+      (old self).says(path.names),
+    )
+  } by {
+    decided_by_first(old @parts, path.names)
+  }
+
+  @parts.remove(0)
+}
+
 // Returns what's directly in a branch, in order of name.
 pub fn Place.children(take self) -> List<(Str, Place<V>)> {
   from self
@@ -85,18 +138,7 @@ pub fn Place.children(take self) -> List<(Str, Place<V>)> {
 
   claim every i in 1..result.size { result[i - 1].0 < result[i].0 }
 
-  var places = Map<Str, Place<V>>()
-  var left = self
-  while not left.parts.is_empty() {
-    invariant every name: Text {
-      every rest: AnyPath {
-        identical(gathered(places, left, name, rest.names), parent.shows([name] + rest.names))
-      }
-    }
-
-    left = left.gather(edit places)
-  }
-
+  var (places, _) = @open()
   prove every name: Text {
     if places.get(name) is some(place) {
       place.is_child(parent, name)
@@ -126,56 +168,79 @@ pub fn Place.children(take self) -> List<(Str, Place<V>)> {
   entries
 }
 
+// Returns the place of each name that these layers have in a branch, even as a whiteout, and the
+// base that the branch's other names come from.
+pub fn Place.open(take self) -> (Map<Str, Place<V>>, Base) {
+  from self
+  claim (old self).opens_to(result.0, result.1)
+
+  var places = Map<Str, Place<V>>()
+  var left = self
+  while not left.parts.is_empty() {
+    decreases height(left.parts)
+    invariant are_merged(places)
+    invariant every name: AnyName {
+      every rest: AnyPath {
+        identical(
+          gathered(places, left, name.text, rest.names),
+          (old self).says([name.text] + rest.names),
+        )
+      }
+    }
+
+    left = left.gather(edit places)
+  }
+
+  (places, left.beneath)
+}
+
 // Adds this place's children under those of higher layers. Returns the place that has the rest of
 // them, which is empty unless this one ends in a pointer.
 fn Place.gather(take self, edit places: Map<Str, Place<V>>) -> Place<V> {
   from self
-  claim every name: Text {
+  claim result.parts.size == 0 or height(result.parts) < height(old @parts)
+  claim are_merged(places) or not are_merged(old places)
+  claim every name: AnyName {
     every rest: AnyPath {
       identical(
-        gathered(places, result, name, rest.names),
-        gathered(old places, old self, name, rest.names),
+        gathered(places, result, name.text, rest.names),
+        gathered(old places, old self, name.text, rest.names),
       )
     }
   }
 
   for index, part in @parts {
-    invariant every name: Text {
+    invariant are_merged(places) or not are_merged(old places)
+    invariant every name: AnyName {
       every rest: AnyPath {
         identical(
-          decided(parts_of(places, name), rest.names),
-          decided(parts_of(old places, name), rest.names)
-            else decided(@parts[..index], [name] + rest.names),
+          decided(parts_of(places, name.text), rest.names),
+          or_else(
+            decided(parts_of(old places, name.text), rest.names),
+            decided(@parts[..index], [name.text] + rest.names),
+          ),
         )
       }
     }
 
-    prove every name: Text {
-      every rest: AnyPath { is_decided_early(@parts, index + 1, [name] + rest.names) }
+    prove every name: AnyName {
+      every rest: AnyPath {
+        is_decided_early(@parts, index + 1, [name.text] + rest.names)
+      }
     } by {
-      decided_early(@parts, index + 1, [name] + rest.names)
+      decided_early(@parts, index + 1, [name.text] + rest.names)
     }
 
-    :branch(branch) = part.node else break
+    :branch(branch) = part.node else return empty(:sealed)
     add_children(edit places, branch, part.below)
     match branch.base {
       :merged => {}
-      :sealed => break
-      :moved(source) => return follow_pointer(part.below, source)
+      :sealed => return empty(:sealed)
+      :moved(source) => return among(part.below, source)
     }
   }
 
-  Place { parts: [] }
-}
-
-fn follow_pointer<V: Owned>(take layers: [Frozen<Node<V>>], source: [Text]) -> Place<V> {
-  from layers
-  claim every rest: AnyPath {
-    identical(result.shows(rest.names), seen(layers, source + rest.names))
-  }
-
-  root = layers.last() else return Place { parts: [] }
-  at(root.value, layers[..layers.size - 1], source)
+  empty(take @beneath)
 }
 
 fn add_children<V: Owned>(
@@ -183,6 +248,7 @@ fn add_children<V: Owned>(
   take branch: read Branch<V>,
   take below: [Frozen<Node<V>>],
 ) {
+  claim are_merged(places) or not are_merged(old places)
   claim every name: Text {
     identical(
       parts_of(places, name),
@@ -195,6 +261,6 @@ fn add_children<V: Owned>(
   }
 
   for name, node in branch.children {
-    places.get_or_insert(name, Place { parts: [] }).parts.push(Part { node, below })
+    places.get_or_insert(name, empty(:merged)).parts.push(Part { node, below })
   }
 }

@@ -2,11 +2,13 @@
 
 part proofs/squash
 
+import hint
 import ./meaning {
-  AnyPath, Answer, Sight, says, seen, seen_at, seen_over, shown, source_of, split_path,
+  AnyName, AnyPath, Answer, Sight, says, seen, seen_at, seen_over, shown, source_of, split_path,
   only_branches_hold,
 }
-import ./tree { Branch, Node, Spot }
+import ./places { Place }
+import ./tree { Base, Branch, Node }
 import ./view
 
 // Returns one layer to stand for `upper` and the `middle` layers under it, on top of `lower`.
@@ -24,23 +26,13 @@ pub fn squash<V: Owned + Copy>(
 
   claim result is :whiteout or meaning.has_no_idle_whiteout(result, lower)
 
-  for at, layer in reverse middle {
-    invariant every path: AnyPath {
-      identical(
-        seen_over(upper, lower + middle[..at], path.names),
-        seen_over(old upper, lower + middle, path.names),
-      )
-    }
-
-    spec before = upper
-    absorb(edit upper, layer.value, layer.value)
-    prove every path: AnyPath {
-      identical(
-        seen_over(upper, lower + middle[..at], path.names),
-        seen_over(before, lower + middle[..at + 1], path.names),
-      )
-    } by {
-      absorbed_layer(upper, before, lower + middle[..at + 1], path.names)
+  absorb(edit upper, places.among(middle, []), middle)
+  prove every path: AnyPath {
+    identical(seen_over(upper, lower, path.names), seen_over(old upper, lower + middle, path.names))
+  } by {
+    meaning.said_over(middle, lower, path.names)
+    if says(some(old upper), path.names) is :elsewhere(other) {
+      meaning.said_over(middle, lower, other)
     }
   }
 
@@ -50,90 +42,103 @@ pub fn squash<V: Owned + Copy>(
   upper
 }
 
-// Copies into a node all that it gets from the next layer down, so that it can do without that
-// layer. `root` is that layer's root, and `under` is its node at the place that this one covers.
+// Copies into a node all that it gets from some layers, so that it can do without them. `under` is
+// the place in those layers that it covers.
 // allow(may-not-terminate): each call goes one level down the tree.
-fn absorb<V: Owned + Copy>(edit node: Node<V>, under: read Node<V>?, root: Node<V>) {
-  claim absorbs(some(node), some(old node), under, root)
+fn absorb<V: Owned + Copy>(edit node: Node<V>, take under: Place<V>, layers: [Frozen<Node<V>>]) {
+  claim absorbs(some(node), some(old node), some(old under), layers)
 
-  spec original = node
   :branch(branch) = edit node else return
-  spot: Spot<V> = match branch.base {
-    :merged => Spot { node: under, beneath: :merged }
-    :sealed => Spot { node: none, beneath: :sealed }
-    :moved(source) => follow_pointer(root, source)
-  }
+  spec before = branch
+  inherited = inherit(edit branch.base, under, layers)
+  spec opened = inherited
+  absorb_children(edit branch.children, inherited, layers)
+  proof absorbed_branch(branch, before, opened, old under, layers)
+}
 
-  prove is_spot_for(spot, branch.base, under, root) by {
-    if branch.base is :moved(source) {
-      prove every rest: AnyPath { reads_as_base(spot, branch.base, under, root, rest.names) } by {
-        split_path(some(root), source, rest.names)
-      }
+// Returns the children that a branch gets from some layers, and points its base past those layers.
+// This and `add_merged` aren't inlined, so that the recursion's frames are small and it can go
+// deep.
+fn inherit<V: Owned>(
+  edit base: Base,
+  take under: Place<V>,
+  take layers: [Frozen<Node<V>>],
+) -> Map<Str, Place<V>> {
+  from under, layers
+  claim every name: AnyName {
+    every rest: AnyPath {
+      inherits_at(result, base, old base, old under, layers, name.text, rest.names)
     }
   }
 
-  branch.base = spot.base()
-  absorb_children(edit branch.children, spot, root)
-  prove every path: AnyPath {
-    absorbs_at(some(node), some(original), under, root, path.names)
+  hint.no_inline()
+  source: Place<V> = match base {
+    :merged => under
+    :sealed => places.empty(:sealed)
+    :moved(path) => places.among(layers, path)
   }
+
+  (children, beneath) = source.open()
+  base = beneath
+  children
 }
 
 fn absorb_children<V: Owned + Copy>(
   edit children: Map<Text, Node<V>>,
-  spot: Spot<V>,
-  root: Node<V>,
+  take inherited: Map<Str, Place<V>>,
+  layers: [Frozen<Node<V>>],
 ) {
   claim every name: Text {
-    absorbs(children.get(name), (old children).get(name), spot.child(name), root)
+    absorbs(children.get(name), (old children).get(name), (old inherited).get(name), layers)
   }
 
-  for at in 0..children.size {
-    invariant every i in at..children.size {
-      identical(children.value_at(i), (old children).value_at(i))
-    }
-
-    invariant every i in 0..at {
-      absorbs(
-        some(children.value_at(i)),
-        some((old children).value_at(i)),
-        spot.child(children.key_at(i)),
-        root,
+  for name, edit child in children {
+    // Just the names that are done have been taken out.
+    invariant every other: Text {
+      identical(
+        inherited.get(other),
+        if (old children).has(other) and not _rest.has(other) {
+          none
+        } else {
+          (old inherited).get(other)
+        },
       )
     }
 
-    under = spot.child(children.key_at(at))
-    absorb(edit children.value_at(at), under, root)
+    spec before = child
+    absorb(edit child, inherited.swap_remove(name) else places.empty(:merged), layers)
+    prove absorbs(some(child), some(before), (old inherited).get(name), layers)
   }
 
   prove every name: Text { children.has(name) == (old children).has(name) }
   prove every name, child in children {
-    absorbs(some(child), (old children).get(name), spot.child(name), root)
+    absorbs(some(child), (old children).get(name), (old inherited).get(name), layers)
   }
 
-  if spot.node is some(:branch(inherited)) { add_missing(edit children, inherited.children) }
+  add_merged(edit children, inherited)
 }
 
-fn add_missing<V: Owned + Copy>(edit children: Map<Text, Node<V>>, others: Map<Text, Node<V>>) {
+fn add_merged<V: Owned + Copy>(edit children: Map<Text, Node<V>>, take others: Map<Str, Place<V>>) {
   claim every name: Text {
-    identical(
-      children.get(name),
-      if (old children).has(name) { (old children).get(name) } else { others.get(name) },
-    )
+    if (old others).get(name) is some(place) {
+      children.get(name) is some(node) and says_all(node, place)
+    } else {
+      identical(children.get(name), (old children).get(name))
+    }
   }
 
-  for name, child in others {
-    if not children.has(name) { children[name] = child }
-  }
+  hint.no_inline()
+  for name, place in take others { children[name] = merge(place) }
 }
 
-// Returns the spot at `source`, as a branch that's somewhere else sees it.
-fn follow_pointer<V: Owned>(root: Node<V>, source: [Text]) -> Spot<V> {
-  from root
+// Returns one node that says all that a place does.
+fn merge<V: Owned + Copy>(take place: Place<V>) -> Node<V> {
+  claim says_all(result, old place)
 
-  var spot = root.locate(source)
-  if spot.beneath is :merged { spot.beneath = :moved(source) }
-  spot
+  first = place.take_first()
+  var node = copy first.node
+  absorb(edit node, place, first.below)
+  node
 }
 
 // Drops the whiteouts, seals and pointers that make no difference over `lower`. `beneath` is the

@@ -58,12 +58,6 @@ pub fn Spot.base(self) -> Base {
   if branch.base is :merged { @beneath } else { branch.base }
 }
 
-pub fn Spot.child(self, name: Str) -> read Node<V>? {
-  from self
-
-  if @node is some(:branch(branch)) { branch.children.get(name) } else { none }
-}
-
 // Puts a node at a path, in place of whatever was there, and adds the branches that lead to it.
 // allow(may-not-terminate): each call takes one name off the path.
 pub fn Node.write(edit self, path: [Text], take node: Node<V>) {

@@ -1,77 +1,91 @@
 part of squash
 
-// Passes on to the next layer down what a node left to it.
-spec fn through<V: Owned>(
-  answer: Answer<V>,
-  under: Node<V>?,
-  root: Node<V>,
-  path: [Text],
-) -> Answer<V> {
-  match answer {
-    :settled(_) => answer
-    :unchanged => says(under, path)
-    :elsewhere(other) => if says(some(root), other) is :unchanged {
-      answer
-    } else {
-      says(some(root), other)
-    }
-  }
+// Whether one node says all that `upper` and the place under it say together.
+spec fn absorbs<V: Owned>(
+  both: Node<V>?,
+  upper: Node<V>?,
+  under: Place<V>?,
+  layers: [Frozen<Node<V>>],
+) -> Bool {
+  every path: AnyPath { absorbs_at(both, upper, under, layers, path.names) }
 }
 
 spec fn absorbs_at<V: Owned>(
   both: Node<V>?,
   upper: Node<V>?,
-  under: Node<V>?,
-  root: Node<V>,
-  path: [Text],
-) -> Bool {
-  identical(says(both, path), through(says(upper, path), under, root, path))
-}
-
-// Whether one node says all that `upper` and the layer under it say together.
-spec fn absorbs<V: Owned>(both: Node<V>?, upper: Node<V>?, under: Node<V>?, root: Node<V>) -> Bool {
-  every path: AnyPath { absorbs_at(both, upper, under, root, path.names) }
-}
-
-spec fn reads_as_base<V: Owned>(
-  spot: Spot<V>,
-  base: tree.Base,
-  under: Node<V>?,
-  root: Node<V>,
+  under: Place<V>?,
+  layers: [Frozen<Node<V>>],
   path: [Text],
 ) -> Bool {
   identical(
-    meaning.or_from(says(spot.node, path), spot.beneath, path),
-    through(meaning.or_from<V>(:unchanged, base, path), under, root, path),
+    says(both, path),
+    places.or_else(places.onward(upper, layers, path), places.says_if_any(under, path)),
   )
 }
 
-// Whether a spot is the place in the next layer down that a base refers to.
-spec fn is_spot_for<V: Owned>(
-  spot: Spot<V>,
-  base: tree.Base,
-  under: Node<V>?,
-  root: Node<V>,
-) -> Bool {
-  every path: AnyPath { reads_as_base(spot, base, under, root, path.names) }
+spec fn says_all<V: Owned>(node: Node<V>, place: Place<V>) -> Bool {
+  every path: AnyPath {
+    identical(says(some(node), path.names), place.says(path.names))
+  }
 }
 
-proof fn absorbed_layer<V: Owned>(
-  both: Node<V>,
-  upper: Node<V>,
+// Whether some children and a new base say what a branch got from its old base.
+spec fn inherits_at<V: Owned>(
+  children: Map<Str, Place<V>>,
+  base: Base,
+  old_base: Base,
+  under: Place<V>,
   layers: [Frozen<Node<V>>],
-  path: [Text],
-) {
-  require layers.size > 0
-  require absorbs_at(
-    some(both),
-    some(upper),
-    some(layers[layers.size - 1].value),
-    layers[layers.size - 1].value,
-    path,
+  name: Text,
+  rest: [Text],
+) -> Bool {
+  path = [name] + rest
+  identical(
+    meaning.or_from(places.says_if_any(children.get(name), rest), base, path),
+    match old_base {
+      :merged => under.says(path)
+      :sealed => :settled(:absent)
+      :moved(source) => meaning.said(layers, source + path)
+    },
   )
+}
 
-  claim identical(seen_over(both, layers[..layers.size - 1], path), seen_over(upper, layers, path))
+proof fn absorbed_branch<V: Owned>(
+  after: Branch<V>,
+  before: Branch<V>,
+  inherited: Map<Str, Place<V>>,
+  under: Place<V>,
+  layers: [Frozen<Node<V>>],
+) {
+  require every name: Text {
+    absorbs(after.children.get(name), before.children.get(name), inherited.get(name), layers)
+  }
+
+  require every name: AnyName {
+    every rest: AnyPath {
+      inherits_at(inherited, after.base, before.base, under, layers, name.text, rest.names)
+    }
+  }
+
+  claim absorbs(some(:branch(after)), some(:branch(before)), some(under), layers)
+
+  prove every path: AnyPath {
+    absorbs_at(some(:branch(after)), some(:branch(before)), some(under), layers, path.names)
+  } by {
+    if path.names.size > 0 {
+      spec name = AnyName { text: path.names[0] }.text
+      spec rest = AnyPath { names: path.names[1..] }
+      prove [name] + rest.names == path.names
+      prove inherits_at(inherited, after.base, before.base, under, layers, name, rest.names)
+      prove absorbs_at(
+        after.children.get(name),
+        before.children.get(name),
+        inherited.get(name),
+        layers,
+        rest.names,
+      )
+    }
+  }
 }
 
 spec fn extended(start: [Text]?, name: Text) -> [Text]? {
