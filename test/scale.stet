@@ -71,13 +71,15 @@ fn try_wide_tree() {
     if total(stack) != expected { panic("the walk is wrong") }
   })
 
+  var flat = copy stack
+  timed("flatten", () => flat.flatten())
   timed("squash the added layers", () => stack.squash(1, mod_count))
-  timed("flatten", () => stack.flatten())
-  if total(stack) != expected { panic("squashing changed the total") }
+  timed("flatten what's left", () => stack.flatten())
+  if total(flat) != expected or total(stack) != expected { panic("squashing changed the total") }
 }
 
 fn try_deep_tree() {
-  branch = "a/".repeat(30_000)
+  branch = "a/".repeat(100_000)
   var stack = Stack<Int>.new()
   stack.put(branch + "old", 1)
   stack.freeze()
@@ -86,10 +88,11 @@ fn try_deep_tree() {
   stack.rename("a", "b")
   stack.squash(1, 1)
   stack.flatten()
+  stack.seal("b")
   if total(stack) != 2 { panic("the deep tree is wrong") }
 }
 
 fn main() {
   try_wide_tree()
-  timed("edit and squash a tree of 30,000 levels", () => try_deep_tree())
+  timed("edit and squash a tree of 100,000 levels", () => try_deep_tree())
 }
