@@ -198,6 +198,27 @@ test "a layer is built from marks in any order, and can be reopened" {
   expect contents(Stack.over(stack.lower_layers() + [mod])) == "fonts/body=1 fonts/mono/wide=10"
 }
 
+test "edits keep a reopened layer's other marks, even those that do nothing over these layers" {
+  saved = Layer<Int>.of([("ads", :whiteout), ("art", :moved_from("sprites"))])
+  var stack = Stack.resume([base()], saved)
+  stack.put("fonts/serif", 10)
+  stack.remove("fonts/body")
+  stack.rename("fonts", "faces")
+  stack.seal("faces")
+  stack.revert("faces")
+  stack.revert("fonts")
+  expect stack.top_layer().marks() == saved.marks()
+}
+
+test "a seal that a rename needed stays when it's renamed back" {
+  var stack = Stack.over([base()])
+  stack.put("drafts/serif", 10)
+  stack.remove("fonts")
+  stack.rename("drafts", "fonts")
+  stack.rename("fonts", "drafts")
+  expect stack.top_layer().marks().has(("drafts", :sealed))
+}
+
 test "marks that contradict each other are refused" {
   expect Layer<Int>.of([("a", :branch), ("b", :branch), ("/a/", :sealed)]) fails Refused {
     path: "a",

@@ -185,6 +185,22 @@ fn seal_after(step: Step, path: Str) -> Text? {
   }
 }
 
+// Returns the marks that a step has no reason to touch. A change to one may not show in the view,
+// but it would to `origin` or `revert`, or once the layer is put over others. Above the step's
+// path, branches come and go and a whiteout may become a seal, so only pointers count there.
+fn unrelated(marks: [(Text, Mark<Int>)], step: Step) -> List<(Text, Mark<Int>)> {
+  targets: List<Text> = match step {
+    :put(path, _) | :make_branch(path) | :remove(path) | :seal(path) | :revert(path) => [path]
+    :rename(source, target) => [source, target]
+    :freeze => [""]
+  }
+
+  marks.filter(((path, mark)) => targets.all(target => {
+    is_above = target.starts_with(key(path))
+    not key(path).starts_with(target) and (not is_above or mark is :moved_from(_))
+  }))
+}
+
 test "a stack agrees with the model" (seed: u64) {
   var rng = random.new(seed)
   var stack = any_stack(edit rng)
@@ -201,6 +217,7 @@ test "a stack agrees with the model" (seed: u64) {
     new_marks = stack.top_layer().marks()
     expect Layer.of(new_marks.reversed()).marks() == new_marks
     expect refusal is none or new_marks == marks
+    expect unrelated(new_marks, step) == unrelated(marks, step)
     expect idle_whiteouts(below, new_marks) <= idle_whiteouts(below, marks)
     expect idle_branches(below, new_marks) <= idle_branches(below, marks)
     expect stack.lower_layers().map(layer => layer.marks())
@@ -211,6 +228,18 @@ test "a stack agrees with the model" (seed: u64) {
       expect sealed_paths(marks).filter_map(path => seal_after(step, path)).all(at => seals.has(at))
       if step is :seal(path) { expect seals.has(path) }
     }
+  }
+}
+
+// The test above seldom has markers that do nothing in its writable layer, and here most layers do.
+test "an edit to a reopened layer leaves its unrelated marks alone" (seed: u64) {
+  var rng = random.new(seed)
+  for _ in 0..20 {
+    var stack = Stack.resume([any_layer(edit rng)], any_layer(edit rng))
+    step = any_step(edit rng, view_of(all_layers(stack)))
+    marks = stack.top_layer().marks()
+    _ = refusal_of(edit stack, step)
+    expect unrelated(stack.top_layer().marks(), step) == unrelated(marks, step)
   }
 }
 
