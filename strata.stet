@@ -337,6 +337,8 @@ pub fn Stack.rename<V: Owned + Copy>(edit self, old_path: Str, new_path: Str) fa
   prove meaning.apart(from_names, to_names)
   source = @top.locate(from_names).base().source(from_names)
   var node = @top.erase(from_names) else @stand_in(from_names)
+
+  // The node stands for the entry, whether or not the writable layer had it.
   prove before.is_shown_by(from_names, node)
   @hide(from_names)
   spec emptied = self

@@ -54,7 +54,6 @@ fn add_layers<V: Owned>(
   claim height(result.parts) <= max(height(old parts), layers.size)
 
   for layer, root in reverse layers {
-    invariant height(parts) <= max(height(old parts), layers.size)
     invariant every rest: AnyPath {
       identical(
         continued(parts, layers[..layer], source, rest.names),

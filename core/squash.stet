@@ -31,9 +31,6 @@ pub fn squash<V: Owned + Copy>(
     identical(seen_over(upper, lower, path.names), seen_over(old upper, lower + middle, path.names))
   } by {
     meaning.said_over(middle, lower, path.names)
-    if says(some(old upper), path.names) is :elsewhere(other) {
-      meaning.said_over(middle, lower, other)
-    }
   }
 
   var root_path: List<Text>? = some([])
@@ -111,9 +108,6 @@ fn absorb_children<V: Owned + Copy>(
   }
 
   prove every name: Text { children.has(name) == (old children).has(name) }
-  prove every name, child in children {
-    absorbs(some(child), (old children).get(name), (old inherited).get(name), layers)
-  }
 
   add_merged(edit children, inherited)
 }

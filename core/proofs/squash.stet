@@ -75,7 +75,6 @@ proof fn absorbed_branch<V: Owned>(
     if path.names.size > 0 {
       spec name = AnyName { text: path.names[0] }.text
       spec rest = AnyPath { names: path.names[1..] }
-      prove [name] + rest.names == path.names
       prove inherits_at(inherited, after.base, before.base, under, layers, name, rest.names)
       prove absorbs_at(
         after.children.get(name),
