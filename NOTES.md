@@ -11,6 +11,12 @@
   either. Each path shows what the lower layers give it, so all that the writable layer had put in
   the entry is lost, and any branches that the rename made above the new path stay. To undo a rename
   and keep those edits, rename it back.
+- **Should sealing keep a lower branch that only had entries removed?** It does, empty. So after
+  removing `fonts/mono/bold` and sealing `fonts`, `mono` is still listed, though without the removal
+  it would be hidden. The alternative is to hide it with the rest.
+- **Should a stack have limits on its depth and size?** It has none, so renames or a stranger's
+  layers can make calls panic or run out of memory (README.md, Costs). A limit would refuse some
+  edits, and each branch would have to keep its height for renames to stay cheap.
 
 ## Rules that must always hold
 1. My edits never alter a lower layer.
@@ -28,6 +34,8 @@
 - Removing a path that isn't there is refused. Removing a branch's last entry keeps the branch.
 - Renaming a path to itself does nothing. Renaming makes any missing branches above the new path.
 - Renaming a lower value copies it, so its origin becomes the writable layer.
+- A branch that's made or moved where the writable layer has removed a lower one gets a seal, unless
+  it has a pointer. The seal stays through later renames, even one that takes it back.
 - A branch's origin is the highest layer that has it, even if that's only to hold an edit inside it.
 - Sealing a renamed branch drops its pointer. A branch that was moved into a sealed one keeps its
   entries, and one that only held whiteouts stays, empty.

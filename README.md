@@ -63,11 +63,20 @@ rules.
 
 ## Costs
 A lookup takes a hash lookup for each name in the path, in each layer down to the one that answers.
-Among a million values, that was about 0.15 µs under one layer and 3 µs under a hundred. Flattening
-them took 0.15 s. test/scale.stet times each call.
+Among a million values, that was about 0.2 µs under one layer and 5 µs under a hundred. `walk`,
+`squash` and `flatten` go through the layers' entries once, and add a lookup for each pointer, and
+in a squash for each whiteout and seal. Walking those values took 0.2 s, and flattening them 0.3 s.
+test/scale.stet times these calls.
 
-Only the call stack limits a tree's depth. A native program handles 100,000 levels, and panics at a
-few times that. If paths come from strangers, limit their length.
+Nothing limits a stack's size, so take care with edits or layers that come from strangers:
+- **Depth.** Only the call stack limits it. A native program handles 100,000 levels, but `squash`
+  and `flatten` panic somewhat above 150,000, and other calls further on. Limiting a path's length
+  isn't enough, since each `rename` can push a whole branch further down. Limit the number of
+  renames too.
+- **Saving a deep layer.** `marks` returns the whole path of each branch, which is 400 MB for one
+  value that's 20,000 levels down.
+- **Pointers.** Several can lead to one branch, so each small layer can double what shows. `walk`,
+  `squash` and `flatten` go through every copy.
 
 ## What's proved
 **Reading**
@@ -98,19 +107,22 @@ few times that. If paths come from strangers, limit their length.
 - A squash leaves the other layers as they are, and each whiteout in the new one hides something. No
   whiteout is left after `flatten`.
 
-The proofs are checked for Int values, which the package never looks inside. They only cover calls
-that return or are refused. That a call ends, and doesn't panic, is only tested.
+The proofs are checked for Int or Text values, which the package never looks inside. They only cover
+calls that return or are refused. That a call ends, and doesn't panic, is only tested.
 
 ## What's only tested
 tests/ compares random edits and squashes with a plain model. That and the examples in strata.tests
 check the rest:
 - `walk` and `origin`, and that an edit leaves no needless empty branch for `origin` to name
 - the path and the reason that a refusal gives
-- that a seal with nothing to hide lasts through edits in and around its branch
+- that a seal with nothing to hide lasts through edits in and around its branch, and that an edit
+  leaves the writable layer's unrelated marks alone, even those that do nothing there
+- that no stored name is empty or has a `/` in it, so that a listed name can be put in a path
 - that `flatten` leaves no seals or pointers
 - converting layers to and from marks, and that `Stack.over`, `Stack.resume`, `lower_layers` and
   `top_layer` pass on the right layers in the right order
 - that stacks on several cores can share a layer
 
-No cost is proved. test/scale.stet renames a branch of a million values 400,000 times, which it
-couldn't finish if a rename copied them.
+No cost is proved. tests/costs.tests limits the work of `origin`, `list`, `walk`, the edits and
+squashing, on stacks that are wide, deep or have many layers. test/scale.stet renames a branch of a
+million values 400,000 times, which it couldn't finish if a rename copied them.
