@@ -70,7 +70,7 @@ test/scale.stet times these calls.
 
 Nothing limits a stack's size, so take care with edits or layers that come from strangers:
 - **Depth.** Only the call stack limits it. A native program handles 100,000 levels, but `squash`
-  and `flatten` panic somewhat above 150,000, and other calls further on. Limiting a path's length
+  and `flatten` panic somewhat above 120,000, and other calls further on. Limiting a path's length
   isn't enough, since each `rename` can push a whole branch further down. Limit the number of
   renames too.
 - **Saving a deep layer.** `marks` returns the whole path of each branch, which is 400 MB for one

@@ -2,7 +2,6 @@
 
 part proofs/squash
 
-import hint
 import ./meaning {
   AnyName, AnyPath, Answer, Sight, says, seen, seen_at, seen_over, shown, source_of, split_path,
   only_branches_hold,
@@ -41,7 +40,6 @@ pub fn squash<V: Owned + Copy>(
 
 // Copies into a node all that it gets from some layers, so that it can do without them. `under` is
 // the place in those layers that it covers.
-// allow(may-not-terminate): each call goes one level down the tree.
 fn absorb<V: Owned + Copy>(edit node: Node<V>, take under: Place<V>, layers: [Frozen<Node<V>>]) {
   claim absorbs(some(node), some(old node), some(old under), layers)
 
@@ -54,8 +52,6 @@ fn absorb<V: Owned + Copy>(edit node: Node<V>, take under: Place<V>, layers: [Fr
 }
 
 // Returns the children that a branch gets from some layers, and points its base past those layers.
-// This and `add_merged` aren't inlined, so that the recursion's frames are small and it can go
-// deep.
 fn inherit<V: Owned>(
   edit base: Base,
   take under: Place<V>,
@@ -68,7 +64,6 @@ fn inherit<V: Owned>(
     }
   }
 
-  hint.no_inline()
   source: Place<V> = match base {
     :merged => under
     :sealed => places.empty(:sealed)
@@ -80,7 +75,9 @@ fn inherit<V: Owned>(
   children
 }
 
-fn absorb_children<V: Owned + Copy>(
+// It's inline so that each level of the tree takes one stack frame, and a deep one still fits.
+// allow(may-not-terminate): each call goes one level down the tree.
+inline fn absorb_children<V: Owned + Copy>(
   edit children: Map<Text, Node<V>>,
   take inherited: Map<Str, Place<V>>,
   layers: [Frozen<Node<V>>],
@@ -121,7 +118,6 @@ fn add_merged<V: Owned + Copy>(edit children: Map<Text, Node<V>>, take others: M
     }
   }
 
-  hint.no_inline()
   for name, place in take others { children[name] = merge(place) }
 }
 
