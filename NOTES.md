@@ -1,22 +1,16 @@
 # Notes
 
 ## Open questions about the spec
-- **What is a sealed branch?** It's taken to be one that hides what the lower layers have in it, like
-  an opaque directory in a union file system. It isn't locked against edits.
-- **What does reverting a path bring back, if a branch above it was changed too?** Only the path's own
-  changes are forgotten. So in a renamed branch it gets what it had under the old name, in a sealed
-  branch it gets nothing, and in a removed branch the revert is refused.
-- **Does reverting one end of a rename undo the other?** No. Reverting the old path shows a lower
-  entry in both places, and reverting the new one leaves it removed. Reverting both isn't an undo
-  either. Each path shows what the lower layers give it, so all that the writable layer had put in
-  the entry is lost, and any branches that the rename made above the new path stay. To undo a rename
-  and keep those edits, rename it back.
-- **Should sealing keep a lower branch that only had entries removed?** It does, empty. So after
-  removing `fonts/mono/bold` and sealing `fonts`, `mono` is still listed, though without the removal
-  it would be hidden. The alternative is to hide it with the rest.
-- **Should a stack have limits on its depth and size?** It has none, so renames or a stranger's
-  layers can make calls panic or run out of memory (README.md, Costs). A limit would refuse some
-  edits, and each branch would have to keep its height for renames to stay cheap.
+These are all about changing the read-only layers. The ticket's words for it are defined below.
+- **Does a value inside my seal or pointer excuse an equal new value that the seal or pointer hides?**
+  No. "My value" is taken to be the mark that does the hiding, so the seal or pointer is masking. The
+  alternative reports less.
+- **What if a whiteout lands on a pointer that's inside a seal or another pointer?** It gives way
+  first, so it doesn't collide with the outer one. An ordinary branch that's an edit gets no such
+  pass: it collides with the outer one even if it could merge with a branch in there.
+- **Has a value that doesn't equal itself, such as NaN, changed?** Not if the new one doesn't equal
+  itself either, or else unchanged layers would clash (rule 9). So a change from one record with a
+  NaN in it to another isn't reported.
 
 ## Rules that must always hold
 1. My edits never alter a lower layer.
@@ -26,6 +20,10 @@
 5. Squashing layers leaves every lookup and listing unchanged.
 6. A whiteout is written only when a lower layer has something there to hide.
 7. A listing has exactly the names that a lookup finds, once each and in order.
+8. After a change of layers, every value in my writable layer still shows, unchanged.
+9. If the new layers show just what the old ones did, nothing is refused, nothing clashes, and no
+   lookup or listing changes.
+10. A preview or a refused change alters nothing, and no read-only layer is ever altered.
 
 ## Other rules
 - Empty names in a path are skipped, so `/a//b/` is `a/b`. Any other text is an ordinary name, even
@@ -37,8 +35,14 @@
 - A branch that's made or moved where the writable layer has removed a lower one gets a seal, unless
   it has a pointer. The seal stays through later renames, even one that takes it back.
 - A branch's origin is the highest layer that has it, even if that's only to hold an edit inside it.
+- A sealed branch is opaque, not locked: it hides what the lower layers have in it, and can be edited.
 - Sealing a renamed branch drops its pointer. A branch that was moved into a sealed one keeps its
   entries, and one that only held whiteouts stays, empty.
+- Reverting forgets only the path's own changes. So in a renamed branch it gets what it had under the
+  old name, in a sealed branch it gets nothing, and in a removed branch the revert is refused.
+- Reverting one end of a rename leaves the other. Reverting both loses what the writable layer had put
+  in the entry, and keeps any branches that the rename made. To undo a rename, rename it back.
+- A stack's depth and size have no limit, and README.md warns of what that can cost.
 - A higher layer's branch hides a lower value at its path, and a higher value hides a lower branch.
 - A layer may be put over layers that it wasn't made for. A whiteout with nothing under it then does
   nothing, and a pointer to nothing gives a branch with just that layer's entries.
@@ -47,3 +51,26 @@
 - Squashing renumbers the layers above, and edits that were squashed together can't be told apart
   by `revert`. After `flatten`, reverting a path removes it.
 - `Layer.of` refuses a path that's given twice, or is under a value or a whiteout.
+
+### Changing the read-only layers
+- What's *below* a mark is what the read-only layers would show there, through my pointers and seals
+  above it. An ordinary branch of mine that had a branch below it is a *holder*, and my other marks are
+  *edits*. The root has a branch below it even if there are no layers.
+- A read-only branch's *home* is its path in the lowest layer that it merges with, following pointers.
+  It has *moved* if the new layers show no branch at its old path, and exactly one besides the root
+  with its home.
+- My marks at and under a moved branch go to its new path, and my pointers to or into it are
+  redirected. The deepest moved branch decides. Marks inside my seal or pointer go along with that.
+- Ordinary branches that land on one path merge, and a whiteout that lands on a pointer's path silently
+  gives way. Otherwise the change is refused if two edits land on one path, or one lands inside a value,
+  whiteout, seal or pointer that it wasn't in. It names the first such shared or outer path in walking
+  order.
+- Then whiteouts with nothing to hide are dropped, and so are holders that hold no edits, which never
+  clash. Seals and pointers stay, and nothing is copied up from a read-only layer.
+- A mark is *masking* if it hides an entry, at or under its path, that wasn't below it before or whose
+  value or kind has changed. An ordinary branch hides only a value at its own path, and a seal or
+  pointer doesn't hide the branch at its own path. A value that equals mine doesn't count. Nor does a
+  branch that one of my pointers leads to, or anything in it, if it's at or under the mark's place below.
+- A mark is *orphaned* if it had an entry below it and now has none, or is a pointer that led to a branch
+  and no longer does. A whiteout that's dropped can be orphaned.
+- Clashes are given by their new paths, once each and in walking order. Masking outranks orphaned.
