@@ -7,7 +7,9 @@ pub module
 
 part core/proofs/strata, core/proofs/whiteouts
 
+import ./core/landing
 import ./core/meaning { AnyPath, Sight }
+import ./core/outline
 import ./core/paths
 import ./core/places { Place }
 import ./core/squash
@@ -22,7 +24,9 @@ pub type Layer<V: Owned> { root: Frozen<Node<V>> }
 pub type Stack<V: Owned> { lower: List<Frozen<Node<V>>>, top: Node<V> }
   // The root is always a branch.
   claim @top is :branch(_) and every root in @lower { root.value is :branch(_) }
-  claim every pub method except [freeze, squash, flatten] { identical(@lower, old @lower) }
+  claim every pub method except [freeze, squash, flatten, change_layers] {
+    identical(@lower, old @lower)
+  }
   claim every pub method except [walk] {
     if fails { identical(self, old self) }
   }
@@ -530,6 +534,15 @@ fn Stack.squash_into_top<V: Owned + Copy>(edit self, first: Size) {
   top = replace(edit @top, tree.empty_branch(:merged))
   @top = squash.squash(top, @lower[first..], @lower[..first])
   @lower.truncate(first)
+}
+
+// Puts the writable layer over other read-only layers, which are given from the bottom up.
+pub fn Stack.change_layers<V: Owned + Copy>(edit self, lower: [Layer<V>]) {
+  roots = lower.map(layer => layer.root)
+  before = outline.of(@lower)
+  after = outline.of(roots)
+  @top = landing.land(@top, before).settle(after)
+  @lower = roots
 }
 
 fn kind_of<V: Owned>(node: Node<V>) -> Kind {

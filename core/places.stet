@@ -108,6 +108,13 @@ pub fn Place.node(self) -> read Node<V>? {
   (try @parts.first()).node
 }
 
+// Returns the value that's here. It borrows from the layers, so it can outlast the place.
+pub fn Place.into_value(take self) -> read V? {
+  from self
+
+  if (try @parts.first()).node is :value(value) { value } else { none }
+}
+
 // Takes out the highest part, and leaves the place that it covers.
 pub fn Place.take_first(edit self) -> Part<V> {
   require @parts.size > 0
