@@ -7,9 +7,11 @@ pub module
 
 part core/proofs/strata, core/proofs/whiteouts
 
+import ./core/clashes
 import ./core/landing
 import ./core/meaning { AnyPath, Sight }
 import ./core/outline
+import ./core/path_ids { PathIds }
 import ./core/paths
 import ./core/places { Place }
 import ./core/squash
@@ -50,6 +52,11 @@ pub type Mark<V: Owned> =
   | branch            // Merges with a branch that's below.
   | sealed            // A branch that hides what's below.
   | moved_from(Text)  // A branch that merges with the one at another path below.
+
+// A path where a change of layers left one of the writable layer's marks `:masking` or `:orphaned`.
+pub type Clash = clashes.Clash
+
+pub type ClashKind = clashes.ClashKind
 
 // An edit that was refused, and so changed nothing. `path` is where the trouble is, which may be a
 // branch above the path that was given.
@@ -536,13 +543,32 @@ fn Stack.squash_into_top<V: Owned + Copy>(edit self, first: Size) {
   @lower.truncate(first)
 }
 
-// Puts the writable layer over other read-only layers, which are given from the bottom up.
-pub fn Stack.change_layers<V: Owned + Copy>(edit self, lower: [Layer<V>]) {
+// Puts the writable layer over other read-only layers, which are given from the bottom up. Returns
+// the clashes, in the order of `walk`.
+pub fn Stack.change_layers<V: Owned + Copy + Equal>(edit self, lower: [Layer<V>]) -> List<Clash> {
   roots = lower.map(layer => layer.root)
-  before = outline.of(@lower)
-  after = outline.of(roots)
-  @top = landing.land(@top, before).settle(after)
-  @lower = roots
+  (top, found) = @carried_over(roots)
+  self = Stack { lower: roots, top }
+  found
+}
+
+// Answers as `change_layers` would, and changes nothing.
+pub fn Stack.preview_layers<V: Owned + Copy + Equal>(self, lower: [Layer<V>]) -> List<Clash> {
+  @carried_over(lower.map(layer => layer.root)).1
+}
+
+// Returns what the writable layer would be over other layers, and its clashes with them.
+fn Stack.carried_over<V: Owned + Copy + Equal>(
+  self,
+  lower: [Frozen<Node<V>>],
+) -> (Node<V>, List<Clash>) {
+  var ids = PathIds.new()
+  before = outline.of(@lower, edit ids)
+  after = outline.of(lower, edit ids)
+  landed = landing.land(@top, before)
+  top = landed.settle(after)
+  found = clashes.find(landed, top, after)
+  (top, found)
 }
 
 fn kind_of<V: Owned>(node: Node<V>) -> Kind {

@@ -7,11 +7,20 @@ import ./tree { Base, Branch, Node }
 // The marks that land on one path, and those that land under it.
 pub data Landing<V: Owned> { marks: List<Carried<V>>, children: Map<Str, Landing<V>> }
 
-// One mark, with what was below it in the old layers.
-pub data Carried<V: Owned> { role: Role<V>, was_below: read Outline<V>? }
+// One mark, with what it had in the old layers. Only a pointer can have led to a branch.
+pub data Carried<V: Owned> { role: Role<V>, was_below: read Outline<V>?, led_to_branch: Bool }
 
 // A `branch` is an edit: a seal, a pointer, or an ordinary branch that had none below it.
 pub type Role<V: Owned> = holder | value(read V) | whiteout | branch(Base)
+
+// A value or a whiteout lets nothing through, just as a seal doesn't.
+pub fn Role.base(self) -> Base {
+  match self {
+    :holder => :merged
+    :value(_) | :whiteout => :sealed
+    :branch(base) => base
+  }
+}
 
 // Works out where each mark lands.
 pub fn land<V: Owned>(top: Node<V>, before: Outline<V>) -> Landing<V> {
@@ -32,7 +41,9 @@ fn carry<V: Owned>(node: Node<V>, below: read Outline<V>?, before: Outline<V>) -
     }
   }
 
-  Landing { marks: [Carried { role: role_of(node, below), was_below: below }], children }
+  role = role_of(node, below)
+  led_to_branch = before.target_of(role.base()) is not none
+  Landing { marks: [Carried { role, was_below: below, led_to_branch }], children }
 }
 
 fn role_of<V: Owned>(node: Node<V>, below: read Outline<V>?) -> Role<V> {
@@ -47,7 +58,7 @@ fn role_of<V: Owned>(node: Node<V>, below: read Outline<V>?) -> Role<V> {
 }
 
 // Returns the edit that a path is left with, or else a holder.
-fn Landing.role(self) -> Role<V> {
+pub fn Landing.role(self) -> Role<V> {
   from self
 
   if @marks.first() is some(mark) { mark.role } else { :holder }
@@ -66,13 +77,12 @@ fn Landing.without_leftovers<V: Owned + Copy>(
   after: Outline<V>,
 ) -> Node<V>? {
   role = @role()
-  base: Base = match role {
-    :value(value) => return :value(value)
-    :whiteout => return if below is none { none } else { :whiteout }
-    :holder => :merged
-    :branch(own) => own
+  if role is :value(value) { return :value(value) }
+  if role is :whiteout {
+    return if below is none { none } else { :whiteout }
   }
 
+  base = role.base()
   inside = after.through(base, below)
   var children = Map<Text, Node<V>>()
   for name, child in @children {

@@ -1,33 +1,34 @@
 // What some layers show, as one plain tree that borrows their names and values.
 
+import ./path_ids { PathId, PathIds }
 import ./places { Place }
-import ./tree { Node }
+import ./tree { Base, Node }
 
 pub type Outline<V: Owned> = value(read V) | branch(Fork<V>)
 
-pub data Fork<V: Owned> { children: Map<Str, Outline<V>> }
+pub data Fork<V: Owned> { id: PathId, children: Map<Str, Outline<V>> }
 
 // The root is a branch even if there are no layers.
-pub fn of<V: Owned>(layers: [Frozen<Node<V>>]) -> Outline<V> {
+pub fn of<V: Owned>(take layers: [Frozen<Node<V>>], edit ids: PathIds) -> Outline<V> {
   from layers
 
-  :branch(fork_of(places.among(layers, [])))
+  :branch(fork_of(places.among(layers, []), path_ids.root, edit ids))
 }
 
 // allow(may-not-terminate): each call goes one level down the tree.
-fn fork_of<V: Owned>(take place: Place<V>) -> Fork<V> {
+fn fork_of<V: Owned>(take place: Place<V>, id: PathId, edit ids: PathIds) -> Fork<V> {
   from place
 
   var children = Map<Str, Outline<V>>()
   for name, inner in take place.open().0 {
     if inner.node() is some(:branch(_)) {
-      children[name] = :branch(fork_of(inner))
+      children[name] = :branch(fork_of(inner, ids.child(id, name), edit ids))
     } else if inner.into_value() is some(value) {
       children[name] = :value(value)
     }
   }
 
-  Fork { children }
+  Fork { id, children }
 }
 
 pub fn child<V: Owned>(parent: read Outline<V>?, name: Str) -> read Outline<V>? {
@@ -46,7 +47,7 @@ pub fn Outline.at(self, path: [Text]) -> read Outline<V>? {
 }
 
 // Returns what shows through a branch that has this base, and has `below` at its own place.
-pub fn Outline.through(self, base: tree.Base, below: read Outline<V>?) -> read Outline<V>? {
+pub fn Outline.through(self, base: Base, below: read Outline<V>?) -> read Outline<V>? {
   from self, below
 
   match base {
@@ -54,4 +55,11 @@ pub fn Outline.through(self, base: tree.Base, below: read Outline<V>?) -> read O
     :sealed => none
     :moved(source) => @at(source)
   }
+}
+
+// Returns the branch that a base leads to, if it's a pointer and there is one.
+pub fn Outline.target_of(self, base: Base) -> read Fork<V>? {
+  from self
+
+  if @through(base, none) is some(:branch(fork)) { fork } else { none }
 }

@@ -1,0 +1,127 @@
+// Finds what a change of layers did to the marks that were carried over. NOTES.md has the rules.
+
+import ./landing { Carried, Landing }
+import ./outline { Fork, Outline }
+import ./path_ids { PathId }
+import ./tree { Node }
+
+pub data Clash { path: Text, kind: ClashKind }
+
+pub type ClashKind =
+  | masking   // The mark hides something that's new or has changed.
+  | orphaned  // What was below the mark is gone, or the branch that it pointed to.
+
+// `targets` has the branches that my pointers lead to. `compared` remembers `has_news_inside`,
+// since marks in several pointers may all hide one large branch.
+type Judge<V: Owned> {
+  after: read Outline<V>,
+  targets: Set<PathId>,
+  compared: Map<(PathId?, PathId), Bool>,
+}
+
+// A path that's still to be judged. `kept` is what the new writable layer has there.
+type Visit<V: Owned> {
+  parent_size: Size,
+  name: Str,
+  landed: read Landing<V>,
+  kept: read Node<V>?,
+  below: read Outline<V>?,
+}
+
+// Returns the clashes in walking order. `top` is the layer that `landed` settled into.
+pub fn find<V: Owned + Equal>(landed: Landing<V>, top: Node<V>, after: Outline<V>) -> List<Clash> {
+  var judge = Judge { after, targets: pointer_targets(top, after), compared: Map() }
+  var clashes = List<Clash>()
+  var at = ""
+  var pending: List<Visit<V>> = [
+    Visit { parent_size: 0, name: "", landed, kept: top, below: after },
+  ]
+  while pending.pop() is some(visit) {
+    at.truncate(visit.parent_size)
+    if not at.is_empty() { at.push('/') }
+    at.add(visit.name)
+    if judge.clash_at(visit) is some(kind) { clashes.push(Clash { path: at, kind }) }
+
+    inside = after.through(visit.landed.role().base(), visit.below)
+    for name in reverse visit.landed.children.keys().sorted() {
+      pending.push(Visit {
+        parent_size: at.size,
+        name,
+        landed: visit.landed.children[name],
+        kept: if visit.kept is some(:branch(branch)) { branch.children.get(name) } else { none },
+        below: outline.child(inside, name),
+      })
+    }
+  }
+
+  clashes
+}
+
+fn pointer_targets<V: Owned>(top: Node<V>, after: Outline<V>) -> Set<PathId> {
+  var targets = Set<PathId>()
+  var pending: List<read Node<V>> = [top]
+  while pending.pop() is some(node) {
+    :branch(branch) = node else continue
+    if after.target_of(branch.base) is some(fork) { targets.add(fork.id) }
+    for _, child in branch.children { pending.push(child) }
+  }
+
+  targets
+}
+
+fn Judge.clash_at<V: Owned + Equal>(edit self, visit: Visit<V>) -> ClashKind? {
+  holds_edits = visit.kept is some(:branch(branch))
+    and branch.base is :merged
+    and not branch.children.is_empty()
+  var kind: ClashKind? = none
+  for mark in visit.landed.marks {
+    if mark.role is :holder and not holds_edits { continue }
+    if visit.below is some(entry) and @is_masking(mark, entry) { return :masking }
+    if @is_orphaned(mark, visit.below) { kind = :orphaned }
+  }
+
+  kind
+}
+
+fn Judge.is_orphaned(self, mark: Carried<V>, below: read Outline<V>?) -> Bool {
+  (mark.was_below is not none and below is none)
+    or (mark.led_to_branch and @after.target_of(mark.role.base()) is none)
+}
+
+fn Judge.is_masking<V: Owned + Equal>(edit self, mark: Carried<V>, below: Outline<V>) -> Bool {
+  match below {
+    :value(value) if mark.role is :value(mine) and is_same(mine, value) => false
+    :value(_) => @has_news(mark.was_below, below)
+    :branch(fork) => match mark.role {
+      :value(_) | :whiteout => @has_news(mark.was_below, below)
+      :holder | :branch(:merged) => false
+      :branch(:sealed | :moved(_)) => @has_news_inside(mark.was_below, fork)
+    }
+  }
+}
+
+// Whether an entry, or any under it, is new or has changed, apart from what my pointers lead to.
+// allow(may-not-terminate): each call goes one level down the tree.
+fn Judge.has_news<V: Owned + Equal>(edit self, was: read Outline<V>?, entry: Outline<V>) -> Bool {
+  match entry {
+    :value(value) => not (was is some(:value(earlier)) and is_same(earlier, value))
+    :branch(fork) if was is some(:branch(_)) => @has_news_inside(was, fork)
+    :branch(fork) => not @targets.has(fork.id)
+  }
+}
+
+fn Judge.has_news_inside<V: Owned + Equal>(
+  edit self,
+  was: read Outline<V>?,
+  fork: Fork<V>,
+) -> Bool {
+  if @targets.has(fork.id) { return false }
+  pair: (PathId?, PathId) = (if was is some(:branch(earlier)) { earlier.id } else { none }, fork.id)
+  if @compared.get(pair) is some(answer) { return answer }
+  has_any = fork.children.any((name, child) => @has_news(outline.child(was, name), child))
+  @compared[pair] = has_any
+  has_any
+}
+
+// A NaN doesn't equal itself, but layers that still hold one haven't changed.
+fn is_same<V: Equal>(a: V, b: V) -> Bool { a == b or (a != a and b != b) }
