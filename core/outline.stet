@@ -9,7 +9,7 @@ pub type Outline<V: Owned> = value(read V) | branch(Fork<V>)
 pub data Fork<V: Owned> { id: PathId, children: Map<Str, Outline<V>> }
 
 // The root is a branch even if there are no layers.
-pub fn of<V: Owned>(take layers: [Frozen<Node<V>>], edit ids: PathIds) -> Outline<V> {
+pub fn of<V: Owned>(layers: [Frozen<Node<V>>], edit ids: PathIds) -> Outline<V> {
   from layers
 
   :branch(fork_of(places.among(layers, []), path_ids.root, edit ids))
