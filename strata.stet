@@ -10,6 +10,7 @@ part core/proofs/strata, core/proofs/whiteouts
 import ./core/clashes
 import ./core/landing
 import ./core/meaning { AnyPath, Sight }
+import ./core/moves
 import ./core/outline
 import ./core/path_ids { PathIds }
 import ./core/paths
@@ -70,6 +71,7 @@ pub table Reason | explanation: Str {
   is_branch      | "is a branch"
   is_value       | "is a value, and not a branch"
   inside_itself  | "is inside the branch that would move there"
+  collision      | "is where two edits would collide"
 }
 
 Refused is Shown {
@@ -543,9 +545,11 @@ fn Stack.squash_into_top<V: Owned + Copy>(edit self, first: Size) {
   @lower.truncate(first)
 }
 
-// Puts the writable layer over other read-only layers, which are given from the bottom up. Returns
-// the clashes, in the order of `walk`.
-pub fn Stack.change_layers<V: Owned + Copy + Equal>(edit self, lower: [Layer<V>]) -> List<Clash> {
+// Puts the writable layer over other read-only layers, which are given from the bottom up. Its
+// marks follow the branches that moved, and it's refused if two of them would collide. Returns the
+// clashes, in the order of `walk`.
+pub fn Stack.change_layers<V: Owned + Copy + Equal>(edit self, lower: [Layer<V>]) -> List<Clash>
+    fails Refused {
   roots = lower.map(layer => layer.root)
   (top, found) = @carried_over(roots)
   self = Stack { lower: roots, top }
@@ -553,7 +557,8 @@ pub fn Stack.change_layers<V: Owned + Copy + Equal>(edit self, lower: [Layer<V>]
 }
 
 // Answers as `change_layers` would, and changes nothing.
-pub fn Stack.preview_layers<V: Owned + Copy + Equal>(self, lower: [Layer<V>]) -> List<Clash> {
+pub fn Stack.preview_layers<V: Owned + Copy + Equal>(self, lower: [Layer<V>]) -> List<Clash>
+    fails Refused {
   @carried_over(lower.map(layer => layer.root)).1
 }
 
@@ -561,11 +566,13 @@ pub fn Stack.preview_layers<V: Owned + Copy + Equal>(self, lower: [Layer<V>]) ->
 fn Stack.carried_over<V: Owned + Copy + Equal>(
   self,
   lower: [Frozen<Node<V>>],
-) -> (Node<V>, List<Clash>) {
+) -> (Node<V>, List<Clash>) fails Refused {
   var ids = PathIds.new()
   before = outline.of(@lower, edit ids)
   after = outline.of(lower, edit ids)
-  landed = landing.land(@top, before)
+  moved = moves.find(@lower, before, lower, after, ids)
+  landed = landing.land(@top, before, moved)
+  if landed.collision() is some(path) { fail refused(path, :collision) }
   top = landed.settle(after)
   found = clashes.find(landed, top, after)
   (top, found)

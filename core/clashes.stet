@@ -74,7 +74,7 @@ fn Judge.clash_at<V: Owned + Equal>(edit self, visit: Visit<V>) -> ClashKind? {
     and branch.base is :merged
     and not branch.children.is_empty()
   var kind: ClashKind? = none
-  for mark in visit.landed.marks {
+  for mark in visit.landed.standing() {
     if mark.role is :holder and not holds_edits { continue }
     if visit.below is some(entry) and @is_masking(mark, entry) { return :masking }
     if @is_orphaned(mark, visit.below) { kind = :orphaned }

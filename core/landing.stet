@@ -1,14 +1,20 @@
 // Carries a writable layer from one list of read-only layers to another. NOTES.md has the rules,
 // and defines "below", "holder" and "edit".
 
+import ./moves { Moves }
 import ./outline { Outline }
 import ./tree { Base, Branch, Node }
 
 // The marks that land on one path, and those that land under it.
 pub data Landing<V: Owned> { marks: List<Carried<V>>, children: Map<Str, Landing<V>> }
 
-// One mark, with what it had in the old layers. Only a pointer can have led to a branch.
-pub data Carried<V: Owned> { role: Role<V>, was_below: read Outline<V>?, led_to_branch: Bool }
+// One mark, with what it had in the old layers.
+pub data Carried<V: Owned> {
+  role: Role<V>,
+  is_enclosed: Bool,  // It was inside one of my seals or pointers.
+  was_below: read Outline<V>?,
+  led_to_branch: Bool,  // It's a pointer, and the old layers showed a branch there.
+}
 
 // A `branch` is an edit: a seal, a pointer, or an ordinary branch that had none below it.
 pub type Role<V: Owned> = holder | value(read V) | whiteout | branch(Base)
@@ -22,49 +28,139 @@ pub fn Role.base(self) -> Base {
   }
 }
 
-// Works out where each mark lands.
-pub fn land<V: Owned>(top: Node<V>, before: Outline<V>) -> Landing<V> {
-  from top, before
+fn Role.is_ordinary(self) -> Bool { self is :holder | :branch(:merged) }
 
-  carry(top, before, before)
+// Works out where each mark lands.
+pub fn land<V: Owned>(top: Node<V>, before: Outline<V>, moves: Moves) -> Landing<V> {
+  from top, before, moves
+
+  var moved = Landing<V> { marks: [], children: Map() }
+  var landed = carry(top, before, false, Trip { before, moves }, edit moved)
+  landed.merge(moved)
+  landed
 }
 
-// allow(may-not-terminate): each call goes one level down the tree.
-fn carry<V: Owned>(node: Node<V>, below: read Outline<V>?, before: Outline<V>) -> Landing<V> {
-  from node, below, before
+type Trip<V: Owned> { before: read Outline<V>, moves: read Moves }
 
-  var children = Map<Str, Landing<V>>()
-  if node is :branch(branch) {
-    inside = before.through(branch.base, below)
-    for name, child in branch.children {
-      children[name] = carry(child, outline.child(inside, name), before)
+// Returns a node's mark and those that stay under it. The ones that leave go into `moved`.
+// allow(may-not-terminate): each call goes one level down the tree.
+fn carry<V: Owned>(
+  take node: read Node<V>,
+  take below: read Outline<V>?,
+  is_enclosed: Bool,
+  take trip: Trip<V>,
+  edit moved: Landing<V>,
+) -> Landing<V> {
+  var landed = Landing { marks: [trip.mark_for(node, below, is_enclosed)], children: Map() }
+  :branch(branch) = node else return landed
+  inside = trip.before.through(branch.base, below)
+  encloses = is_enclosed or branch.base is not :merged
+  for name, child in branch.children {
+    child_below = outline.child(inside, name)
+    carried = carry(child, child_below, encloses, trip, edit moved)
+    if not encloses and trip.moves.new_path(child_below) is some(path) {
+      moved.merge(under(path, carried))
+    } else {
+      landed.children[name] = carried
     }
   }
 
-  role = role_of(node, below)
-  led_to_branch = before.target_of(role.base()) is not none
-  Landing { marks: [Carried { role, was_below: below, led_to_branch }], children }
+  landed
 }
 
-fn role_of<V: Owned>(node: Node<V>, below: read Outline<V>?) -> Role<V> {
-  from node
+fn Trip.mark_for(self, node: Node<V>, below: read Outline<V>?, is_enclosed: Bool) -> Carried<V> {
+  from node, below
 
-  match node {
+  role: Role<V> = match node {
     :value(value) => :value(value)
     :whiteout => :whiteout
-    :branch(branch) if branch.base is :merged and below is some(:branch(_)) => :holder
-    :branch(branch) => :branch(branch.base)
+    :branch(branch) => match branch.base {
+      :merged => if below is some(:branch(_)) { :holder } else { :branch(:merged) }
+      :sealed => :branch(:sealed)
+      :moved(source) => :branch(:moved(@moves.redirect(source, @before)))
+    }
+  }
+
+  led_to_branch = node is :branch(branch) and @before.target_of(branch.base) is not none
+  Carried { role, is_enclosed, was_below: below, led_to_branch }
+}
+
+// Puts some marks at a path, under branches that have no marks of their own.
+fn under<V: Owned>(take path: List<Str>, take landed: Landing<V>) -> Landing<V> {
+  for name in reverse path {
+    var children = Map<Str, Landing<V>>()
+    children[name] = landed
+    landed = Landing { marks: [], children }
+  }
+
+  landed
+}
+
+// allow(may-not-terminate): each call goes one level down the tree.
+fn Landing.merge(edit self, take other: Landing<V>) {
+  Landing { marks, children } = take other
+  @marks.append(marks)
+  for name, child in take children {
+    if edit @children.get(name) is some(own) { own.merge(child) } else { @children[name] = child }
   }
 }
 
-// Returns the edit that a path is left with, or else a holder.
+// Returns the marks on this path, without any whiteouts that give way to a pointer.
+pub fn Landing.standing(self) -> List<Carried<V>> {
+  from self
+
+  has_pointer = @marks.any(mark => mark.role is :branch(:moved(_)))
+  @marks.filter(mark => not (has_pointer and mark.role is :whiteout))
+}
+
+fn Landing.edits(self) -> List<Carried<V>> {
+  from self
+
+  @standing().filter(mark => mark.role is not :holder)
+}
+
+// Returns the edit that a path is left with if nothing collides, or else a holder.
 pub fn Landing.role(self) -> Role<V> {
   from self
 
-  if @marks.first() is some(mark) { mark.role } else { :holder }
+  if @edits().first() is some(mark) { mark.role } else { :holder }
 }
 
-// Returns the new writable layer.
+// Returns the shared or outer path of the first collision, in walking order.
+pub fn Landing.collision(self) -> List<Text>? { (try @collision_within(:holder)).reversed() }
+
+// The same, with the names from last to first. `outer` is the nearest mark above this path that
+// isn't an ordinary branch, if there is one.
+// allow(may-not-terminate): each call goes one level down the tree.
+fn Landing.collision_within(self, outer: Role<V>) -> List<Text>? {
+  if @collides_within(outer) { return some([]) }
+  role = @role()
+  for name in @children.keys().sorted() {
+    var names =
+      @children[name].collision_within(if role.is_ordinary() { outer } else { role }) else continue
+
+    // Any collision in here is with an edit that came from outside.
+    if not role.is_ordinary() { return some([]) }
+    names.push(name)
+    return names
+  }
+
+  none
+}
+
+fn Landing.collides_within(self, outer: Role<V>) -> Bool {
+  edits = @edits()
+  if edits.size > 1 and edits.any(mark => not mark.role.is_ordinary()) { return true }
+  match outer {
+    :holder | :branch(:merged) => false
+    :value(_) | :whiteout => not edits.is_empty()
+
+    // An edit from another seal or pointer comes with that one, which collides first.
+    :branch(:sealed | :moved(_)) => edits.any(mark => not mark.is_enclosed)
+  }
+}
+
+// Returns the new writable layer, given that nothing collides.
 pub fn Landing.settle<V: Owned + Copy>(self, after: Outline<V>) -> Node<V> {
   @without_leftovers(after, after) else tree.empty_branch(:merged)
 }

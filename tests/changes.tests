@@ -1,6 +1,6 @@
 // Examples of changing the read-only layers. The numbered cases are the owner's.
 
-import strata { Clash, Layer, Mark, Stack }
+import strata { Clash, Layer, Mark, Refused, Stack }
 
 fn values(pairs: [(Text, Text)]) -> Layer<Text> {
   Layer.of(pairs.map(((path, value)) => (path, Mark<Text>.value(value))))
@@ -8,6 +8,15 @@ fn values(pairs: [(Text, Text)]) -> Layer<Text> {
 
 fn stock() -> Layer<Text> {
   values([("colors/sky", "blue"), ("colors/sea", "teal"), ("sounds/birds", "chirp")])
+}
+
+// Returns a layer that renames a branch.
+fn renaming(source: Str, target: Str) -> Layer<Text> {
+  Layer.of([(source, :whiteout), (target, :moved_from(source))])
+}
+
+fn mod(more: [(Text, Mark<Text>)] = []) -> Layer<Text> {
+  Layer.of(renaming("colors", "palette").marks() + more)
 }
 
 fn pets() -> Layer<Text> { values([("pets/cat", "tom"), ("pets/dog", "rex")]) }
@@ -38,6 +47,14 @@ fn change(edit stack: Stack<Text>, lower: [Layer<Text>]) -> Text {
   preview.map(clash => "{clash.path} {clash.kind}").join(", ")
 }
 
+fn expect_collision(edit stack: Stack<Text>, lower: [Layer<Text>], path: Str) {
+  earlier = all_marks(stack.lower_layers() + [stack.top_layer()])
+  refusal = Refused { path, reason: :collision }
+  expect stack.preview_layers(lower) fails previewed and previewed == refusal
+  expect stack.change_layers(lower) fails given and given == refusal
+  expect all_marks(stack.lower_layers() + [stack.top_layer()]) == earlier
+}
+
 test "case 1: an update" {
   var stack = Stack.over([stock()])
   stack.put("colors/sky", "red")
@@ -55,6 +72,30 @@ test "case 1: an update" {
   expect contents(stack) == "colors/sea=navy colors/sky=red colors/sun=gold"
   stack.revert("colors/sky")
   expect stack.get("colors/sky") == "azure"
+}
+
+test "case 2: a mod off and on" {
+  var stack = Stack.over([stock(), mod()])
+  stack.put("palette/sky", "red")
+  stack.remove("palette/sea")
+  earlier = marks(stack)
+  expect change(edit stack, [stock()]) == "" and not stack.has("palette")
+  expect contents(stack) == "colors/sky=red sounds/birds=chirp"
+  expect stack.origin("colors/sky")?.layer == 1
+  expect change(edit stack, [stock(), mod()]) == "" and marks(stack) == earlier
+}
+
+test "case 3: my rename follows theirs" {
+  name = each("mine", "palette")
+  var stack = Stack.over([stock()])
+  stack.rename("colors", name)
+  expect change(edit stack, [stock(), mod([("palette/sun", :value("gold"))])]) == ""
+  expect names(stack, name) == "sea sky sun"
+  if name == "mine" {
+    expect marks(stack) == [("mine", :moved_from("palette")), ("palette", :whiteout)]
+  } else {
+    expect marks(stack) == [("palette", :moved_from("palette"))]
+  }
 }
 
 test "case 4: a mod's own entries go" {
@@ -78,6 +119,81 @@ test "case 5: what I renamed goes" {
     == "colors orphaned, mine orphaned"
   expect names(stack, "mine") == "moon"
   expect marks(stack) == [("mine", :moved_from("colors")), ("mine/moon", :value("white"))]
+}
+
+test "case 6: collisions" {
+  (path, value) = each(("palette/sky", "pink"), ("palette", "plain"))
+  var stack = Stack.over([stock()])
+  stack.put("colors/sky", "red")
+  stack.put(path, value)
+  expect_collision(edit stack, [stock(), mod()], path)
+  expect stack.layer_count() == 2
+}
+
+test "case 7: two places it could go" {
+  var stack = Stack.over([stock()])
+  stack.put("colors/sky", "red")
+  expect change(edit stack, [stock(), mod([("tints", :moved_from("colors"))])])
+    == "colors orphaned, colors/sky orphaned"
+  expect stack.get("colors/sky") == "red"
+  expect stack.get("palette/sky") == "blue" and stack.get("tints/sky") == "blue"
+}
+
+test "case 8: a seal follows" {
+  var stack = Stack.over([stock()])
+  stack.seal("sounds")
+  expect change(edit stack, [stock(), renaming("sounds", "audio")]) == ""
+  expect not stack.has("sounds") and names(stack, "audio") == ""
+  expect marks(stack) == [("audio", :sealed)]
+}
+
+test "the deepest moved branch decides, for marks and for pointers" {
+  art = values([("art/colors/sky", "blue"), ("art/colors/warm/sun", "gold"), ("art/logo", "star")])
+  var stack = Stack.over([art])
+  stack.put("art/logo", "moon")
+  stack.put("art/colors/sky", "red")
+  stack.rename("art/colors/warm", "mine")
+  expect change(edit stack, [art, renaming("art/colors", "ui/tints"), renaming("art", "look")])
+    == ""
+  expect contents(stack) == "look/logo=moon mine/sun=gold ui/tints/sky=red"
+  expect marks(stack).has(("mine", :moved_from("ui/tints/warm")))
+}
+
+test "marks inside my pointer go along with it, wherever their branch went" {
+  art = values([("art/colors/sky", "blue")])
+  var stack = Stack.over([art])
+  stack.rename("art", "mine")
+  stack.put("mine/colors/sky", "red")
+  expect change(edit stack, [art, renaming("art/colors", "tints")])
+    == "mine/colors orphaned, mine/colors/sky orphaned"
+  expect contents(stack) == "mine/colors/sky=red tints/sky=blue"
+}
+
+test "ordinary branches that land on one path merge" {
+  var stack = Stack.over([stock()])
+  stack.put("colors/sky", "red")
+  stack.put("palette/moon", "white")
+  expect change(edit stack, [stock(), mod()]) == ""
+  expect contents(stack) == "palette/moon=white palette/sea=teal palette/sky=red sounds/birds=chirp"
+}
+
+test "an edit can't land inside a seal or a pointer, and the outermost is named" {
+  var stack = Stack.over([stock()])
+  stack.put("colors/sky", "red")
+  stack.rename("sounds", "ui")
+  if each(false, true) { stack.seal("ui") }
+  stack.put("ui/tints/sky", "pink")
+  stack.seal("ui/tints")
+  expect_collision(edit stack, [stock(), renaming("colors", "ui/tints")], "ui")
+}
+
+test "a whiteout gives way to a pointer, even one that's inside a seal" {
+  var stack = Stack.over([stock()])
+  stack.remove("colors")
+  stack.rename("sounds", "ui/tints")
+  stack.seal("ui")
+  expect change(edit stack, [stock(), renaming("colors", "ui/tints")]) == "ui masking"
+  expect contents(stack) == "ui/tints/birds=chirp"
 }
 
 test "with no layers left, my own empty branches and seals stay" {
