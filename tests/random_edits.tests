@@ -4,7 +4,7 @@ import random
 import strata { Layer, Mark, Refused, Stack }
 import ./model { Model, key, origin_of, parent, plain }
 
-type Step =
+pub type Step =
   | put(Text, Int)
   | make_branch(Text)
   | remove(Text)
@@ -16,7 +16,7 @@ type Step =
 // There are few names so that steps often meet, and one is a prefix of another.
 const names: List<Text> = ["a", "a-", "b"]
 
-fn any_path(edit rng: random.Rng) -> Text {
+pub fn any_path(edit rng: random.Rng) -> Text {
   var path = ""
   for _ in 0..=rng.below(3) { path.add("{names[rng.below(names.size)]}/") }
   path
@@ -26,7 +26,7 @@ fn used_path(edit rng: random.Rng, view: Model) -> Text {
   if rng.below(8) == 0 { any_path(edit rng) } else { view.items.key_at(rng.below(view.items.size)) }
 }
 
-fn any_step(edit rng: random.Rng, view: Model) -> Step {
+pub fn any_step(edit rng: random.Rng, view: Model) -> Step {
   match rng.below(20) {
     0..=4 => :put(any_path(edit rng), rng.below(1000))
     5..=6 => :make_branch(any_path(edit rng))
@@ -54,7 +54,7 @@ fn any_mark(edit rng: random.Rng) -> (Text, Mark<Int>) {
 
 // Returns a layer that was made for no stack in particular, so its markers may hide or point to
 // nothing.
-fn any_layer(edit rng: random.Rng) -> Layer<Int> {
+pub fn any_layer(edit rng: random.Rng) -> Layer<Int> {
   var marks = List<(Text, Mark<Int>)>()
   for _ in 0..rng.below(16) {
     (path, mark) = any_mark(edit rng)
@@ -65,19 +65,21 @@ fn any_layer(edit rng: random.Rng) -> Layer<Int> {
   Layer.of(marks) catch _ { panic("each mark was accepted") }
 }
 
-fn any_stack(edit rng: random.Rng) -> Stack<Int> {
+pub fn any_stack(edit rng: random.Rng) -> Stack<Int> {
   var layers = List<Layer<Int>>()
   for _ in 0..rng.below(5) { layers.push(any_layer(edit rng)) }
   if rng.below(4) == 0 { Stack.resume(layers, any_layer(edit rng)) } else { Stack.over(layers) }
 }
 
-fn view_of(layers: [Layer<Int>]) -> Model {
+pub fn view_of(layers: [Layer<Int>]) -> Model {
   var view = Model {}
   for layer in layers { view = view.under(layer.marks()) }
   view
 }
 
-fn all_layers(stack: Stack<Int>) -> List<Layer<Int>> { stack.lower_layers() + [stack.top_layer()] }
+pub fn all_layers(stack: Stack<Int>) -> List<Layer<Int>> {
+  stack.lower_layers() + [stack.top_layer()]
+}
 
 fn apply(edit stack: Stack<Int>, step: Step) {
   match step {
@@ -91,7 +93,7 @@ fn apply(edit stack: Stack<Int>, step: Step) {
   }
 }
 
-fn refusal_of(edit stack: Stack<Int>, step: Step) -> Refused? {
+pub fn refusal_of(edit stack: Stack<Int>, step: Step) -> Refused? {
   apply(edit stack, step) catch refusal { return refusal }
   none
 }
@@ -118,7 +120,7 @@ fn predict(edit view: Model, step: Step, below: Model, marks: [(Text, Mark<Int>)
   none
 }
 
-fn walked(stack: Stack<Int>, start: Str) -> List<(Text, Int)> {
+pub fn walked(stack: Stack<Int>, start: Str) -> List<(Text, Int)> {
   var visits = List<(Text, Int)>()
   stack.walk(start, (path, value) => visits.push((path, value)))
   visits
@@ -128,7 +130,7 @@ fn walked(stack: Stack<Int>, start: Str) -> List<(Text, Int)> {
 fn respell(path: Str) -> Text { "/" + path.replace("/", "//") }
 
 // Tries every path that the model has, and each name under it.
-fn expect_shows(stack: Stack<Int>, view: Model) {
+pub fn expect_shows(stack: Stack<Int>, view: Model) {
   layers = all_layers(stack).map(layer => layer.marks())
   for path, item in view.items {
     expect stack.list(path) == view.list(path)
@@ -152,7 +154,7 @@ fn expect_shows(stack: Stack<Int>, view: Model) {
 }
 
 // Counts the whiteouts that could be dropped with no change to what's shown.
-fn idle_whiteouts(below: Model, marks: [(Text, Mark<Int>)]) -> Int {
+pub fn idle_whiteouts(below: Model, marks: [(Text, Mark<Int>)]) -> Int {
   view = below.under(marks)
   marks.count(((path, mark)) => {
     mark is :whiteout and below.under(marks.filter(((other, _)) => other != path)) == view

@@ -1,0 +1,179 @@
+// A slow, plain model of changing the read-only layers, written from the rules in NOTES.md. It
+// works on lists of marks with their full paths, and shares no logic with the package.
+
+import strata { Clash, ClashKind, Mark }
+import ./model { Model, key, parent, plain }
+
+pub type Marks = List<(Text, Mark<Int>)>
+
+pub type Outcome = refused(Text) | changed(Marks, List<Clash>)
+
+fn view_of(layers: [Marks]) -> Model {
+  var view = Model {}
+  for marks in layers { view = view.under(marks) }
+  view
+}
+
+fn is_inside(path: Str, outer: Str) -> Bool { path != outer and path.starts_with(outer) }
+
+fn walking_order(path: Str) -> List<Text> { path.split('/').map(name => copy name) }
+
+// Returns the path that a layer lets through to this one, by its seals and pointers above it.
+fn place_below(marks: [(Text, Mark<Int>)], path: Str) -> Text? {
+  above = marks.filter(((at, mark)) => is_inside(path, key(at)) and mark is not :branch)
+  (at, mark) = above.max_by(((at, _)) => key(at).size) else return path
+  if mark is :moved_from(source) { key(source) + path[key(at).size..] } else { none }
+}
+
+// Returns none if these layers show no branch at the path.
+fn home(layers: [Marks], path: Str) -> Text? {
+  marks = try layers.last()
+  own = marks.first_where(((at, _)) => key(at) == path)?.1
+  source: Text? = match own {
+    some(:value(_) | :whiteout) => return none
+    some(:sealed) => none
+    some(:moved_from(target)) => key(target)
+    some(:branch) | none => place_below(marks, path)
+  }
+
+  if source is some(next) and home(layers[..layers.size - 1], next) is some(lower) { return lower }
+  if own is not none or path == "" { path } else { none }
+}
+
+// Returns the old and new path of each branch that moved.
+fn moves_between(old_layers: [Marks], new_layers: [Marks]) -> List<(Text, Text)> {
+  after = view_of(new_layers)
+  homes = after.items.keys().filter(path => path != "").map(path => (path, home(new_layers, path)))
+  view_of(old_layers).items.filter_map((path, item) => {
+    if item is not :branch or after.kind(path) == :branch { return none }
+    its_home = home(old_layers, path)
+    [(only, _)] = homes.filter(((_, other)) => other == its_home) else return none
+    (path, only)
+  })
+}
+
+fn follow(moves: [(Text, Text)], path: Str) -> Text {
+  (start, end) =
+    moves.filter(((at, _)) => path.starts_with(at)).max_by(((at, _)) => at.size) else return path
+  end + path[start.size..]
+}
+
+// A mark, with its old and new paths, and the old path of what was below it.
+data Landed { start: Text, end: Text, mark: Mark<Int>, old_place: Text?, is_holder: Bool }
+
+fn land(top: Marks, before: Model, moves: [(Text, Text)]) -> List<Landed> {
+  top.map(((at, mark)) => {
+    start = key(at)
+    outer =
+      top.first_where(((other, kind)) => start.starts_with(key(other)) and kind is not :branch)
+    leader = key(outer?.0 else start)
+    old_place = place_below(top, start)
+    Landed {
+      start,
+      end: follow(moves, leader) + start[leader.size..],
+      mark,
+      old_place,
+      is_holder: mark is :branch and old_place is some(place) and before.kind(place) == :branch,
+    }
+  })
+}
+
+fn collisions(edits: [Landed]) -> List<Text> {
+  edits
+    .filter(
+      outer => outer.mark is not :branch and edits.any(other => {
+        if other.end == outer.end { return other.start != outer.start }
+        is_inside(other.end, outer.end) and not is_inside(other.start, outer.start)
+      })
+    )
+    .map(outer => outer.end)
+}
+
+// Whether a mark is masking, given the path that's now below it.
+fn is_masking(landed: Landed, place: Str, before: Model, after: Model, targets: [Text]) -> Bool {
+  after.items.any((path, item) => {
+    rest = path.strip_prefix(place) else return false
+    counts = match landed.mark {
+      :branch => rest == "" and item is :value(_)
+      :sealed | :moved_from(_) => rest != "" or item is :value(_)
+      :value(mine) => rest != "" or item != :value(mine)
+      :whiteout => true
+    }
+
+    is_same = landed.old_place is some(old_place) and before.items.get(old_place + rest) == item
+    is_led_to = targets.any(target => target.starts_with(place) and path.starts_with(target))
+    counts and not is_same and not is_led_to
+  })
+}
+
+pub fn change(old_layers: [Marks], top: Marks, new_layers: [Marks]) -> Outcome {
+  before = view_of(old_layers)
+  after = view_of(new_layers)
+  moves = moves_between(old_layers, new_layers)
+  all = land(top, before, moves)
+  standing = all.filter(landed => {
+    landed.mark is not :whiteout
+      or not all.any(other => other.end == landed.end and other.mark is :moved_from(_))
+  })
+
+  edits = standing.filter(landed => not landed.is_holder)
+  if collisions(edits).min_by(path => walking_order(path)) is some(path) {
+    return :refused(plain(path))
+  }
+
+  redirected: Marks = edits.map(
+    landed => (
+      landed.end,
+      match landed.mark {
+        :moved_from(source) => :moved_from(plain(follow(moves, key(source))))
+        else => landed.mark
+      },
+    )
+  )
+
+  kept = redirected.filter(((path, mark)) => {
+    mark is not :whiteout or (place_below(redirected, path) is some(at) and after.items.has(at))
+  })
+
+  var marks = Map.of_pairs(kept)
+  for (path, _) in kept {
+    var above: Str = parent(path)
+    while above != "" {
+      _ = marks.get_or_insert(above, :branch)
+      above = parent(above)
+    }
+  }
+
+  targets: List<Text> = kept.filter_map(((_, mark)) => {
+    if mark is :moved_from(source) and after.kind(key(source)) == :branch {
+      key(source)
+    } else {
+      none
+    }
+  })
+
+  var kinds = Map<Text, ClashKind>()
+  for landed in standing {
+    holds_edits =
+      marks.get(landed.end) == :branch and kept.any(((path, _)) => is_inside(path, landed.end))
+    if landed.is_holder and not holds_edits { continue }
+    place = place_below(kept, landed.end)
+    lost_entry = (landed.old_place is some(old_place) and before.items.has(old_place))
+      and not (place is some(new_place) and after.items.has(new_place))
+    lost_branch = landed.mark is :moved_from(source)
+      and before.kind(key(source)) == :branch
+      and after.kind(follow(moves, key(source))) != :branch
+    if place is some(at) and is_masking(landed, at, before, after, targets) {
+      kinds[landed.end] = :masking
+    } else if lost_entry or lost_branch {
+      _ = kinds.get_or_insert(landed.end, :orphaned)
+    }
+  }
+
+  :changed(
+    marks.keys().sorted_by(path => walking_order(path)).map(path => (plain(path), marks[path])),
+    kinds.keys()
+      .sorted_by(path => walking_order(path))
+      .map(path => { Clash { path: plain(path), kind: kinds[path] } }),
+  )
+}

@@ -1,0 +1,119 @@
+// Changes the layers under random edits, and compares the outcome with the model and the rules.
+
+import random
+import strata { Layer, Stack }
+import ./change_model { Marks, Outcome }
+import ./random_edits {
+  all_layers, any_layer, any_path, any_stack, any_step, expect_shows, idle_whiteouts, refusal_of,
+  view_of, walked,
+}
+
+fn edited(edit rng: random.Rng, take stack: Stack<Int>, most_steps: Int) -> Stack<Int> {
+  for _ in 0..=rng.below(most_steps) {
+    step = any_step(edit rng, view_of(all_layers(stack)))
+    if step is not :freeze { _ = refusal_of(edit stack, step) }
+  }
+
+  stack
+}
+
+// Returns a layer that only renames branches.
+fn renaming(edit rng: random.Rng, lower: [Layer<Int>]) -> Layer<Int> {
+  var stack = Stack.over(lower)
+  for _ in 0..6 {
+    branches = view_of(all_layers(stack)).items.filter((_, item) => item is :branch)
+    source = branches.key_at(rng.below(branches.size))
+    _ = refusal_of(edit stack, :rename(source, any_path(edit rng)))
+  }
+
+  stack.top_layer()
+}
+
+// Returns layers that have much in common with `common`, as a game's do after an update.
+fn modded(edit rng: random.Rng, common: [Layer<Int>]) -> List<Layer<Int>> {
+  var layers = copy common
+  for _ in 0..rng.below(3) {
+    layers.push(match rng.below(8) {
+      0 => any_layer(edit rng)
+      1..=2 => edited(edit rng, Stack.over(layers), 4).top_layer()
+      else => renaming(edit rng, layers)
+    })
+  }
+
+  layers
+}
+
+fn my_stack(edit rng: random.Rng, lower: [Layer<Int>]) -> Stack<Int> {
+  start = if rng.below(4) == 0 {
+    Stack.resume(lower, any_layer(edit rng))
+  } else {
+    Stack.over(lower)
+  }
+
+  edited(edit rng, start, 12)
+}
+
+fn marks_of(layers: [Layer<Int>]) -> List<Marks> { layers.map(layer => layer.marks()) }
+
+fn outcome_of(edit stack: Stack<Int>, lower: [Layer<Int>]) -> Outcome {
+  clashes = stack.change_layers(lower) catch refusal { return :refused(refusal.path) }
+  :changed(stack.top_layer().marks(), clashes)
+}
+
+fn own_values(stack: Stack<Int>) -> List<Int> {
+  walked(stack, "")
+    .filter(((path, _)) => stack.origin(path)?.layer == stack.layer_count() - 1)
+    .map(((_, value)) => value)
+    .sorted()
+}
+
+test "a change of layers agrees with the model" (seed: u64) {
+  var rng = random.new(seed)
+  common = any_stack(edit rng).lower_layers()
+  for _ in 0..10 {
+    var stack = my_stack(edit rng, modded(edit rng, common))
+    var lower = modded(edit rng, if rng.below(10) == 0 { common[..0] } else { common[..] })
+
+    // This is an update that has taken up my edits.
+    if rng.below(10) == 0 { lower.push(stack.top_layer()) }
+
+    earlier = copy stack
+    outcome = outcome_of(edit stack, lower)
+    expect outcome == change_model.change(
+      marks_of(earlier.lower_layers()),
+      earlier.top_layer().marks(),
+      marks_of(lower),
+    )
+
+    match outcome {
+      :refused(path) => {
+        expect earlier.preview_layers(lower) fails refusal and refusal.path == path
+        expect marks_of(all_layers(stack)) == marks_of(all_layers(earlier))
+      }
+      :changed(marks, clashes) => {
+        expect earlier.preview_layers(lower) == clashes
+        expect marks_of(stack.lower_layers()) == marks_of(lower)
+        expect own_values(stack) == own_values(earlier)
+        expect idle_whiteouts(view_of(lower), marks) == 0
+      }
+    }
+  }
+}
+
+test "layers that show the same cause no clash, and change no lookup or listing" (seed: u64) {
+  var rng = random.new(seed)
+  lower = modded(edit rng, any_stack(edit rng).lower_layers())
+  stack = my_stack(edit rng, lower)
+
+  // Flattening gives a renamed branch another home.
+  var flat = Stack.over(lower)
+  flat.flatten()
+  flattened: List<Layer<Int>> = [flat.top_layer()]
+  flat.seal("")
+  over_hidden: List<Layer<Int>> = [any_layer(edit rng), flat.top_layer()]
+  for same in [lower, flattened, over_hidden] {
+    var changed = copy stack
+    expect changed.change_layers(same).is_empty()
+    expect_shows(changed, view_of(all_layers(stack)))
+  }
+}
