@@ -1,7 +1,7 @@
 // Times each operation on a million values under a hundred layers, and on a very deep tree, and
 // checks what comes out.
 
-import strata { Stack }
+import strata { Layer, Stack }
 
 const side = 100
 const mod_count = 100
@@ -78,6 +78,51 @@ fn try_wide_tree() {
   if total(flat) != expected or total(stack) != expected { panic("squashing changed the total") }
 }
 
+fn renaming(source: Str, target: Str) -> Layer<Int> {
+  Layer.of([(source, :whiteout), (target, :moved_from(source))])
+}
+
+fn filled(count: Int, value: Int) -> Layer<Int> {
+  var stack = Stack<Int>.new()
+  for index in 0..count { stack.put(leaf("assets", index), value) }
+  stack.freeze()
+}
+
+// The update changes every value, and a mod then moves them all.
+fn try_changing_layers() {
+  count = side * side * side
+  var stack = Stack.over([filled(count, 1)])
+  for index in 0..count by 20 {
+    stack.put(leaf("assets", index), 10)
+    stack.remove(leaf("assets", index + 1))
+  }
+
+  lower = [filled(count, 2), renaming("assets", "moved")]
+  timed("preview other layers under 100,000 edits", () => {
+    if stack.preview_layers(lower).size != 100_000 { panic("the preview is wrong") }
+  })
+
+  timed("change to them", () => {
+    if stack.change_layers(lower).size != 100_000 { panic("the clashes are wrong") }
+  })
+
+  if total(stack) != 900_000 * 2 + 50_000 * 10 { panic("the edits didn't follow") }
+}
+
+fn try_changing_deep_layers() {
+  branch = "a/".repeat(100_000)
+  var stack = Stack<Int>.new()
+  stack.put(branch + "old", 1)
+  stock = stack.freeze()
+  stack.put(branch + "new", 2)
+  stack.put("b/{branch}newer", 3)
+  clashes = stack.change_layers([stock, renaming("a", "b/a")])
+  if not clashes.is_empty() or total(stack) != 6 { panic("the deep edits didn't follow") }
+
+  stack.remove("b")
+  if not stack.change_layers(stack.lower_layers()).is_empty() { panic("nothing has changed") }
+}
+
 fn try_deep_tree() {
   branch = "a/".repeat(100_000)
   var stack = Stack<Int>.new()
@@ -95,4 +140,6 @@ fn try_deep_tree() {
 fn main() {
   try_wide_tree()
   timed("edit and squash a tree of 100,000 levels", () => try_deep_tree())
+  try_changing_layers()
+  timed("change the layers under a tree of 100,000 levels", () => try_changing_deep_layers())
 }

@@ -100,3 +100,55 @@ test "no call is quadratic in a stack's width, depth or number of layers" {
     call.make(edit edited)
   }) succeeds
 }
+
+// The mod moves all that my edits are in, so each branch's home has to be found.
+test "changing layers isn't quadratic in a stack's width, depth or number of layers" {
+  var stack = each(Shape.all).build()
+  stack.put("mods/new", 1)
+  mod = Layer<Int>.of([("mods", :whiteout), ("moved", :moved_from("mods"))])
+  lower = stack.lower_layers() + [mod]
+  expect tasks.isolated(limits, f: () => stack.preview_layers(lower)) == []
+}
+
+// Ways for many marks to meet many branches, in a change of layers.
+type Crowd = my_renames | their_renames | my_pointers_to_one_branch | their_pointers_merging
+
+// Returns a stack, and the layers to change to.
+fn Crowd.build(self) -> (Stack<Int>, List<Layer<Int>>) {
+  stock = layer_of(List.filled_by(size, at => "mods/{at}/title"))
+  var stack = Stack.over([stock])
+  match self {
+    :my_renames => {
+      for at in 0..size { stack.rename("mods/{at}", "mine/{at}") }
+      stack.remove("mods")
+      (stack, [stock])
+    }
+    :their_renames => {
+      var mod = Stack.over([stock])
+      for at in 0..size {
+        stack.remove("mods/{at}/title")
+        mod.rename("mods/{at}", "theirs/{at}")
+      }
+
+      (stack, [stock, mod.top_layer()])
+    }
+    :my_pointers_to_one_branch => {
+      marks = List.filled_by(size, at => "{at}").flat_map(name => {
+        [(name, Mark<Int>.moved_from("")), ("{name}/mods", :whiteout)]
+      })
+
+      (Stack.resume([stock], Layer.of(marks)), [stock])
+    }
+    :their_pointers_merging => {
+      small = layer_of(["mods/title"])
+      copies = Layer.of(List.filled_by(size, at => ("{at}", Mark<Int>.moved_from("mods"))))
+      mine = layer_of(List.filled_by(size, at => "{at}/{at}"))
+      (Stack.resume([small, copies], mine), [small])
+    }
+  }
+}
+
+test "changing layers isn't quadratic in the number of pointers" {
+  (stack, lower) = each(Crowd.all).build()
+  expect tasks.isolated(limits, f: () => stack.preview_layers(lower)) == []
+}
