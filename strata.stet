@@ -550,6 +550,18 @@ fn Stack.squash_into_top<V: Owned + Copy>(edit self, first: Size) {
 // clashes, in the order of `walk`.
 pub fn Stack.change_layers<V: Owned + Copy + Equal>(edit self, lower: [Layer<V>]) -> List<Clash>
     fails Refused {
+  claim if succeeds {
+    @lower.size == lower.size and every at, layer in lower { identical(@lower[at], layer.root) }
+  }
+
+  claim if succeeds { meaning.has_no_idle_whiteout(@top, @lower) }
+
+  // The preview gives the same answer.
+  claim succeeds == ((old self).preview_layers(lower) returns _)
+  claim if succeeds {
+    (old self).preview_layers(lower) returns previewed and previewed == result
+  }
+
   roots = lower.map(layer => layer.root)
   (top, found) = @carried_over(roots)
   self = Stack { lower: roots, top }
@@ -567,6 +579,10 @@ fn Stack.carried_over<V: Owned + Copy + Equal>(
   self,
   lower: [Frozen<Node<V>>],
 ) -> (Node<V>, List<Clash>) fails Refused {
+  claim if succeeds {
+    result.0 is :branch(_) and meaning.has_no_idle_whiteout(result.0, lower)
+  }
+
   var ids = PathIds.new()
   before = outline.of(@lower, edit ids)
   after = outline.of(lower, edit ids)
@@ -574,6 +590,7 @@ fn Stack.carried_over<V: Owned + Copy + Equal>(
   landed = landing.land(@top, before, moved)
   if landed.collision() is some(path) { fail refused(path, :collision) }
   top = landed.settle(after)
+  proof landing.no_whiteout_is_idle(top, after, lower)
   found = clashes.find(landed, top, after)
   (top, found)
 }

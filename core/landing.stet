@@ -1,6 +1,9 @@
 // Carries a writable layer from one list of read-only layers to another. NOTES.md has the rules,
 // and defines "below", "holder" and "edit".
 
+part proofs/landing
+
+import ./meaning { AnyName, AnyPath, Sight, beneath_at, node_at, says, seen }
 import ./moves { Moves }
 import ./outline { Outline }
 import ./tree { Base, Branch, Node }
@@ -162,7 +165,12 @@ fn Landing.collides_within(self, outer: Role<V>) -> Bool {
 
 // Returns the new writable layer, given that nothing collides.
 pub fn Landing.settle<V: Owned + Copy>(self, after: Outline<V>) -> Node<V> {
-  @without_leftovers(after, after) else tree.empty_branch(:merged)
+  claim result is :branch(_)
+  claim is_trimmed(result, some(after), after)
+
+  top = @without_leftovers(after, after) else return tree.empty_branch(:merged)
+  if top is not :branch(_) { panic("the root's only mark is a branch") }
+  top
 }
 
 // Returns none for a whiteout with nothing to hide, and for a holder that holds no edits.
@@ -172,6 +180,8 @@ fn Landing.without_leftovers<V: Owned + Copy>(
   below: read Outline<V>?,
   after: Outline<V>,
 ) -> Node<V>? {
+  claim if result is some(node) { is_trimmed(node, below, after) }
+
   role = @role()
   if role is :value(value) { return :value(value) }
   if role is :whiteout {

@@ -111,6 +111,16 @@ pub fn Place.node(self) -> read Node<V>? {
 // Returns the value that's here. It borrows from the layers, so it can outlast the place.
 pub fn Place.into_value(take self) -> read V? {
   from self
+  claim every rest: AnyPath {
+    (old self).shows([]) is :branch
+      or identical(
+        (old self).shows(rest.names),
+        if result is some(value) and rest.names.size == 0 { :value(value) } else { :absent },
+      )
+  } by {
+    only_a_branch_holds(old self)
+    decided_early(old @parts, min(1, (old @parts).size), [])
+  }
 
   if (try @parts.first()).node is :value(value) { value } else { none }
 }
@@ -139,7 +149,7 @@ pub fn Place.children(take self) -> List<(Str, Place<V>)> {
   }
 
   claim every name: Text {
-    parent.shows([name]) is :absent or result.any(entry => entry.0 == name)
+    parent.has_nothing_at(name) or result.any(entry => entry.0 == name)
   }
 
   claim every i in 1..result.size { result[i - 1].0 < result[i].0 }
@@ -149,17 +159,20 @@ pub fn Place.children(take self) -> List<(Str, Place<V>)> {
     if places.get(name) is some(place) {
       place.is_child(parent, name)
     } else {
-      parent.shows([name]) is :absent
+      parent.has_nothing_at(name)
     }
   }
 
+  spec opened = places
   places.retain((_, place) => place.node() is some(:value(_) | :branch(_)))
   prove every name: Text {
     if places.get(name) is some(place) {
       place.shows([]) is not :absent and place.is_child(parent, name)
     } else {
-      parent.shows([name]) is :absent
+      parent.has_nothing_at(name)
     }
+  } by {
+    if opened.get(name) is some(place) { only_a_branch_holds(place) }
   }
 
   spec kept = places

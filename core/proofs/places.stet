@@ -17,6 +17,11 @@ pub spec fn Place.is_child(self, parent: Place<V>, name: Text) -> Bool {
   }
 }
 
+// Whether a place shows nothing at or under a name.
+pub spec fn Place.has_nothing_at(self, name: Text) -> Bool {
+  @shows([name]) is :absent and every rest: AnyPath { @shows([name] + rest.names) is :absent }
+}
+
 // Whether some children, and a base for the other names, say all that's under a place.
 pub spec fn Place.opens_to(self, children: Map<Str, Place<V>>, base: Base) -> Bool {
   every name: AnyName {
@@ -116,4 +121,13 @@ proof fn decided_by_first<V: Owned>(parts: [Part<V>], path: [Text]) {
   decreases parts.size
 
   if parts.size > 1 { decided_by_first(parts[..parts.size - 1], path) }
+}
+
+proof fn only_a_branch_holds<V: Owned>(place: Place<V>) {
+  claim every rest: AnyPath {
+    rest.names.size == 0 or place.shows([]) is :branch or place.shows(rest.names) is :absent
+  } by {
+    decided_early(place.parts, min(1, place.parts.size), rest.names)
+    decided_early(place.parts, min(1, place.parts.size), [])
+  }
 }
