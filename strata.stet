@@ -556,6 +556,14 @@ pub fn Stack.change_layers<V: Owned + Copy + Equal>(edit self, lower: [Layer<V>]
 
   claim if succeeds { meaning.has_no_idle_whiteout(@top, @lower) }
 
+  // Every value in the writable layer still shows.
+  claim every at: AnyPath {
+    if (old self).stored(at.names) is some(:value(value)) { @shows_own(value) }
+  } by {
+    landing.stored_is_held(old @top, at.names)
+    if (old self).stored(at.names) is some(:value(value)) { held_is_shown(self, value) }
+  }
+
   // The preview gives the same answer.
   claim succeeds == ((old self).preview_layers(lower) returns _)
   claim if succeeds {
@@ -691,6 +699,13 @@ spec fn Stack.stores_under(self, path: [Text], before: Stack<V>, old_path: [Text
   every rest: AnyPath {
     rest.names.size == 0
       or identical(@stored(path + rest.names), before.stored(old_path + rest.names))
+  }
+}
+
+// Whether the writable layer has a value at some path, and that path shows it.
+spec fn Stack.shows_own(self, value: V) -> Bool {
+  any at: AnyPath {
+    @stored(at.names) is some(:value(_)) and identical(@sight(at.names), :value(value))
   }
 }
 

@@ -36,6 +36,9 @@ fn Role.is_ordinary(self) -> Bool { self is :holder | :branch(:merged) }
 // Works out where each mark lands.
 pub fn land<V: Owned>(top: Node<V>, before: Outline<V>, moves: Moves) -> Landing<V> {
   from top, before, moves
+  claim every value: V {
+    if holds(top, value) { result.has(value) }
+  }
 
   var moved = Landing<V> { marks: [], children: Map() }
   var landed = carry(top, before, false, Trip { before, moves }, edit moved)
@@ -54,21 +57,66 @@ fn carry<V: Owned>(
   take trip: Trip<V>,
   edit moved: Landing<V>,
 ) -> Landing<V> {
-  var landed = Landing { marks: [trip.mark_for(node, below, is_enclosed)], children: Map() }
-  :branch(branch) = node else return landed
-  inside = trip.before.through(branch.base, below)
-  encloses = is_enclosed or branch.base is not :merged
-  for name, child in branch.children {
-    child_below = outline.child(inside, name)
-    carried = carry(child, child_below, encloses, trip, edit moved)
-    if not encloses and trip.moves.new_path(child_below) is some(path) {
-      moved.merge(under(path, carried))
-    } else {
-      landed.children[name] = carried
+  claim every value: V {
+    if (old moved).has(value) { moved.has(value) }
+  }
+
+  claim every value: V {
+    if holds(node, value) { result.has(value) or moved.has(value) }
+  }
+
+  var children = Map<Str, Landing<V>>()
+  if node is :branch(branch) {
+    inside = trip.before.through(branch.base, below)
+    encloses = is_enclosed or branch.base is not :merged
+    children = carry_children(branch, inside, encloses, trip, edit moved)
+  }
+
+  Landing { marks: [trip.mark_for(node, below, is_enclosed)], children }
+}
+
+// allow(may-not-terminate): each call goes one level down the tree.
+fn carry_children<V: Owned>(
+  take branch: read Branch<V>,
+  take inside: read Outline<V>?,
+  are_enclosed: Bool,
+  take trip: Trip<V>,
+  edit moved: Landing<V>,
+) -> Map<Str, Landing<V>> {
+  claim every value: V {
+    if (old moved).has(value) { moved.has(value) }
+  }
+
+  claim every name, child in branch.children {
+    every value: V {
+      if holds(child, value) { has_under(result, name, value) or moved.has(value) }
     }
   }
 
-  landed
+  var children = Map<Str, Landing<V>>()
+  for name, child in branch.children {
+    invariant every value: V {
+      if (old moved).has(value) { moved.has(value) }
+    }
+
+    invariant every other, done in branch.children {
+      every value: V {
+        if not _rest.has(other) and holds(done, value) {
+          has_under(children, other, value) or moved.has(value)
+        }
+      }
+    }
+
+    below = outline.child(inside, name)
+    carried = carry(child, below, are_enclosed, trip, edit moved)
+    if not are_enclosed and trip.moves.new_path(below) is some(path) {
+      moved.merge(under(path, carried))
+    } else {
+      children[name] = carried
+    }
+  }
+
+  children
 }
 
 fn Trip.mark_for(self, node: Node<V>, below: read Outline<V>?, is_enclosed: Bool) -> Carried<V> {
@@ -90,7 +138,15 @@ fn Trip.mark_for(self, node: Node<V>, below: read Outline<V>?, is_enclosed: Bool
 
 // Puts some marks at a path, under branches that have no marks of their own.
 fn under<V: Owned>(take path: List<Str>, take landed: Landing<V>) -> Landing<V> {
+  claim every value: V {
+    if (old landed).has(value) { result.has(value) }
+  }
+
   for name in reverse path {
+    invariant every value: V {
+      if (old landed).has(value) { landed.has(value) }
+    }
+
     var children = Map<Str, Landing<V>>()
     children[name] = landed
     landed = Landing { marks: [], children }
@@ -101,9 +157,27 @@ fn under<V: Owned>(take path: List<Str>, take landed: Landing<V>) -> Landing<V> 
 
 // allow(may-not-terminate): each call goes one level down the tree.
 fn Landing.merge(edit self, take other: Landing<V>) {
+  claim every value: V {
+    if (old self).has(value) or (old other).has(value) { @has(value) }
+  }
+
   Landing { marks, children } = take other
   @marks.append(marks)
-  for name, child in take children {
+  entries = children.into_list()
+  spec listed = entries
+  for at, (name, child) in take entries {
+    invariant every known, earlier in old @children {
+      every value: V {
+        if earlier.has(value) { has_under(@children, known, value) }
+      }
+    }
+
+    invariant every i in 0..at {
+      every value: V {
+        if listed[i].1.has(value) { has_under(@children, listed[i].0, value) }
+      }
+    }
+
     if edit @children.get(name) is some(own) { own.merge(child) } else { @children[name] = child }
   }
 }
@@ -130,12 +204,22 @@ pub fn Landing.role(self) -> Role<V> {
 }
 
 // Returns the shared or outer path of the first collision, in walking order.
-pub fn Landing.collision(self) -> List<Text>? { (try @collision_within(:holder)).reversed() }
+pub fn Landing.collision(self) -> List<Text>? {
+  claim every value: V {
+    if result is none and @has(value) { @keeps(value) }
+  }
+
+  (try @collision_within(:holder)).reversed()
+}
 
 // The same, with the names from last to first. `outer` is the nearest mark above this path that
 // isn't an ordinary branch, if there is one.
 // allow(may-not-terminate): each call goes one level down the tree.
 fn Landing.collision_within(self, outer: Role<V>) -> List<Text>? {
+  claim every value: V {
+    if result is none and @has(value) { @keeps(value) and outer is :holder | :branch(_) }
+  }
+
   if @collides_within(outer) { return some([]) }
   role = @role()
   for name in @children.keys().sorted() {
@@ -152,6 +236,12 @@ fn Landing.collision_within(self, outer: Role<V>) -> List<Text>? {
 }
 
 fn Landing.collides_within(self, outer: Role<V>) -> Bool {
+  claim every mark in @marks {
+    if not result and mark.role is :value(_) {
+      identical(@role(), mark.role) and outer is :holder | :branch(_)
+    }
+  }
+
   edits = @edits()
   if edits.size > 1 and edits.any(mark => not mark.role.is_ordinary()) { return true }
   match outer {
@@ -167,6 +257,9 @@ fn Landing.collides_within(self, outer: Role<V>) -> Bool {
 pub fn Landing.settle<V: Owned + Copy>(self, after: Outline<V>) -> Node<V> {
   claim result is :branch(_)
   claim is_trimmed(result, some(after), after)
+  claim every value: V {
+    if @keeps(value) { holds(result, value) }
+  }
 
   top = @without_leftovers(after, after) else return tree.empty_branch(:merged)
   if top is not :branch(_) { panic("the root's only mark is a branch") }
@@ -181,6 +274,9 @@ fn Landing.without_leftovers<V: Owned + Copy>(
   after: Outline<V>,
 ) -> Node<V>? {
   claim if result is some(node) { is_trimmed(node, below, after) }
+  claim every value: V {
+    if @keeps(value) { result is some(node) and holds(node, value) }
+  }
 
   role = @role()
   if role is :value(value) { return :value(value) }
@@ -192,6 +288,14 @@ fn Landing.without_leftovers<V: Owned + Copy>(
   inside = after.through(base, below)
   var children = Map<Text, Node<V>>()
   for name, child in @children {
+    invariant every other, done in @children {
+      every value: V {
+        if not _rest.has(other) and done.keeps(value) {
+          children.get(other) is some(node) and holds(node, value)
+        }
+      }
+    }
+
     children[name] = child.without_leftovers(outline.child(inside, name), after) else continue
   }
 

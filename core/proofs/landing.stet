@@ -47,3 +47,51 @@ pub proof fn no_whiteout_is_idle<V: Owned>(
     }
   }
 }
+
+// Whether a value is stored at or under a node.
+pub spec fn holds<V: Owned>(node: Node<V>, value: V) -> Bool {
+  match node {
+    :value(stored) => identical(stored, value)
+    :whiteout => false
+    :branch(branch) => any _, child in branch.children { holds(child, value) }
+  }
+}
+
+// Whether a value has landed at or under this path.
+pub spec fn Landing.has(self, value: V) -> Bool {
+  (any mark in @marks { mark.role is :value(own) and identical(own, value) })
+    or any _, child in @children { child.has(value) }
+}
+
+spec fn has_under<V: Owned>(children: Map<Str, Landing<V>>, name: Text, value: V) -> Bool {
+  children.get(name) is some(child) and child.has(value)
+}
+
+// Whether a value has landed, and no other mark is in its way.
+pub spec fn Landing.keeps(self, value: V) -> Bool {
+  match @role() {
+    :value(own) => identical(own, value)
+    :whiteout => false
+    :holder | :branch(_) => any _, child in @children { child.keeps(value) }
+  }
+}
+
+pub proof fn stored_is_held<V: Owned>(node: Node<V>, path: [Text]) {
+  claim if node_at(some(node), path) is some(:value(value)) { holds(node, value) }
+  decreases path.size
+
+  if path.size > 0 and node is :branch(branch) and branch.children.get(path[0]) is some(child) {
+    stored_is_held(child, path[1..])
+  }
+}
+
+// Returns a path to a value that a node holds.
+pub spec fn path_to<V: Owned>(node: Node<V>, value: V) -> [Text] {
+  claim if holds(node, value) { identical(says(some(node), result), :settled(:value(value))) }
+
+  :branch(branch) = node else return []
+  at = range_list(0, branch.children.size)
+      .find_where(i => holds(branch.children.value_at(i), value))
+    else return []
+  [branch.children.key_at(at)] + path_to(branch.children.value_at(at), value)
+}

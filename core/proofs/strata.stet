@@ -224,3 +224,14 @@ proof fn was_moved<V: Owned>(after: Stack<V>, before: Stack<V>, start: [Text], t
     }
   }
 }
+
+proof fn held_is_shown<V: Owned>(stack: Stack<V>, value: V) {
+  require landing.holds(stack.top, value)
+
+  claim stack.shows_own(value)
+
+  spec at = AnyPath { names: landing.path_to(stack.top, value) }
+  meaning.split_path(some(stack.top), at.names, [])
+  prove stack.stored(at.names) is some(:value(_))
+    and identical(stack.sight(at.names), :value(value))
+}
