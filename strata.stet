@@ -564,6 +564,11 @@ pub fn Stack.change_layers<V: Owned + Copy + Equal>(edit self, lower: [Layer<V>]
     if (old self).stored(at.names) is some(:value(value)) { held_is_shown(self, value) }
   }
 
+  // Layers that show just what the old ones did make no difference.
+  claim if meaning.show_the_same(old @lower, lower.map(layer => layer.root)) {
+    succeeds and result.is_empty() and @shows_same_as(old self)
+  }
+
   // The preview gives the same answer.
   claim succeeds == ((old self).preview_layers(lower) returns _)
   claim if succeeds {
@@ -591,14 +596,34 @@ fn Stack.carried_over<V: Owned + Copy + Equal>(
     result.0 is :branch(_) and meaning.has_no_idle_whiteout(result.0, lower)
   }
 
+  spec is_same = meaning.show_the_same(@lower, lower)
+  claim if is_same {
+    succeeds and result.1.is_empty() and every path: AnyPath {
+      identical(meaning.seen_over(result.0, lower, path.names), @sight(path.names))
+    }
+  }
+
   var ids = PathIds.new()
   before = outline.of(@lower, edit ids)
   after = outline.of(lower, edit ids)
+  prove if is_same { outline.alike(some(before), some(after)) }
   moved = moves.find(@lower, before, lower, after, ids)
   landed = landing.land(@top, before, moved)
+  prove if is_same { landed.fits(some(after), after) } by {
+    landing.still_fits(landed, some(before), before, some(after), after)
+  }
+
   if landed.collision() is some(path) { fail refused(path, :collision) }
   top = landed.settle(after)
   proof landing.no_whiteout_is_idle(top, after, lower)
+  prove if is_same {
+    every path: AnyPath {
+      identical(meaning.seen_over(top, lower, path.names), @sight(path.names))
+    }
+  } by {
+    landing.shows_as_before(landed, @top, @lower, top, lower, after)
+  }
+
   found = clashes.find(landed, top, after)
   (top, found)
 }

@@ -30,6 +30,8 @@ type Visit<V: Owned> {
 
 // Returns the clashes in walking order. `top` is the layer that `landed` settled into.
 pub fn find<V: Owned + Equal>(landed: Landing<V>, top: Node<V>, after: Outline<V>) -> List<Clash> {
+  claim if landed.fits(some(after), after) { result.is_empty() }
+
   var judge = Judge { after, targets: pointer_targets(top, after), compared: Map() }
   var clashes = List<Clash>()
   var at = ""
@@ -37,6 +39,13 @@ pub fn find<V: Owned + Equal>(landed: Landing<V>, top: Node<V>, after: Outline<V
     Visit { parent_size: 0, name: "", landed, kept: top, below: after },
   ]
   while pending.pop() is some(visit) {
+    invariant identical(judge.after, after)
+    invariant if landed.fits(some(after), after) {
+      clashes.is_empty()
+        and judge.is_content()
+        and every left in pending { left.landed.fits(left.below, after) }
+    }
+
     at.truncate(visit.parent_size)
     if not at.is_empty() { at.push('/') }
     at.add(visit.name)
@@ -44,6 +53,10 @@ pub fn find<V: Owned + Equal>(landed: Landing<V>, top: Node<V>, after: Outline<V
 
     inside = after.through(visit.landed.role().base(), visit.below)
     for name in reverse visit.landed.children.keys().sorted() {
+      invariant if landed.fits(some(after), after) {
+        every left in pending { left.landed.fits(left.below, after) }
+      }
+
       pending.push(Visit {
         parent_size: at.size,
         name,
@@ -70,11 +83,21 @@ fn pointer_targets<V: Owned>(top: Node<V>, after: Outline<V>) -> Set<PathId> {
 }
 
 fn Judge.clash_at<V: Owned + Equal>(edit self, visit: Visit<V>) -> ClashKind? {
+  claim identical(@after, old @after)
+  claim if (old self).is_content() and visit.landed.fits(visit.below, old @after) {
+    @is_content() and result is none
+  }
+
   holds_edits = visit.kept is some(:branch(branch))
     and branch.base is :merged
     and not branch.children.is_empty()
   var kind: ClashKind? = none
   for mark in visit.landed.standing() {
+    invariant identical(@after, old @after)
+    invariant if (old self).is_content() and visit.landed.fits(visit.below, old @after) {
+      @is_content() and kind is none
+    }
+
     if mark.role is :holder and not holds_edits { continue }
     if visit.below is some(entry) and @is_masking(mark, entry) { return :masking }
     if @is_orphaned(mark, visit.below) { kind = :orphaned }
@@ -89,6 +112,11 @@ fn Judge.is_orphaned(self, mark: Carried<V>, below: read Outline<V>?) -> Bool {
 }
 
 fn Judge.is_masking<V: Owned + Equal>(edit self, mark: Carried<V>, below: Outline<V>) -> Bool {
+  claim identical(@after, old @after)
+  claim if (old self).is_content() and outline.alike(mark.was_below, some(below)) {
+    @is_content() and not result
+  }
+
   match below {
     :value(value) if mark.role is :value(mine) and is_same(mine, value) => false
     :value(_) => @has_news(mark.was_below, below)
@@ -103,6 +131,11 @@ fn Judge.is_masking<V: Owned + Equal>(edit self, mark: Carried<V>, below: Outlin
 // Whether an entry, or any under it, is new or has changed, apart from what my pointers lead to.
 // allow(may-not-terminate): each call goes one level down the tree.
 fn Judge.has_news<V: Owned + Equal>(edit self, was: read Outline<V>?, entry: Outline<V>) -> Bool {
+  claim identical(@after, old @after)
+  claim if (old self).is_content() and outline.alike(was, some(entry)) {
+    @is_content() and not result
+  }
+
   match entry {
     :value(value) => not (was is some(:value(earlier)) and is_same(earlier, value))
     :branch(fork) if was is some(:branch(_)) => @has_news_inside(was, fork)
@@ -115,13 +148,32 @@ fn Judge.has_news_inside<V: Owned + Equal>(
   was: read Outline<V>?,
   fork: Fork<V>,
 ) -> Bool {
+  claim identical(@after, old @after)
+  claim if (old self).is_content() and outline.alike(was, some(Outline<V>.branch(fork))) {
+    @is_content() and not result
+  }
+
   if @targets.has(fork.id) { return false }
   pair: (PathId?, PathId) = (if was is some(:branch(earlier)) { earlier.id } else { none }, fork.id)
   if @compared.get(pair) is some(answer) { return answer }
-  has_any = fork.children.any((name, child) => @has_news(outline.child(was, name), child))
+  has_any = fork.children.any((name, child) => {
+    invariant identical(@after, old @after)
+    invariant if (old self).is_content() and outline.alike(was, some(Outline<V>.branch(fork))) {
+      @is_content()
+    }
+
+    proof outline.alike_children(was, some(Outline<V>.branch(fork)), name)
+    @has_news(outline.child(was, name), child)
+  })
+
   @compared[pair] = has_any
   has_any
 }
 
 // A NaN doesn't equal itself, but layers that still hold one haven't changed.
 fn is_same<V: Equal>(a: V, b: V) -> Bool { a == b or (a != a and b != b) }
+
+// Whether no comparison has found anything new.
+spec fn Judge.is_content(self) -> Bool {
+  every _, has_news in @compared { not has_news }
+}

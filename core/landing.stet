@@ -1,7 +1,7 @@
 // Carries a writable layer from one list of read-only layers to another. NOTES.md has the rules,
 // and defines "below", "holder" and "edit".
 
-part proofs/landing
+part proofs/landing, proofs/unchanged
 
 import ./meaning { AnyName, AnyPath, Sight, beneath_at, node_at, says, seen }
 import ./moves { Moves }
@@ -40,6 +40,8 @@ pub fn land<V: Owned>(top: Node<V>, before: Outline<V>, moves: Moves) -> Landing
     if holds(top, value) { result.has(value) }
   }
 
+  claim if moves.is_empty() { result.is_unmoved(top, some(before), false, before) }
+
   var moved = Landing<V> { marks: [], children: Map() }
   var landed = carry(top, before, false, Trip { before, moves }, edit moved)
   landed.merge(moved)
@@ -63,6 +65,10 @@ fn carry<V: Owned>(
 
   claim every value: V {
     if holds(node, value) { result.has(value) or moved.has(value) }
+  }
+
+  claim if trip.moves.is_empty() {
+    identical(moved, old moved) and result.is_unmoved(node, below, is_enclosed, trip.before)
   }
 
   var children = Map<Str, Landing<V>>()
@@ -93,8 +99,34 @@ fn carry_children<V: Owned>(
     }
   }
 
+  claim if trip.moves.is_empty() { identical(moved, old moved) }
+  claim every name: Text {
+    if trip.moves.is_empty() {
+      is_unmoved_child(
+        result.get(name),
+        branch.children.get(name),
+        outline.child_of(inside, name),
+        are_enclosed,
+        trip.before,
+      )
+    }
+  }
+
   var children = Map<Str, Landing<V>>()
   for name, child in branch.children {
+    invariant if trip.moves.is_empty() { identical(moved, old moved) }
+    invariant every other: Text {
+      if trip.moves.is_empty() {
+        is_unmoved_child(
+          children.get(other),
+          if _rest.has(other) { none } else { branch.children.get(other) },
+          outline.child_of(inside, other),
+          are_enclosed,
+          trip.before,
+        )
+      }
+    }
+
     invariant every value: V {
       if (old moved).has(value) { moved.has(value) }
     }
@@ -121,6 +153,9 @@ fn carry_children<V: Owned>(
 
 fn Trip.mark_for(self, node: Node<V>, below: read Outline<V>?, is_enclosed: Bool) -> Carried<V> {
   from node, below
+  claim if node is :value(value) { result.role is :value(own) and identical(own, value) }
+  claim result.is_enclosed == is_enclosed
+  claim if @moves.is_empty() { result.role.is_of(node) and result.fits(below, @before) }
 
   role: Role<V> = match node {
     :value(value) => :value(value)
@@ -161,11 +196,16 @@ fn Landing.merge(edit self, take other: Landing<V>) {
     if (old self).has(value) or (old other).has(value) { @has(value) }
   }
 
+  claim if (old other).marks.size == 0 and (old other).children.size == 0 {
+    identical(self, old self)
+  }
+
   Landing { marks, children } = take other
   @marks.append(marks)
   entries = children.into_list()
   spec listed = entries
   for at, (name, child) in take entries {
+    invariant if at == 0 { identical(@children, old @children) }
     invariant every known, earlier in old @children {
       every value: V {
         if earlier.has(value) { has_under(@children, known, value) }
@@ -199,6 +239,7 @@ fn Landing.edits(self) -> List<Carried<V>> {
 // Returns the edit that a path is left with if nothing collides, or else a holder.
 pub fn Landing.role(self) -> Role<V> {
   from self
+  claim if @marks.size == 1 { identical(result, @marks[0].role) }
 
   if @edits().first() is some(mark) { mark.role } else { :holder }
 }
@@ -208,6 +249,8 @@ pub fn Landing.collision(self) -> List<Text>? {
   claim every value: V {
     if result is none and @has(value) { @keeps(value) }
   }
+
+  claim if @is_plain(false) { result is none }
 
   (try @collision_within(:holder)).reversed()
 }
@@ -219,6 +262,8 @@ fn Landing.collision_within(self, outer: Role<V>) -> List<Text>? {
   claim every value: V {
     if result is none and @has(value) { @keeps(value) and outer is :holder | :branch(_) }
   }
+
+  claim if outer is :holder | :branch(_) and @is_plain(not outer.is_ordinary()) { result is none }
 
   if @collides_within(outer) { return some([]) }
   role = @role()
@@ -242,6 +287,8 @@ fn Landing.collides_within(self, outer: Role<V>) -> Bool {
     }
   }
 
+  claim if outer is :holder | :branch(_) and @is_plain(not outer.is_ordinary()) { not result }
+
   edits = @edits()
   if edits.size > 1 and edits.any(mark => not mark.role.is_ordinary()) { return true }
   match outer {
@@ -261,6 +308,9 @@ pub fn Landing.settle<V: Owned + Copy>(self, after: Outline<V>) -> Node<V> {
     if @keeps(value) { holds(result, value) }
   }
 
+  claim @settles_to(some(result), some(after), after)
+    or (@settles_to(none, some(after), after) and result.is_bare())
+
   top = @without_leftovers(after, after) else return tree.empty_branch(:merged)
   if top is not :branch(_) { panic("the root's only mark is a branch") }
   top
@@ -278,6 +328,8 @@ fn Landing.without_leftovers<V: Owned + Copy>(
     if @keeps(value) { result is some(node) and holds(node, value) }
   }
 
+  claim @settles_to(result, below, after)
+
   role = @role()
   if role is :value(value) { return :value(value) }
   if role is :whiteout {
@@ -288,6 +340,15 @@ fn Landing.without_leftovers<V: Owned + Copy>(
   inside = after.through(base, below)
   var children = Map<Text, Node<V>>()
   for name, child in @children {
+    invariant every other: Text {
+      if children.has(other) { @children.has(other) and not _rest.has(other) }
+    }
+
+    invariant every other, done in @children {
+      _rest.has(other)
+        or done.settles_to(children.get(other), outline.child_of(inside, other), after)
+    }
+
     invariant every other, done in @children {
       every value: V {
         if not _rest.has(other) and done.keeps(value) {

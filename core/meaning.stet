@@ -62,6 +62,13 @@ pub spec fn seen_over<V: Owned>(top: Node<V>, lower: [Frozen<Node<V>>], path: [T
   }
 }
 
+// Whether two lists of layers show the same. A stack's root is a branch even if its list is empty.
+pub spec fn show_the_same<V: Owned>(a: [Frozen<Node<V>>], b: [Frozen<Node<V>>]) -> Bool {
+  every path: AnyPath {
+    path.names.size == 0 or identical(seen(a, path.names), seen(b, path.names))
+  }
+}
+
 // What some layers say together. If they don't settle a path, it's the one to look up under them.
 pub spec fn said<V: Owned>(layers: [Frozen<Node<V>>], path: [Text]) -> Answer<V> {
   claim result is not :unchanged

@@ -16,6 +16,8 @@ pub fn find<V: Owned>(
   after: Outline<V>,
   take ids: PathIds,
 ) -> Moves {
+  claim if outline.alike(some(before), some(after)) { result.is_empty() }
+
   var missing = List<PathId>()
   add_missing(edit missing, before, after)
   if missing.is_empty() { return Moves { new_paths: Map(), ids } }
@@ -44,14 +46,22 @@ pub fn find<V: Owned>(
 // Adds the branches at and under a path where the new layers show no branch.
 // allow(may-not-terminate): each call goes one level down the tree.
 fn add_missing<V: Owned>(edit missing: List<PathId>, was: Outline<V>, now: read Outline<V>?) {
+  claim if outline.alike(some(was), now) { missing == old missing }
+
   :branch(fork) = was else return
   if now is not some(:branch(_)) { missing.push(fork.id) }
-  for name, child in fork.children { add_missing(edit missing, child, outline.child(now, name)) }
+  for name, child in fork.children {
+    invariant if outline.alike(some(was), now) { missing == old missing }
+
+    proof outline.alike_children(some(was), now, name)
+    add_missing(edit missing, child, outline.child(now, name))
+  }
 }
 
 // Returns where an entry of the old layers went, if it's a branch that moved by itself.
 pub fn Moves.new_path<V: Owned>(self, entry: read Outline<V>?) -> List<Str>? {
   from self
+  claim if @is_empty() { result is none }
 
   some(:branch(fork)) = entry else return none
   @ids.names(try @new_paths.get(fork.id))
@@ -59,9 +69,13 @@ pub fn Moves.new_path<V: Owned>(self, entry: read Outline<V>?) -> List<Str>? {
 
 // Returns where a path goes, by the deepest branch at or above it that moved.
 pub fn Moves.redirect<V: Owned>(self, path: [Text], before: Outline<V>) -> List<Text> {
+  claim if @is_empty() { result == path }
+
   var redirected = List<Text>()
   var entry: read Outline<V>? = before
-  for name in path {
+  for depth, name in path {
+    invariant if @is_empty() { redirected == path[..depth] }
+
     entry = outline.child(entry, name)
     if @new_path(entry) is some(names) {
       redirected = names.map(new_name => copy new_name)
@@ -72,3 +86,5 @@ pub fn Moves.redirect<V: Owned>(self, path: [Text], before: Outline<V>) -> List<
 
   redirected
 }
+
+pub spec fn Moves.is_empty(self) -> Bool { @new_paths.size == 0 }

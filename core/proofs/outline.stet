@@ -62,3 +62,30 @@ proof fn outlines_branch<V: Owned>(entry: Outline<V>, place: Place<V>) {
     }
   }
 }
+
+// Whether two entries show the same, all the way down.
+pub spec fn alike<V: Owned>(a: Outline<V>?, b: Outline<V>?) -> Bool {
+  identical(shows(a, []), shows(b, []))
+    and every path: AnyPath { identical(shows(a, path.names), shows(b, path.names)) }
+}
+
+pub proof fn alike_at<V: Owned>(a: Outline<V>?, b: Outline<V>?, path: [Text]) {
+  claim if alike(a, b) { alike(entry_at(a, path), entry_at(b, path)) }
+
+  if alike(a, b) {
+    prove every rest: AnyPath {
+      identical(shows(entry_at(a, path), rest.names), shows(entry_at(b, path), rest.names))
+    } by {
+      spec whole = AnyPath { names: path + rest.names }
+      prove identical(shows(a, whole.names), shows(b, whole.names))
+      split_entry(a, path, rest.names)
+      split_entry(b, path, rest.names)
+    }
+  }
+}
+
+pub proof fn alike_children<V: Owned>(a: Outline<V>?, b: Outline<V>?, name: Text) {
+  claim if alike(a, b) { alike(child_of(a, name), child_of(b, name)) }
+
+  alike_at(a, b, [name])
+}
