@@ -606,6 +606,8 @@ fn Stack.carried_over<V: Owned + Copy + Equal>(
   var ids = PathIds.new()
   before = outline.of(@lower, edit ids)
   after = outline.of(lower, edit ids)
+
+  // If the outlines are alike then nothing moves, so each mark lands alone over what it had.
   prove if is_same { outline.alike(some(before), some(after)) }
   moved = moves.find(@lower, before, lower, after, ids)
   landed = landing.land(@top, before, moved)

@@ -39,7 +39,6 @@ pub fn find<V: Owned + Equal>(landed: Landing<V>, top: Node<V>, after: Outline<V
     Visit { parent_size: 0, name: "", landed, kept: top, below: after },
   ]
   while pending.pop() is some(visit) {
-    invariant identical(judge.after, after)
     invariant if landed.fits(some(after), after) {
       clashes.is_empty()
         and judge.is_content()

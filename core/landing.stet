@@ -114,7 +114,6 @@ fn carry_children<V: Owned>(
 
   var children = Map<Str, Landing<V>>()
   for name, child in branch.children {
-    invariant if trip.moves.is_empty() { identical(moved, old moved) }
     invariant every other: Text {
       if trip.moves.is_empty() {
         is_unmoved_child(
@@ -125,10 +124,6 @@ fn carry_children<V: Owned>(
           trip.before,
         )
       }
-    }
-
-    invariant every value: V {
-      if (old moved).has(value) { moved.has(value) }
     }
 
     invariant every other, done in branch.children {
@@ -178,10 +173,6 @@ fn under<V: Owned>(take path: List<Str>, take landed: Landing<V>) -> Landing<V> 
   }
 
   for name in reverse path {
-    invariant every value: V {
-      if (old landed).has(value) { landed.has(value) }
-    }
-
     var children = Map<Str, Landing<V>>()
     children[name] = landed
     landed = Landing { marks: [], children }
@@ -205,7 +196,6 @@ fn Landing.merge(edit self, take other: Landing<V>) {
   entries = children.into_list()
   spec listed = entries
   for at, (name, child) in take entries {
-    invariant if at == 0 { identical(@children, old @children) }
     invariant every known, earlier in old @children {
       every value: V {
         if earlier.has(value) { has_under(@children, known, value) }

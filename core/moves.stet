@@ -51,8 +51,6 @@ fn add_missing<V: Owned>(edit missing: List<PathId>, was: Outline<V>, now: read 
   :branch(fork) = was else return
   if now is not some(:branch(_)) { missing.push(fork.id) }
   for name, child in fork.children {
-    invariant if outline.alike(some(was), now) { missing == old missing }
-
     proof outline.alike_children(some(was), now, name)
     add_missing(edit missing, child, outline.child(now, name))
   }
@@ -73,9 +71,7 @@ pub fn Moves.redirect<V: Owned>(self, path: [Text], before: Outline<V>) -> List<
 
   var redirected = List<Text>()
   var entry: read Outline<V>? = before
-  for depth, name in path {
-    invariant if @is_empty() { redirected == path[..depth] }
-
+  for name in path {
     entry = outline.child(entry, name)
     if @new_path(entry) is some(names) {
       redirected = names.map(new_name => copy new_name)

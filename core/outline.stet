@@ -81,11 +81,7 @@ pub fn Outline.at(self, path: [Text]) -> read Outline<V>? {
   claim identical(result, entry_at(some(self), path))
 
   var found: read Outline<V>? = self
-  for depth, name in path {
-    invariant identical(entry_at(found, path[depth..]), entry_at(some(self), path))
-
-    found = child(found, name)
-  }
+  for name in path { found = child(found, name) }
 
   found
 }

@@ -40,10 +40,6 @@ pub proof fn no_whiteout_is_idle<V: Owned>(
   claim every path: AnyPath { not meaning.is_idle_whiteout(top, lower, path.names) } by {
     if node_at(some(top), path.names) is some(:whiteout) {
       trimmed_at(some(top), some(root), root, path.names)
-      if beneath_at(some(top), path.names) is :elsewhere(other) {
-        spec source = AnyPath { names: other }
-        prove seen(lower, source.names) is not :absent
-      }
     }
   }
 }

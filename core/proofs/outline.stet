@@ -53,13 +53,6 @@ proof fn outlines_branch<V: Owned>(entry: Outline<V>, place: Place<V>) {
 
   claim every path: AnyPath {
     path.names.size == 0 or identical(shows(some(entry), path.names), place.shows(path.names))
-  } by {
-    if path.names.size > 0 {
-      spec rest = AnyPath { names: path.names[1..] }
-      spec name = AnyName { text: path.names[0] }
-      prove path.names == [name.text] + rest.names
-      prove is_child(child_of(some(entry), name.text), place, name.text)
-    }
   }
 }
 
@@ -79,7 +72,6 @@ pub proof fn alike_at<V: Owned>(a: Outline<V>?, b: Outline<V>?, path: [Text]) {
       spec whole = AnyPath { names: path + rest.names }
       prove identical(shows(a, whole.names), shows(b, whole.names))
       split_entry(a, path, rest.names)
-      split_entry(b, path, rest.names)
     }
   }
 }

@@ -232,6 +232,4 @@ proof fn held_is_shown<V: Owned>(stack: Stack<V>, value: V) {
 
   spec at = AnyPath { names: landing.path_to(stack.top, value) }
   meaning.split_path(some(stack.top), at.names, [])
-  prove stack.stored(at.names) is some(:value(_))
-    and identical(stack.sight(at.names), :value(value))
 }

@@ -100,8 +100,6 @@ pub proof fn still_fits<V: Owned>(
   }
 
   spec base = landed.role().base()
-  if base is :moved(source) { outline.alike_at(some(before), some(after), source) }
-  prove outline.alike(before.inside(base, was), after.inside(base, now))
   prove every name, child in landed.children {
     child.fits(outline.child_of(after.inside(base, now), name), after)
   } by {
@@ -219,14 +217,5 @@ pub proof fn shows_as_before<V: Owned>(
     leftovers_do_nothing(landed, top, left, some(after), after, false, path.names)
     laid_as_said(left, some(after), after, path.names)
     laid_as_said(some(top), some(after), after, path.names)
-    if says(some(top), path.names) is :elsewhere(other) {
-      spec source = AnyPath { names: other }
-      prove identical(outline.shows(some(after), source.names), seen(old_lower, source.names))
-    }
-
-    if says(left, path.names) is :elsewhere(other) {
-      spec source = AnyPath { names: other }
-      prove identical(outline.shows(some(after), source.names), seen(lower, source.names))
-    }
   }
 }
