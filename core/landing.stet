@@ -48,6 +48,7 @@ pub fn land<V: Owned>(top: Node<V>, before: Outline<V>, moves: Moves) -> Landing
   landed
 }
 
+// What `carry` needs at every level.
 type Trip<V: Owned> { before: read Outline<V>, moves: read Moves }
 
 // Returns a node's mark and those that stay under it. The ones that leave go into `moved`.
