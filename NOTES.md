@@ -1,13 +1,15 @@
 # Notes
 
 ## Open questions about the spec
-These are all about changing the read-only layers. The ticket's words for it are defined below.
+These are all about changing the read-only layers. The terms are defined at the end.
 - **Does a value inside my seal or pointer excuse an equal new value that the seal or pointer hides?**
   No. "My value" is taken to be the mark that does the hiding, so the seal or pointer is masking. The
   alternative reports less.
 - **What if a whiteout lands on a pointer that's inside a seal or another pointer?** It gives way
   first, so it doesn't collide with the outer one. An ordinary branch that's an edit gets no such
   pass: it collides with the outer one even if it could merge with a branch in there.
+- **Is a holder orphaned if it merges with a branch of mine that holds the edits?** Yes, if nothing is
+  below it now. Whether it holds edits is judged after the merge.
 - **Has a value that doesn't equal itself, such as NaN, changed?** Not if the new one doesn't equal
   itself either, or else unchanged layers would clash (rule 9). So a change from one record with a
   NaN in it to another isn't reported.

@@ -57,26 +57,53 @@ An edit that can't be made fails with `Refused { path, reason }`.
 | `layer_count()`, `lower_layers()`, `top_layer()` | Counts or returns the layers. The writable one is copied |
 | `squash(first, last)`, `flatten()` | Turns adjacent layers, or all of them, into one. It's writable if the last of them was |
 | `Layer.of(marks)`, `layer.marks()` | Converts between a layer and a list of paths with their marks, which you can save in any format |
+| `change_layers(lower)` | Puts the writable layer over other read-only layers, or none, and returns the clashes |
+| `preview_layers(lower)` | Answers as `change_layers` would, and changes nothing |
 
 A mark is `:value(v)`, `:branch`, `:whiteout`, `:sealed` or `:moved_from(path)`. NOTES.md has the finer
 rules.
+
+### Changing the layers under your edits
+`Stack.resume` reopens your edits just as they are. When the game is updated or a mod is switched,
+reopen them over the old layers, and then change to the new ones:
+
+```stet
+stock = Layer<Text>.of([("colors/sky", :value("blue"))])
+mod = Layer<Text>.of([("colors", :whiteout), ("palette", :moved_from("colors"))])
+update = Layer<Text>.of([("colors/sky", :value("azure"))])
+
+var theme = Stack.over([stock, mod])
+theme.put("palette/sky", "red")
+for clash in theme.change_layers([update]) { Console.print("{clash.path} is {clash.kind}") }
+// colors/sky is masking
+```
+Your marks follow the branches that moved, and whiteouts with nothing left to hide are dropped. Your
+marks always win, but a `Clash { path, kind }` reports each path where one is:
+- `:masking`, since it hides something that's new or has changed
+- `:orphaned`, since what was below it is gone, or the branch that it pointed to
+
+If two edits would collide, the whole change fails with `Refused { path, reason: :collision }`. Only
+these two calls need values that have `==`. They copy the writable layer's values, and no others.
 
 ## Costs
 A lookup takes a hash lookup for each name in the path, in each layer down to the one that answers.
 Among a million values, that was about 0.2 µs under one layer and 5 µs under a hundred. `walk`,
 `squash` and `flatten` go through the layers' entries once, and add a lookup for each pointer, and
 in a squash for each whiteout and seal. Walking those values took 0.2 s, and flattening them 0.3 s.
-test/scale.stet times these calls.
+`change_layers` and `preview_layers` go through all that the old and new layers show, however few the
+edits. With 100,000 edits over a million values each took about 0.6 s, or up to 3 s and 1 GB if there
+were a million branches too. test/scale.stet times these calls, apart from that last case.
 
 Nothing limits a stack's size, so take care with edits or layers that come from strangers:
 - **Depth.** Only the call stack limits it. A native program handles 100,000 levels, but `squash`
-  and `flatten` panic somewhat above 120,000, and other calls further on. Limiting a path's length
-  isn't enough, since each `rename` can push a whole branch further down. Limit the number of
-  renames too.
+  and `flatten` panic somewhat above 120,000, `change_layers` and `preview_layers` above 110,000, and
+  other calls further on. Limiting a path's length isn't enough, since each `rename` can push a whole
+  branch further down. Limit the number of renames too.
 - **Saving a deep layer.** `marks` returns the whole path of each branch, which is 400 MB for one
-  value that's 20,000 levels down.
+  value that's 20,000 levels down. So do the clashes, if all those branches are orphaned.
 - **Pointers.** Several can lead to one branch, so each small layer can double what shows. `walk`,
-  `squash` and `flatten` go through every copy.
+  `squash` and `flatten` go through every copy, and a change of layers or its preview goes through
+  those in the read-only layers.
 
 ## What's proved
 **Reading**
@@ -107,12 +134,22 @@ Nothing limits a stack's size, so take care with edits or layers that come from 
 - A squash leaves the other layers as they are, and each whiteout in the new one hides something. No
   whiteout is left after `flatten`.
 
+**Changing the layers**
+- The stack gets just the layers that were given, and each whiteout that's left hides something. A
+  refused change alters nothing, and nor does a preview.
+- Each value that the writable layer had is still in it and shows, at some path. Which path, and that
+  equal values all survive, is only tested.
+- If the new layers show just what the old ones did, nothing is refused, nothing clashes, and no answer
+  of `get`, `kind`, `has` or `list` changes.
+- A preview is refused just when the change is, and otherwise gives the same clashes.
+- That the root is still a branch is checked on every call.
+
 The proofs are checked for Int or Text values, which the package never looks inside. They only cover
 calls that return or are refused. That a call ends, and doesn't panic, is only tested.
 
 ## What's only tested
-tests/ compares random edits and squashes with a plain model. That and the examples in strata.tests
-check the rest:
+tests/ compares random edits, squashes and changes of layers with plain models. That and the examples
+in strata.tests and tests/changes.tests check the rest:
 - `walk` and `origin`, and that an edit leaves no needless empty branch for `origin` to name
 - the path and the reason that a refusal gives
 - that a seal with nothing to hide lasts through edits in and around its branch, and that an edit
@@ -122,7 +159,9 @@ check the rest:
 - converting layers to and from marks, and that `Stack.over`, `Stack.resume`, `lower_layers` and
   `top_layer` pass on the right layers in the right order
 - that stacks on several cores can share a layer
+- for layers that show something else, where each mark lands, what collides, which holders are dropped,
+  what clashes, and that nothing is copied up
 
-No cost is proved. tests/costs.tests limits the work of `origin`, `list`, `walk`, the edits and
-squashing, on stacks that are wide, deep or have many layers. test/scale.stet renames a branch of a
-million values 400,000 times, which it couldn't finish if a rename copied them.
+No cost is proved. tests/costs.tests limits the work of `origin`, `list`, `walk`, the edits,
+squashing and previewing a change, on stacks that are wide, deep or have many layers. test/scale.stet
+renames a branch of a million values 400,000 times, which it couldn't finish if a rename copied them.
