@@ -56,23 +56,24 @@ These are all about changing the read-only layers. The terms are defined at the 
 
 ### Changing the read-only layers
 - What's *below* a mark is what the read-only layers would show there, through my pointers and seals
-  above it. An ordinary branch of mine that had a branch below it is a *holder*, and my other marks are
-  *edits*. The root has a branch below it even if there are no layers.
+  above it. An ordinary branch of mine that had a branch below it is a *holder*, and my other marks
+  are *edits*. The root has a branch below it even if there are no layers.
 - A read-only branch's *home* is its path in the lowest layer that it merges with, following pointers.
   It has *moved* if the new layers show no branch at its old path, and exactly one besides the root
   with its home.
 - My marks at and under a moved branch go to its new path, and my pointers to or into it are
   redirected. The deepest moved branch decides. Marks inside my seal or pointer go along with that.
-- Ordinary branches that land on one path merge, and a whiteout that lands on a pointer's path silently
-  gives way. Otherwise the change is refused if two edits land on one path, or one lands inside a value,
-  whiteout, seal or pointer that it wasn't in. It names the first such shared or outer path in walking
-  order.
+- Ordinary branches that land on one path merge, and a whiteout that lands on a pointer's path
+  silently gives way. Otherwise the change is refused if two edits land on one path, or one lands
+  inside a value, whiteout, seal or pointer that it wasn't in. It names the first such shared or
+  outer path in walking order.
 - Then whiteouts with nothing to hide are dropped, and so are holders that hold no edits, which never
   clash. Seals and pointers stay, and nothing is copied up from a read-only layer.
-- A mark is *masking* if it hides an entry, at or under its path, that wasn't below it before or whose
-  value or kind has changed. An ordinary branch hides only a value at its own path, and a seal or
-  pointer doesn't hide the branch at its own path. A value that equals mine doesn't count. Nor does a
-  branch that one of my pointers leads to, or anything in it, if it's at or under the mark's place below.
-- A mark is *orphaned* if it had an entry below it and now has none, or is a pointer that led to a branch
-  and no longer does. A whiteout that's dropped can be orphaned.
+- A mark is *masking* if it hides an entry, at or under its path, that wasn't below it before or
+  whose value or kind has changed. An ordinary branch hides only a value at its own path, and a seal
+  or pointer doesn't hide the branch at its own path. A value that equals mine doesn't count. Nor
+  does a branch that one of my pointers leads to, or anything in it, if it's at or under the mark's
+  place below.
+- A mark is *orphaned* if it had an entry below it and now has none, or is a pointer that led to a
+  branch and no longer does. A whiteout that's dropped can be orphaned.
 - Clashes are given by their new paths, once each and in walking order. Masking outranks orphaned.
