@@ -1,18 +1,13 @@
 # Notes
 
 ## Open questions about the spec
-These are all about changing the read-only layers. The terms are defined at the end.
-- **Does a value inside my seal or pointer excuse an equal new value that the seal or pointer hides?**
-  No. "My value" is taken to be the mark that does the hiding, so the seal or pointer is masking. The
-  alternative reports less.
-- **What if a whiteout lands on a pointer that's inside a seal or another pointer?** It gives way
-  first, so it doesn't collide with the outer one. An ordinary branch that's an edit gets no such
-  pass: it collides with the outer one even if it could merge with a branch in there.
-- **Is a holder orphaned if it merges with a branch of mine that holds the edits?** Yes, if nothing is
-  below it now. Whether it holds edits is judged after the merge.
-- **Has a value that doesn't equal itself, such as NaN, changed?** Not if the new one doesn't equal
-  itself either, or else unchanged layers would clash (rule 9). So a change from one record with a
-  NaN in it to another isn't reported.
+- **When I revert an entry inside a branch that I removed, does the rest of that branch come back?**
+  No. The ticket says that the revert takes the whiteout away. That alone would bring back all that
+  it hid, against rules 2 and 3, so each other entry on the way gets a whiteout of its own. None of
+  the ticket's cases has such an entry. To get the whole branch back, revert the branch.
+- **Should an entry that an update later adds to such a branch show?** It does, with no clash, as it
+  would if I had removed the other entries one by one. A seal would hide it, but then the reverted
+  entry would need a mark of its own, against rule 11.
 
 ## Rules that must always hold
 1. My edits never alter a lower layer.
@@ -26,6 +21,8 @@ These are all about changing the read-only layers. The terms are defined at the 
 9. If the new layers show just what the old ones did, nothing is refused, nothing clashes, and no
    lookup or listing changes.
 10. A preview or a refused change alters nothing, and no read-only layer is ever altered.
+11. After a revert inside a branch that I removed, the path shows just what the read-only layers have
+    for it, all the way down, and my writable layer has no mark at or under it.
 
 ## Other rules
 - Empty names in a path are skipped, so `/a//b/` is `a/b`. Any other text is an ordinary name, even
@@ -41,7 +38,11 @@ These are all about changing the read-only layers. The terms are defined at the 
 - Sealing a renamed branch drops its pointer. A branch that was moved into a sealed one keeps its
   entries, and one that only held whiteouts stays, empty.
 - Reverting forgets only the path's own changes. So in a renamed branch it gets what it had under the
-  old name, in a sealed branch it gets nothing, and in a removed branch the revert is refused.
+  old name, and in a branch that I sealed, or removed and recreated, it gets nothing.
+- If one of my whiteouts is above a path, and is all that keeps an entry from showing there, reverting
+  the path brings back that entry and the branches that lead to it. A rename's whiteout counts too.
+  Nothing is copied up, and the edits that I had made there before the removal don't come back.
+- Any other revert is refused if the path's parent isn't a branch, and the refusal names that parent.
 - Reverting one end of a rename leaves the other. Reverting both loses what the writable layer had put
   in the entry, and keeps any branches that the rename made. To undo a rename, rename it back.
 - A stack's depth and size have no limit, and README.md warns of what that can cost.
@@ -67,6 +68,9 @@ These are all about changing the read-only layers. The terms are defined at the 
   silently gives way. Otherwise the change is refused if two edits land on one path, or one lands
   inside a value, whiteout, seal or pointer that it wasn't in. It names the first such shared or
   outer path in walking order.
+- A whiteout gives way even to a pointer that's inside a seal or another pointer, and so doesn't
+  collide with the outer one. An ordinary branch that's an edit does collide with the outer one, even
+  if it could merge with a branch in there.
 - Then whiteouts with nothing to hide are dropped, and so are holders that hold no edits, which never
   clash. Seals and pointers stay, and nothing is copied up from a read-only layer.
 - A mark is *masking* if it hides an entry, at or under its path, that wasn't below it before or
@@ -74,6 +78,11 @@ These are all about changing the read-only layers. The terms are defined at the 
   or pointer doesn't hide the branch at its own path. A value that equals mine doesn't count. Nor
   does a branch that one of my pointers leads to, or anything in it, if it's at or under the mark's
   place below.
+- "Mine" there is the mark that does the hiding. So a seal or pointer that hides a new value is
+  masking even if I've put an equal value inside it.
+- A value that doesn't equal itself, such as NaN, hasn't changed if the new one doesn't equal itself
+  either. So a change from one record with a NaN in it to another isn't reported.
 - A mark is *orphaned* if it had an entry below it and now has none, or is a pointer that led to a
-  branch and no longer does. A whiteout that's dropped can be orphaned.
+  branch and no longer does. A whiteout that's dropped can be orphaned. So is a holder with nothing below
+  it now, if it merges with a branch of mine that holds edits: what it holds is judged after the merge.
 - Clashes are given by their new paths, once each and in walking order. Masking outranks orphaned.
