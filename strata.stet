@@ -9,6 +9,7 @@ part core/proofs/strata, core/proofs/whiteouts
 
 import ./core/clashes
 import ./core/landing
+import ./core/masks
 import ./core/meaning { AnyPath, Sight }
 import ./core/moves
 import ./core/outline
@@ -406,7 +407,9 @@ pub fn Stack.seal(edit self, path: Str) fails Refused {
 }
 
 // Forgets what the writable layer says at and under a path, so that it shows what its parent gets
-// from the layers below. The parent has to exist. Reverting the root forgets every edit.
+// from the layers below. The parent has to exist, unless one of that layer's whiteouts is all that
+// hides the entry. Then the entry comes back with the branches that lead to it, and all else that
+// the whiteout hid stays removed. Reverting the root forgets every edit.
 pub fn Stack.revert(edit self, path: Str) fails Refused {
   spec target = paths.parse(path)
   claim succeeds == (target.size == 0 or (old self).sight(target[..target.size - 1]) is :branch)
@@ -436,7 +439,11 @@ pub fn Stack.revert(edit self, path: Str) fails Refused {
   }
 
   parent = paths.parent(names)
-  @check_branch(parent)
+  @check_branch(parent) catch refusal {
+    if @bring_back(names) { return }
+    fail refusal
+  }
+
   _ = @top.erase(names)
   prove every rest: AnyPath {
     identical(@sight(names + rest.names), (old self).inherited(names, rest.names))
@@ -445,6 +452,22 @@ pub fn Stack.revert(edit self, path: Str) fails Refused {
   }
 
   @tidy(parent)
+}
+
+// Shows an entry that only a whiteout above it in the writable layer hides, and keeps the rest of
+// that branch removed. Returns false if there's no such entry at the path.
+fn Stack.bring_back(edit self, path: [Text]) -> Bool {
+  require path.size > 0
+
+  depth = @top.find_whiteout(paths.parent(path)) else return false
+  removed = path[..depth]
+  rest = path[depth..]
+  source = @top.locate(removed).beneath.source(removed) else return false
+  if view.find_in(@lower, source + rest) is none { return false }
+
+  @top.write(removed, masks.all_but(places.among(@lower, source), rest))
+  @tidy(paths.parent(path))
+  true
 }
 
 // Drops a branch from the writable layer if it was only there to hold edits that are now gone.

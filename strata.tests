@@ -289,14 +289,14 @@ test "revert brings back what the lower layers have, and leaves no trace" {
   expect contents(stack) == original
 }
 
-test "revert changes nothing above its path" {
+test "revert keeps the branches above its path, and any seal on them" {
   var stack = Stack.over([base()])
   stack.put("notes/today", 10)
   stack.revert("notes/today")
   expect stack.names("notes") == ""
 
   stack.remove("fonts")
-  expect stack.revert("fonts/body") fails Refused { path: "fonts", reason: :missing }
+  expect stack.revert("fonts/serif") fails Refused { path: "fonts", reason: :missing }
   stack.put("fonts/body", 11)
   stack.revert("fonts/body")
   expect stack.names("fonts") == ""

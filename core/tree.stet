@@ -58,6 +58,14 @@ pub fn Spot.base(self) -> Base {
   if branch.base is :merged { @beneath } else { branch.base }
 }
 
+// Returns how many of a path's names lead to a whiteout, if there's one at or above it.
+pub fn Node.find_whiteout(self, path: [Text]) -> Size? {
+  if self is :whiteout { return 0 }
+  [name, ..] = path else return none
+  :branch(branch) = self else return none
+  1 + try (try branch.children.get(name)).find_whiteout(path[1..])
+}
+
 // Puts a node at a path, in place of whatever was there, and adds the branches that lead to it.
 // allow(may-not-terminate): each call takes one name off the path.
 pub fn Node.write(edit self, path: [Text], take node: Node<V>) {

@@ -111,6 +111,12 @@ pub fn Model.why_not_a_branch(self, path: Str) -> Refused? {
   }
 }
 
+// Adds the entry that another view has at a path, with all that's under it and the branches above.
+pub fn Model.bring_back(edit self, path: Str, source: Model) {
+  @add(path, :branch)
+  @copy_in(path, source, path)
+}
+
 // Lays a layer over this view, by carrying out its marks from the root down.
 pub fn Model.under(self, marks: [(Text, Mark<Int>)]) -> Model {
   var view = copy self

@@ -111,8 +111,16 @@ fn predict(edit view: Model, step: Step, below: Model, marks: [(Text, Mark<Int>)
       view = below.under(changed.sorted_by(((at, _)) => key(at).size))
     }
     :revert(path) => {
-      if view.why_not_a_branch(parent(path)) is some(refusal) { return refusal }
-      view = below.under(marks.filter(((at, _)) => not key(at).starts_with(path)))
+      if view.why_not_a_branch(parent(path)) is some(refusal) {
+        unhidden = below.under(marks.filter(((at, mark)) => {
+          not (mark is :whiteout and parent(path).starts_with(key(at)))
+        }))
+
+        if not unhidden.items.has(path) { return refusal }
+        view.bring_back(path, unhidden)
+      } else {
+        view = below.under(marks.filter(((at, _)) => not key(at).starts_with(path)))
+      }
     }
     :freeze => {}
   }
@@ -187,16 +195,24 @@ fn seal_after(step: Step, path: Str) -> Text? {
   }
 }
 
-// Returns the marks that a step has no reason to touch. A change to one may not show in the view,
-// but it would to `origin` or `revert`, or once the layer is put over others. Above the step's
-// path, branches come and go and a whiteout may become a seal, so only pointers count there.
-fn unrelated(marks: [(Text, Mark<Int>)], step: Step) -> List<(Text, Mark<Int>)> {
-  targets: List<Text> = match step {
-    :put(path, _) | :make_branch(path) | :remove(path) | :seal(path) | :revert(path) => [path]
+// Returns the paths that a step edits, given the marks before it. A revert under a whiteout puts
+// other marks in that whiteout's place.
+fn targets_of(step: Step, marks: [(Text, Mark<Int>)]) -> List<Text> {
+  match step {
+    :put(path, _) | :make_branch(path) | :remove(path) | :seal(path) => [path]
+    :revert(path) => {
+      whiteout = marks.first_where(((at, mark)) => mark is :whiteout and path.starts_with(key(at)))
+      [if whiteout is some((at, _)) { key(at) } else { path }]
+    }
     :rename(source, target) => [source, target]
     :freeze => [""]
   }
+}
 
+// Returns the marks that a step has no reason to touch. A change to one may not show in the view,
+// but it would to `origin` or `revert`, or once the layer is put over others. Above the step's
+// path, branches come and go and a whiteout may become a seal, so only pointers count there.
+fn unrelated(marks: [(Text, Mark<Int>)], targets: [Text]) -> List<(Text, Mark<Int>)> {
   marks.filter(((path, mark)) => targets.all(target => {
     is_above = target.starts_with(key(path))
     not key(path).starts_with(target) and (not is_above or mark is :moved_from(_))
@@ -219,7 +235,8 @@ test "a stack agrees with the model" (seed: u64) {
     new_marks = stack.top_layer().marks()
     expect Layer.of(new_marks.reversed()).marks() == new_marks
     expect refusal is none or new_marks == marks
-    expect unrelated(new_marks, step) == unrelated(marks, step)
+    targets = targets_of(step, marks)
+    expect unrelated(new_marks, targets) == unrelated(marks, targets)
     expect idle_whiteouts(below, new_marks) <= idle_whiteouts(below, marks)
     expect idle_branches(below, new_marks) <= idle_branches(below, marks)
     expect stack.lower_layers().map(layer => layer.marks())
@@ -241,7 +258,8 @@ test "an edit to a reopened layer leaves its unrelated marks alone" (seed: u64) 
     step = any_step(edit rng, view_of(all_layers(stack)))
     marks = stack.top_layer().marks()
     _ = refusal_of(edit stack, step)
-    expect unrelated(stack.top_layer().marks(), step) == unrelated(marks, step)
+    targets = targets_of(step, marks)
+    expect unrelated(stack.top_layer().marks(), targets) == unrelated(marks, targets)
   }
 }
 
