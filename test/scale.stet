@@ -123,6 +123,36 @@ fn try_changing_deep_layers() {
   if not stack.change_layers(stack.lower_layers()).is_empty() { panic("nothing has changed") }
 }
 
+// Each of the other values needs a whiteout, since they're all in one branch.
+fn try_reverting_one_of_many() {
+  count = side * side * side
+  var stack = Stack<Int>.new()
+  for index in 0..count { stack.put("assets/{index}", 1) }
+  stack.freeze()
+  stack.remove("assets")
+  timed("revert one of {count} values in a removed branch", () => stack.revert("assets/0"))
+  if total(stack) != 1 { panic("the wrong values came back") }
+
+  timed("revert the others", () => {
+    for index in 1..count { stack.revert("assets/{index}") }
+  })
+
+  if total(stack) != count { panic("some values didn't come back") }
+}
+
+fn try_reverting_deep_value() {
+  branch = "a/".repeat(100_000)
+  var stack = Stack<Int>.new()
+  stack.put(branch + "wanted", 1)
+  stack.put(branch + "other", 2)
+  stack.freeze()
+  for removed in ["a", branch[..]] {
+    stack.remove(removed)
+    stack.revert(branch + "wanted")
+    if total(stack) != 1 { panic("the wrong deep values came back") }
+  }
+}
+
 fn try_deep_tree() {
   branch = "a/".repeat(100_000)
   var stack = Stack<Int>.new()
@@ -142,4 +172,6 @@ fn main() {
   timed("edit and squash a tree of 100,000 levels", () => try_deep_tree())
   try_changing_layers()
   timed("change the layers under a tree of 100,000 levels", () => try_changing_deep_layers())
+  try_reverting_one_of_many()
+  timed("revert a value in a removed tree of 100,000 levels", () => try_reverting_deep_value())
 }

@@ -101,6 +101,19 @@ test "no call is quadratic in a stack's width, depth or number of layers" {
   }) succeeds
 }
 
+test "a revert inside a removed branch isn't quadratic in its width, depth or number of layers" {
+  var stack = each(Shape.all).build()
+  var path = ""
+  stack.walk("mods", (at, _) => path = at)
+  stack.freeze()
+  stack.remove("mods")
+  expect tasks.isolated(limits, f: () => {
+    var edited = copy stack
+    edited.revert(path)
+    total(edited)
+  }) == 1
+}
+
 // The mod moves all that my edits are in, so each branch's home has to be found.
 test "changing layers isn't quadratic in a stack's width, depth or number of layers" {
   var stack = each(Shape.all).build()

@@ -263,6 +263,34 @@ test "an edit to a reopened layer leaves its unrelated marks alone" (seed: u64) 
   }
 }
 
+// The tests above seldom revert what a whiteout hides, and here that's tried for each such entry.
+test "reverting any entry in a removed branch brings back just that one" (seed: u64) {
+  var rng = random.new(seed)
+  var stack = any_stack(edit rng)
+  for _ in 0..rng.below(8) {
+    _ = refusal_of(edit stack, any_step(edit rng, view_of(all_layers(stack))))
+  }
+
+  _ = refusal_of(edit stack, :remove(used_path(edit rng, view_of(all_layers(stack)))))
+  below = view_of(stack.lower_layers())
+  marks = stack.top_layer().marks()
+  unhidden = below.under(marks.filter(((_, mark)) => mark is not :whiteout))
+  removed = below.under(marks)
+  for path, _ in unhidden.items {
+    if removed.items.has(parent(path)) { continue }
+    var reverted = copy stack, view = copy removed
+    reverted.revert(path)
+    view.bring_back(path, unhidden)
+    expect_shows(reverted, view)
+
+    new_marks = reverted.top_layer().marks()
+    expect not new_marks.any(((at, _)) => key(at).starts_with(path))
+    expect new_marks.all(((at, mark)) => mark is :whiteout | :branch or marks.has((at, mark)))
+    expect idle_whiteouts(below, new_marks) <= idle_whiteouts(below, marks)
+    expect idle_branches(below, new_marks) <= idle_branches(below, marks)
+  }
+}
+
 test "squashing any layers changes no lookup or listing" (seed: u64) {
   var rng = random.new(seed)
   var stack = any_stack(edit rng)
