@@ -5,7 +5,7 @@
 
 pub module
 
-part core/proofs/strata, core/proofs/whiteouts
+part core/proofs/revert, core/proofs/strata, core/proofs/whiteouts
 
 import ./core/clashes
 import ./core/landing
@@ -412,20 +412,25 @@ pub fn Stack.seal(edit self, path: Str) fails Refused {
 // the whiteout hid stays removed. Reverting the root forgets every edit.
 pub fn Stack.revert(edit self, path: Str) fails Refused {
   spec target = paths.parse(path)
-  claim succeeds == (target.size == 0 or (old self).sight(target[..target.size - 1]) is :branch)
-  claim if succeeds {
+  spec has_parent = target.size == 0 or (old self).sight(target[..target.size - 1]) is :branch
+  claim succeeds == (has_parent or (old self).is_only_hidden_by_whiteout(target))
+  claim if has_parent {
     every rest: AnyPath {
       target.size + rest.names.size == 0
         or identical(@sight(target + rest.names), (old self).inherited(target, rest.names))
     }
   }
 
+  claim @shows_what_whiteout_hid(target, old self)
   claim if succeeds and target.size > 0 { @stored(target) is none }
   claim if target.size == 0 {
     @top is :branch(root) and root.base is :merged and root.children.size == 0
   }
 
-  claim @only_differs_within(target, old self)
+  // Nothing else comes back, apart from any missing branches above the path.
+  claim @only_differs_at(target, old self)
+  claim if succeeds { @has_branches_above(target) }
+  claim if has_parent { @only_differs_within(target, old self) }
 
   names = paths.parse(path)
   if names.is_empty() {
@@ -433,12 +438,17 @@ pub fn Stack.revert(edit self, path: Str) fails Refused {
     prove every rest: AnyPath {
       rest.names.size == 0
         or identical(@sight(names + rest.names), (old self).inherited(names, rest.names))
+    } by {
+      prove names + rest.names == rest.names
+      prove rest.names.size == 0 or meaning.says(some(@top), rest.names) is :unchanged
     }
 
     return
   }
 
   parent = paths.parent(names)
+  proof whiteouts_hide_parent(self, names)
+  proof branches_lead_to(self, parent)
   @check_branch(parent) catch refusal {
     if @bring_back(names) { return }
     fail refusal
@@ -458,6 +468,15 @@ pub fn Stack.revert(edit self, path: Str) fails Refused {
 // that branch removed. Returns false if there's no such entry at the path.
 fn Stack.bring_back(edit self, path: [Text]) -> Bool {
   require path.size > 0
+  claim result == (old self).is_only_hidden_by_whiteout(path)
+  claim if result {
+    @stored(path) is none and @has_branches_above(path)
+  } else {
+    identical(self, old self)
+  }
+
+  claim @shows_what_whiteout_hid(path, old self) and @only_differs_at(path, old self)
+  claim identical(@lower, old @lower) and @adds_no_idle_whiteout(old self)
 
   depth = @top.find_whiteout(paths.parent(path)) else return false
   removed = path[..depth]
@@ -466,7 +485,11 @@ fn Stack.bring_back(edit self, path: [Text]) -> Bool {
   if view.find_in(@lower, source + rest) is none { return false }
 
   @top.write(removed, masks.all_but(places.among(@lower, source), rest))
+  proof mask_shows_entry(self, old self, removed, rest)
+  proof mask_hides_others(self, old self, removed, rest)
+  proof mask_whiteouts(self, old self, removed, rest)
   @tidy(paths.parent(path))
+  proof branches_lead_to(self, path)
   true
 }
 
@@ -698,6 +721,32 @@ spec fn Stack.stored(self, path: [Text]) -> Node<V>? { meaning.node_at(some(@top
 // What would show at `rest` under a path, if the writable layer had no node at that path.
 spec fn Stack.inherited(self, path: [Text], rest: [Text]) -> Sight<V> {
   meaning.seen_at(@lower, meaning.covered(@top, path), rest)
+}
+
+// Whether the writable layer has a whiteout at a path's first `depth` names, and an entry would
+// show at the path without it.
+spec fn Stack.whiteout_hides(self, path: [Text], depth: Int) -> Bool {
+  0 <= depth < path.size
+    and @stored(path[..depth]) is some(:whiteout)
+    and @inherited(path[..depth], path[depth..]) is not :absent
+}
+
+spec fn Stack.is_only_hidden_by_whiteout(self, path: [Text]) -> Bool {
+  any depth in 0..path.size { @whiteout_hides(path, depth) }
+}
+
+// If there was such a whiteout, whether the path shows just what it hid there, all the way down.
+spec fn Stack.shows_what_whiteout_hid(self, path: [Text], before: Stack<V>) -> Bool {
+  every depth in 0..path.size {
+    if before.whiteout_hides(path, depth) {
+      every rest: AnyPath {
+        identical(
+          @sight(path + rest.names),
+          before.inherited(path[..depth], path[depth..] + rest.names),
+        )
+      }
+    }
+  }
 }
 
 spec fn Stack.kind_seen(self, path: [Text]) -> Kind? {

@@ -1,5 +1,8 @@
 // Builds what takes a whiteout's place when one of the entries that it hid comes back.
 
+part proofs/masks
+
+import ./meaning { AnyName, AnyPath, Sight, apart, beneath_at, node_at, says }
 import ./places { Place }
 import ./tree { Branch, Node }
 
@@ -8,9 +11,21 @@ import ./tree { Branch, Node }
 // allow(may-not-terminate): each call takes one name off the path.
 pub fn all_but<V: Owned>(take place: Place<V>, path: [Text]) -> Node<V> {
   require path.size > 0
+  claim lets_through(result, path)
+  claim every at: AnyPath {
+    masks_at(result, path, at.names, (old place).shows(at.names))
+  }
 
   var children = Map<Text, Node<V>>()
-  for (name, inner) in take place.children() {
+  entries = place.children()
+  spec listed = entries
+  for at, (name, inner) in take entries {
+    invariant every other: AnyName {
+      if children.get(other.text) is some(child) { masks_child(child, old place, path, other.text) }
+    }
+
+    invariant every i in 0..at { children.has(listed[i].0) or path == [listed[i].0] }
+
     if name != path[0] {
       children[name] = :whiteout
     } else if path.size > 1 {
@@ -18,5 +33,7 @@ pub fn all_but<V: Owned>(take place: Place<V>, path: [Text]) -> Node<V> {
     }
   }
 
-  :branch(Branch { base: :merged, children })
+  branch = Branch { base: :merged, children }
+  proof masked_branch(branch, old place, path)
+  :branch(branch)
 }

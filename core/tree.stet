@@ -60,6 +60,11 @@ pub fn Spot.base(self) -> Base {
 
 // Returns how many of a path's names lead to a whiteout, if there's one at or above it.
 pub fn Node.find_whiteout(self, path: [Text]) -> Size? {
+  claim if result is some(depth) { depth <= path.size }
+  claim every depth in 0..=path.size {
+    (result == depth) == (node_at(some(self), path[..depth]) is some(:whiteout))
+  }
+
   if self is :whiteout { return 0 }
   [name, ..] = path else return none
   :branch(branch) = self else return none

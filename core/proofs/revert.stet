@@ -1,0 +1,100 @@
+part of strata
+
+// Whether the writable layer has a mask in place of a whiteout, and is otherwise as it was.
+spec fn Stack.has_mask(self, removed: [Text], rest: [Text], before: Stack<V>) -> Bool {
+  before.stored(removed) is some(:whiteout)
+    and @has_old_whiteouts_outside(removed, before)
+    and @only_differs_at(removed, before)
+    and identical(
+      meaning.beneath_at(some(@top), removed),
+      meaning.beneath_at(some(before.top), removed),
+    )
+    and @stored(removed) is some(mask)
+    and masks.lets_through(mask, rest)
+    and every at: AnyPath {
+      masks.masks_at(mask, rest, at.names, before.inherited(removed, at.names))
+    }
+}
+
+proof fn mask_shows_entry<V: Owned>(
+  after: Stack<V>,
+  before: Stack<V>,
+  removed: [Text],
+  rest: [Text],
+) {
+  require after.has_mask(removed, rest, before)
+
+  claim after.stored(removed + rest) is none
+  claim every under: AnyPath {
+    identical(
+      after.sight(removed + rest + under.names),
+      before.inherited(removed, rest + under.names),
+    )
+  } by {
+    meaning.split_path(some(after.top), removed, rest + under.names)
+    meaning.split_path(after.stored(removed), rest, under.names)
+  }
+
+  meaning.split_node(some(after.top), removed, rest)
+}
+
+proof fn mask_hides_others<V: Owned>(
+  after: Stack<V>,
+  before: Stack<V>,
+  removed: [Text],
+  rest: [Text],
+) {
+  require after.has_mask(removed, rest, before)
+
+  claim after.only_differs_at(removed + rest, before)
+
+  prove every at: AnyPath {
+    if meaning.apart(at.names, removed + rest) {
+      identical(after.sight(at.names), before.sight(at.names))
+    }
+  } by {
+    if removed.is_prefix_of(at.names) {
+      spec inner = AnyPath { names: at.names[removed.size..] }
+      prove at.names == removed + inner.names
+      prove meaning.apart(inner.names, rest)
+      meaning.split_path(some(after.top), removed, inner.names)
+      meaning.split_path(some(before.top), removed, inner.names)
+    } else {
+      prove meaning.apart(at.names, removed)
+    }
+  }
+}
+
+proof fn mask_whiteouts<V: Owned>(
+  after: Stack<V>,
+  before: Stack<V>,
+  removed: [Text],
+  rest: [Text],
+) {
+  require after.has_mask(removed, rest, before)
+
+  claim after.adds_no_idle_whiteout(before)
+
+  prove every at: AnyPath {
+    if after.is_idle_whiteout(at.names) { before.is_idle_whiteout(at.names) }
+  } by {
+    if removed.is_prefix_of(at.names) {
+      spec inner = AnyPath { names: at.names[removed.size..] }
+      prove at.names == removed + inner.names
+      meaning.split_node(some(after.top), removed, inner.names)
+      meaning.split_beneath(some(after.top), removed, inner.names)
+    }
+  }
+}
+
+// A path that has a whiteout above it has no parent.
+proof fn whiteouts_hide_parent<V: Owned>(stack: Stack<V>, path: [Text]) {
+  require path.size > 0
+  claim every depth in 0..path.size {
+    if stack.stored(path[..depth]) is some(:whiteout) {
+      stack.sight(path[..path.size - 1]) is :absent
+    }
+  } by {
+    meaning.split_path(some(stack.top), path[..depth], path[depth..path.size - 1])
+  }
+}
