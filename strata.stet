@@ -439,7 +439,6 @@ pub fn Stack.revert(edit self, path: Str) fails Refused {
       rest.names.size == 0
         or identical(@sight(names + rest.names), (old self).inherited(names, rest.names))
     } by {
-      prove names + rest.names == rest.names
       prove rest.names.size == 0 or meaning.says(some(@top), rest.names) is :unchanged
     }
 

@@ -46,14 +46,6 @@ proof fn masked_branch<V: Owned>(branch: Branch<V>, place: Place<V>, path: [Text
       spec name = AnyName { text: at.names[0] }
       spec rest = AnyPath { names: at.names[1..] }
       prove at.names == [name.text] + rest.names
-      prove apart(at.names, path) == (name.text != path[0] or apart(rest.names, path[1..]))
-      if branch.children.get(name.text) is some(child) {
-        prove masks_child(child, place, path, name.text)
-        prove name.text != path[0] or masks_at(child, path[1..], rest.names, place.shows(at.names))
-      } else if path != [name.text] {
-        prove place.has_nothing_at(name.text)
-        prove place.shows([name.text] + rest.names) is :absent
-      }
     }
   }
 }
