@@ -45,7 +45,7 @@ nothing. Layers are numbered from 0 at the bottom, and the last is the writable 
 | `remove(path)` | Removes a value or a whole branch |
 | `rename(old, new)` | Moves a value or a branch to a free path. The cost doesn't depend on what a branch holds |
 | `seal(path)` | Hides what a branch gets from the lower layers, and keeps the writable layer's entries |
-| `revert(path)` | Forgets the writable layer's changes at and under a path |
+| `revert(path)` | Forgets the writable layer's changes at and under a path. Inside a branch that you removed, it brings back just that entry and the branches that lead to it |
 
 An edit that can't be made fails with `Refused { path, reason }`.
 
@@ -62,6 +62,12 @@ An edit that can't be made fails with `Refused { path, reason }`.
 
 A mark is `:value(v)`, `:branch`, `:whiteout`, `:sealed` or `:moved_from(path)`. NOTES.md has the finer
 rules.
+
+### Reverting inside a branch that you removed
+After `remove("sounds")`, `revert("sounds/birds")` shows the read-only layers' `sounds/birds` again.
+It isn't copied, so it follows their updates. The rest of `sounds` stays removed, with a whiteout for
+each of its other entries, so an entry that an update adds to `sounds` will show. The revert is
+refused if those layers have nothing to show at the path.
 
 ### Changing the layers under your edits
 `Stack.resume` reopens your edits just as they are. When the game is updated or a mod is switched,
@@ -90,15 +96,18 @@ A lookup takes a hash lookup for each name in the path, in each layer down to th
 Among a million values, that was about 0.2 µs under one layer and 5 µs under a hundred. `walk`,
 `squash` and `flatten` go through the layers' entries once, and add a lookup for each pointer, and
 in a squash for each whiteout and seal. Walking those values took 0.2 s, and flattening them 0.3 s.
+A `revert` inside a removed branch lists each branch from that one down to the entry's parent, and
+writes a whiteout for each other entry in them. With a million of those, it took 0.2 s.
 `change_layers` and `preview_layers` go through all that the old and new layers show, however few the
 edits. With 100,000 edits over a million values each took about 0.6 s, or up to 3 s and 1 GB if there
 were a million branches too. test/scale.stet times these calls, apart from that last case.
 
 Nothing limits a stack's size, so take care with edits or layers that come from strangers:
 - **Depth.** Only the call stack limits it. A native program handles 100,000 levels, but `squash`
-  and `flatten` panic somewhat above 120,000, `change_layers` and `preview_layers` above 110,000, and
-  other calls further on. Limiting a path's length isn't enough, since each `rename` can push a whole
-  branch further down. Limit the number of renames too.
+  and `flatten` panic somewhat above 120,000, `change_layers` and `preview_layers` above 110,000, a
+  `revert` in a removed branch above 130,000, and other calls further on. Limiting a path's length
+  isn't enough, since each `rename` can push a whole branch further down. Limit the number of renames
+  too.
 - **Saving a deep layer.** `marks` returns the whole path of each branch, which is 400 MB for one
   value that's 20,000 levels down. So do the clashes, if all those branches are orphaned.
 - **Pointers.** Several can lead to one branch, so each small layer can double what shows. `walk`,
@@ -114,8 +123,8 @@ Nothing limits a stack's size, so take care with edits or layers that come from 
 **Every edit**
 - No edit alters a lower layer, and one that's refused changes nothing.
 - An edit changes what shows only at and under the paths that it was given, except that `put`,
-  `make_branch` and `rename` make the missing branches above a new entry. They never replace a value
-  there.
+  `make_branch`, `rename` and `revert` make the missing branches above a new entry. They never replace
+  a value there.
 - No edit leaves a whiteout with nothing to hide, unless the writable layer already had that one and
   it hid nothing then. A layer that's given to `Stack.resume` may have some.
 
@@ -126,7 +135,7 @@ Nothing limits a stack's size, so take care with edits or layers that come from 
 | `remove` | Nothing shows at or under the path | The path is the root, or is missing |
 | `rename` | The new path shows just what the old one did, all the way down, and the old one is gone. Nothing in a branch is copied up from a lower layer, and its seal is kept. If the paths are the same, nothing changes | The old path is the root or is missing, or the new one is a different path that's taken, is under a value or is inside the old one |
 | `seal` | The branch is marked as sealed, and shows just the writable layer's entries, with what's in any branches that were moved into it. Nothing new shows, and no value changes | The path isn't a branch |
-| `revert` | The writable layer has nothing at or under the path, which shows what its parent gets from the layers below | The path has a parent, and that isn't a branch |
+| `revert` | The writable layer has nothing at or under the path, which shows what its parent gets from the layers below. If that layer had a whiteout above the path, it shows just what the whiteout hid there, all the way down | The path has a parent that isn't a branch, unless a whiteout above it in the writable layer is all that hides an entry there |
 
 **Layers**
 - Squashing any adjacent layers, flattening or freezing changes no answer of `get`, `kind`, `has` or
@@ -149,11 +158,12 @@ calls that return or are refused. That a call ends, and doesn't panic, is only t
 
 ## What's only tested
 tests/ compares random edits, squashes and changes of layers with plain models. That and the examples
-in strata.tests and tests/changes.tests check the rest:
+in strata.tests, tests/reverts.tests and tests/changes.tests check the rest:
 - `walk` and `origin`, and that an edit leaves no needless empty branch for `origin` to name
 - the path and the reason that a refusal gives
 - that a seal with nothing to hide lasts through edits in and around its branch, and that an edit
   leaves the writable layer's unrelated marks alone, even those that do nothing there
+- that a revert inside a removed branch writes only whiteouts and ordinary branches
 - that no stored name is empty or has a `/` in it, so that a listed name can be put in a path
 - that `flatten` leaves no seals or pointers
 - converting layers to and from marks, and that `Stack.over`, `Stack.resume`, `lower_layers` and
