@@ -116,8 +116,10 @@ Nothing limits a stack's size, so take care with edits or layers that come from 
 
 ## What's proved
 **Reading**
-- `get`, `kind` and `has` answer as core/meaning.stet defines. A listing has exactly the names that
-  lookups find in that branch, with their kinds, once each and in order.
+- `get`, `kind` and `has` answer from the highest layer that says anything about the path, and obey
+  whiteouts, seals and pointers. core/meaning.stet has the exact definition.
+- A listing has exactly the names that lookups find in that branch, with their kinds, once each and in
+  order.
 - A path is split at each `/`, and empty names are skipped. The root is always a branch.
 
 **Every edit**
@@ -125,8 +127,8 @@ Nothing limits a stack's size, so take care with edits or layers that come from 
 - An edit changes what shows only at and under the paths that it was given, except that `put`,
   `make_branch`, `rename` and `revert` make the missing branches above a new entry. They never replace
   a value there.
-- No edit leaves a whiteout with nothing to hide, unless the writable layer already had that one and
-  it hid nothing then. A layer that's given to `Stack.resume` may have some.
+- After an edit, each whiteout in the writable layer hides something, apart from any that already hid
+  nothing. A layer that's given to `Stack.resume` may have some of those.
 
 | Edit | What it leaves | It's refused just when |
 |-|-|-|
@@ -135,7 +137,8 @@ Nothing limits a stack's size, so take care with edits or layers that come from 
 | `remove` | Nothing shows at or under the path | The path is the root, or is missing |
 | `rename` | The new path shows just what the old one did, all the way down, and the old one is gone. Nothing in a branch is copied up from a lower layer, and its seal is kept. If the paths are the same, nothing changes | The old path is the root or is missing, or the new one is a different path that's taken, is under a value or is inside the old one |
 | `seal` | The branch is marked as sealed, and shows just the writable layer's entries, with what's in any branches that were moved into it. Nothing new shows, and no value changes | The path isn't a branch |
-| `revert` | The writable layer has nothing at or under the path, which shows what its parent gets from the layers below. If that layer had a whiteout above the path, it shows just what the whiteout hid there, all the way down | The path has a parent that isn't a branch, unless a whiteout above it in the writable layer is all that hides an entry there |
+| `revert` | The writable layer has no mark at or under the path. The path shows just what its parent gets for it from the layers below, all the way down | The path's parent isn't a branch, apart from the next row's case |
+| `revert`, under one of the writable layer's whiteouts | That layer has no mark at or under the path. The path shows just what the whiteout hid there, all the way down, and the rest of the branch stays removed | The whiteout hid nothing at that path |
 
 **Layers**
 - Squashing any adjacent layers, flattening or freezing changes no answer of `get`, `kind`, `has` or
@@ -146,15 +149,18 @@ Nothing limits a stack's size, so take care with edits or layers that come from 
 **Changing the layers**
 - The stack gets just the layers that were given, and each whiteout that's left hides something. A
   refused change alters nothing, and nor does a preview.
-- Each value that the writable layer had is still in it and shows, at some path. Which path, and that
-  equal values all survive, is only tested.
+- Each value that the writable layer had is still in it, and shows at some path. It's only tested that
+  this is the right path, and that a value which you put at several paths survives at each.
 - If the new layers show just what the old ones did, nothing is refused, nothing clashes, and no answer
-  of `get`, `kind`, `has` or `list` changes.
+  of `get`, `kind`, `has` or `list` changes. If they show something else, it's only tested that your
+  removals, renames, seals and empty branches carry over, and that the clashes and refusals are right.
 - A preview is refused just when the change is, and otherwise gives the same clashes.
 - That the root is still a branch is checked on every call.
 
-The proofs are checked for Int or Text values, which the package never looks inside. They only cover
-calls that return or are refused. That a call ends, and doesn't panic, is only tested.
+The proofs are checked for Int or Text values. A value's type only matters to clashes, which are found
+with `==`, so nothing is proved about the clashes of floats or of a type with its own `equals`. The
+proofs only cover calls that return or are refused. That a call ends, and doesn't panic, is only
+tested.
 
 ## What's only tested
 tests/ compares random edits, squashes and changes of layers with plain models. That and the examples
