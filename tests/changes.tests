@@ -2,7 +2,7 @@
 
 import strata { Clash, Layer, Mark, Refused, Stack }
 
-fn values(pairs: [(Text, Text)]) -> Layer<Text> {
+pub fn values(pairs: [(Text, Text)]) -> Layer<Text> {
   Layer.of(pairs.map(((path, value)) => (path, Mark<Text>.value(value))))
 }
 
@@ -11,7 +11,7 @@ fn stock() -> Layer<Text> {
 }
 
 // Returns a layer that renames a branch.
-fn renaming(source: Str, target: Str) -> Layer<Text> {
+pub fn renaming(source: Str, target: Str) -> Layer<Text> {
   Layer.of([(source, :whiteout), (target, :moved_from(source))])
 }
 
@@ -21,24 +21,24 @@ fn mod(more: [(Text, Mark<Text>)] = []) -> Layer<Text> {
 
 fn pets() -> Layer<Text> { values([("pets/cat", "tom"), ("pets/dog", "rex")]) }
 
-fn contents(stack: Stack<Text>) -> Text {
+pub fn contents(stack: Stack<Text>) -> Text {
   var lines = List<Text>()
   stack.walk("", (path, value) => lines.push("{path}={value}"))
   lines.join(" ")
 }
 
-fn names(stack: Stack<Text>, path: Str) -> Text? {
+pub fn names(stack: Stack<Text>, path: Str) -> Text? {
   (try stack.list(path)).map(entry => entry.name).join(" ")
 }
 
-fn marks(stack: Stack<Text>) -> List<(Text, Mark<Text>)> { stack.top_layer().marks() }
+pub fn marks(stack: Stack<Text>) -> List<(Text, Mark<Text>)> { stack.top_layer().marks() }
 
 fn all_marks(layers: [Layer<Text>]) -> List<List<(Text, Mark<Text>)>> {
   layers.map(layer => layer.marks())
 }
 
 // Previews a change and then makes it. Returns the clashes as text.
-fn change(edit stack: Stack<Text>, lower: [Layer<Text>]) -> Text {
+pub fn change(edit stack: Stack<Text>, lower: [Layer<Text>]) -> Text {
   earlier = all_marks(stack.lower_layers() + [stack.top_layer()])
   preview = stack.preview_layers(lower)
   expect all_marks(stack.lower_layers() + [stack.top_layer()]) == earlier
