@@ -10,6 +10,7 @@ pub data Clash { path: Text, kind: ClashKind }
 pub type ClashKind =
   | masking   // The mark hides something that's new or has changed.
   | orphaned  // What was below the mark is gone, or the branch that it pointed to.
+  | joined    // The layers now have a branch that was mine alone, or have made my rename.
 
 // `targets` has the branches that my pointers lead to. `compared` remembers `has_news_inside`,
 // since marks in several pointers may all hide one large branch.

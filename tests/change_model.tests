@@ -106,6 +106,18 @@ fn is_masking(landed: Landed, place: Str, before: Model, after: Model, targets: 
   })
 }
 
+// Whether a mark is joined, given the path that's now below it.
+fn is_joined(landed: Landed, place: Text?, after: Model, moves: [(Text, Text)]) -> Bool {
+  match landed.mark {
+    :branch => not landed.is_holder and place is some(at) and after.kind(at) == :branch
+    :moved_from(source) => key(source) != landed.start and follow(moves, key(source)) == landed.end
+    else => false
+  }
+}
+
+// A path gets the first of these that applies to it.
+const ranking: List<ClashKind> = [:masking, :orphaned, :joined]
+
 pub fn change(old_layers: [Marks], top: Marks, new_layers: [Marks]) -> Outcome {
   before = view_of(old_layers)
   after = view_of(new_layers)
@@ -152,7 +164,7 @@ pub fn change(old_layers: [Marks], top: Marks, new_layers: [Marks]) -> Outcome {
     }
   })
 
-  var kinds = Map<Text, ClashKind>()
+  var found = Set<(Text, ClashKind)>()
   for landed in standing {
     holds_edits =
       marks.get(landed.end) == :branch and kept.any(((path, _)) => is_inside(path, landed.end))
@@ -164,9 +176,17 @@ pub fn change(old_layers: [Marks], top: Marks, new_layers: [Marks]) -> Outcome {
       and before.kind(key(source)) == :branch
       and after.kind(follow(moves, key(source))) != :branch
     if place is some(at) and is_masking(landed, at, before, after, targets) {
-      kinds[landed.end] = :masking
-    } else if lost_entry or lost_branch {
-      _ = kinds.get_or_insert(landed.end, :orphaned)
+      found.add((landed.end, :masking))
+    }
+
+    if lost_entry or lost_branch { found.add((landed.end, :orphaned)) }
+    if is_joined(landed, place, after, moves) { found.add((landed.end, :joined)) }
+  }
+
+  var kinds = Map<Text, ClashKind>()
+  for kind in ranking {
+    for (path, other) in found {
+      if other == kind { _ = kinds.get_or_insert(path, kind) }
     }
   }
 

@@ -117,3 +117,49 @@ test "layers that show the same cause no clash, and change no lookup or listing"
     expect_shows(changed, view_of(all_layers(stack)))
   }
 }
+
+// The tests below don't use the rules for clashes. They check that a mod which reports none is
+// safe.
+
+// Returns a layer of values that all differ, from each other and from mine.
+fn any_game(edit rng: random.Rng) -> Layer<Int> {
+  var stack = Stack<Int>.new()
+  for value in 1000..1008 {
+    _ = refusal_of(edit stack, :put(any_path(edit rng) + "value", value))
+  }
+
+  stack.top_layer()
+}
+
+// Returns a layer that renames one branch. It often picks a name that I've used.
+fn one_rename(edit rng: random.Rng, mine: Stack<Int>) -> Layer<Int> {
+  var stack = Stack.over(mine.lower_layers())
+  branches = view_of(mine.lower_layers()).items.filter((_, item) => item is :branch).keys()
+  targets = mine.top_layer().marks().map(((path, _)) => path) + [any_path(edit rng)]
+  source = branches[rng.below(branches.size)]
+  _ = refusal_of(edit stack, :rename(source, targets[rng.below(targets.size)]))
+  stack.top_layer()
+}
+
+// Whether a mod renames a branch to where I have a seal, or a pointer to some other branch. The
+// rules don't always report that, and switching the mod off then takes my mark along.
+fn takes_my_path(mod: Layer<Int>, mine: Layer<Int>) -> Bool {
+  mod.marks().any(((path, theirs)) => {
+    own = mine.marks().first_where(((at, _)) => at == path)?.1
+    theirs is :moved_from(_) and own is some(:sealed | :moved_from(_)) and own != theirs
+  })
+}
+
+test "a rename that's switched on and off with no clash leaves all as it was" (seed: u64) {
+  var rng = random.new(seed)
+  game = any_game(edit rng)
+  for _ in 0..20 {
+    earlier = edited(edit rng, Stack.over([game]), 4)
+    mod = one_rename(edit rng, earlier)
+    if takes_my_path(mod, earlier.top_layer()) { continue }
+    var stack = copy earlier
+    :changed(_, []) = outcome_of(edit stack, [game, mod]) else continue
+    :changed(_, []) = outcome_of(edit stack, [game]) else continue
+    expect view_of(all_layers(stack)) == view_of(all_layers(earlier))
+  }
+}
