@@ -85,4 +85,7 @@
 - A mark is *orphaned* if it had an entry below it and now has none, or is a pointer that led to a
   branch and no longer does. A whiteout that's dropped can be orphaned. So is a holder with nothing below
   it now, if it merges with a branch of mine that holds edits: what it holds is judged after the merge.
-- Clashes are given by their new paths, once each and in walking order. Masking outranks orphaned.
+- Each ordinary branch of mine that had no branch below it and now has one is *joined*. So is a pointer
+  whose source is now its own path and wasn't before, whether or not a branch is there.
+- Clashes are given by their new paths, once each and in walking order. Masking outranks orphaned, and
+  then joined.

@@ -87,6 +87,8 @@ Your marks follow the branches that moved, and whiteouts with nothing left to hi
 marks always win, but a `Clash { path, kind }` reports each path where one is:
 - `:masking`, since it hides something that's new or has changed
 - `:orphaned`, since what was below it is gone, or the branch that it pointed to
+- `:joined`, since it's a branch that you made and the layers now have one there too, or they've made
+  the same rename as you. If you then take them away, your branch may go with theirs
 
 If two edits would collide, the whole change fails with `Refused { path, reason: :collision }`. Only
 these two calls need values that have `==`. They copy the writable layer's values, and no others.
@@ -109,7 +111,7 @@ Nothing limits a stack's size, so take care with edits or layers that come from 
   isn't enough, since each `rename` can push a whole branch further down. Limit the number of renames
   too.
 - **Saving a deep layer.** `marks` returns the whole path of each branch, which is 400 MB for one
-  value that's 20,000 levels down. So do the clashes, if all those branches are orphaned.
+  value that's 20,000 levels down. So do the clashes, if all those branches are orphaned or joined.
 - **Pointers.** Several can lead to one branch, so each small layer can double what shows. `walk`,
   `squash` and `flatten` go through every copy, and a change of layers or its preview goes through
   those in the read-only layers.

@@ -55,7 +55,7 @@ pub type Mark<V: Owned> =
   | sealed            // A branch that hides what's below.
   | moved_from(Text)  // A branch that merges with the one at another path below.
 
-// A path where a change of layers left one of the writable layer's marks `:masking` or `:orphaned`.
+// A path where a change of layers did something to the writable layer's edits that may surprise.
 pub type Clash = clashes.Clash
 
 pub type ClashKind = clashes.ClashKind

@@ -101,6 +101,7 @@ fn Judge.clash_at<V: Owned + Equal>(edit self, visit: Visit<V>) -> ClashKind? {
     if mark.role is :holder and not holds_edits { continue }
     if visit.below is some(entry) and @is_masking(mark, entry) { return :masking }
     if @is_orphaned(mark, visit.below) { kind = :orphaned }
+    if kind is none and is_joined(mark, visit.below) { kind = :joined }
   }
 
   kind
@@ -109,6 +110,10 @@ fn Judge.clash_at<V: Owned + Equal>(edit self, visit: Visit<V>) -> ClashKind? {
 fn Judge.is_orphaned(self, mark: Carried<V>, below: read Outline<V>?) -> Bool {
   (mark.was_below is not none and below is none)
     or (mark.led_to_branch and @after.target_of(mark.role.base()) is none)
+}
+
+fn is_joined<V: Owned>(mark: Carried<V>, below: read Outline<V>?) -> Bool {
+  mark.now_leads_to_itself or (mark.role is :branch(:merged) and below is some(:branch(_)))
 }
 
 fn Judge.is_masking<V: Owned + Equal>(edit self, mark: Carried<V>, below: Outline<V>) -> Bool {

@@ -16,7 +16,8 @@ pub data Carried<V: Owned> {
   role: Role<V>,
   is_enclosed: Bool,  // It was inside one of my seals or pointers.
   was_below: read Outline<V>?,
-  led_to_branch: Bool,  // It's a pointer, and the old layers showed a branch there.
+  led_to_branch: Bool,        // It's a pointer, and the old layers showed a branch there.
+  now_leads_to_itself: Bool,  // It's a pointer that lands on its source, and wasn't there before.
 }
 
 // A `branch` is an edit: a seal, a pointer, or an ordinary branch that had none below it.
@@ -43,13 +44,17 @@ pub fn land<V: Owned>(top: Node<V>, before: Outline<V>, moves: Moves) -> Landing
   claim if moves.is_empty() { result.is_unmoved(top, some(before), false, before) }
 
   var moved = Landing<V> { marks: [], children: Map() }
-  var landed = carry(top, before, false, Trip { before, moves }, edit moved)
+  var route = Route { start: [], end: [] }
+  var landed = carry(top, before, false, Trip { before, moves }, edit route, edit moved)
   landed.merge(moved)
   landed
 }
 
 // What `carry` needs at every level.
 type Trip<V: Owned> { before: read Outline<V>, moves: read Moves }
+
+// The path that a mark had, and the one that it lands on.
+type Route { start: List<Str>, end: List<Str> }
 
 // Returns a node's mark and those that stay under it. The ones that leave go into `moved`.
 // allow(may-not-terminate): each call goes one level down the tree.
@@ -58,6 +63,7 @@ fn carry<V: Owned>(
   take below: read Outline<V>?,
   is_enclosed: Bool,
   take trip: Trip<V>,
+  edit route: Route,
   edit moved: Landing<V>,
 ) -> Landing<V> {
   claim every value: V {
@@ -76,10 +82,10 @@ fn carry<V: Owned>(
   if node is :branch(branch) {
     inside = trip.before.through(branch.base, below)
     encloses = is_enclosed or branch.base is not :merged
-    children = carry_children(branch, inside, encloses, trip, edit moved)
+    children = carry_children(branch, inside, encloses, trip, edit route, edit moved)
   }
 
-  Landing { marks: [trip.mark_for(node, below, is_enclosed)], children }
+  Landing { marks: [trip.mark_for(node, below, is_enclosed, route)], children }
 }
 
 // allow(may-not-terminate): each call goes one level down the tree.
@@ -88,6 +94,7 @@ fn carry_children<V: Owned>(
   take inside: read Outline<V>?,
   are_enclosed: Bool,
   take trip: Trip<V>,
+  edit route: Route,
   edit moved: Landing<V>,
 ) -> Map<Str, Landing<V>> {
   claim every value: V {
@@ -136,18 +143,30 @@ fn carry_children<V: Owned>(
     }
 
     below = outline.child(inside, name)
-    carried = carry(child, below, are_enclosed, trip, edit moved)
+    route.start.push(name)
     if not are_enclosed and trip.moves.new_path(below) is some(path) {
-      moved.merge(under(path, carried))
+      outer = replace(edit route.end, path)
+      carried = carry(child, below, are_enclosed, trip, edit route, edit moved)
+      moved.merge(under(replace(edit route.end, outer), carried))
     } else {
-      children[name] = carried
+      route.end.push(name)
+      children[name] = carry(child, below, are_enclosed, trip, edit route, edit moved)
+      _ = route.end.pop()
     }
+
+    _ = route.start.pop()
   }
 
   children
 }
 
-fn Trip.mark_for(self, node: Node<V>, below: read Outline<V>?, is_enclosed: Bool) -> Carried<V> {
+fn Trip.mark_for(
+  self,
+  node: Node<V>,
+  below: read Outline<V>?,
+  is_enclosed: Bool,
+  route: Route,
+) -> Carried<V> {
   from node, below
   claim if node is :value(value) { result.role is :value(own) and identical(own, value) }
   claim result.is_enclosed == is_enclosed
@@ -164,7 +183,13 @@ fn Trip.mark_for(self, node: Node<V>, below: read Outline<V>?, is_enclosed: Bool
   }
 
   led_to_branch = node is :branch(branch) and @before.target_of(branch.base) is not none
-  Carried { role, is_enclosed, was_below: below, led_to_branch }
+  led_to_itself = node is :branch(branch) and leads_to(branch.base, route.start)
+  now_leads_to_itself = not led_to_itself and role is :branch(base) and leads_to(base, route.end)
+  Carried { role, is_enclosed, was_below: below, led_to_branch, now_leads_to_itself }
+}
+
+fn leads_to(base: Base, path: [Str]) -> Bool {
+  base is :moved(source) and source.map(name => name[..]) == path
 }
 
 // Puts some marks at a path, under branches that have no marks of their own.

@@ -109,10 +109,12 @@ fn try_changing_layers() {
   if total(stack) != 900_000 * 2 + 50_000 * 10 { panic("the edits didn't follow") }
 }
 
+// The stock has both branches, or each level of mine would be joined and return its whole path.
 fn try_changing_deep_layers() {
   branch = "a/".repeat(100_000)
   var stack = Stack<Int>.new()
   stack.put(branch + "old", 1)
+  stack.make_branch("b/{branch}")
   stock = stack.freeze()
   stack.put(branch + "new", 2)
   stack.put("b/{branch}newer", 3)
@@ -121,6 +123,13 @@ fn try_changing_deep_layers() {
 
   stack.remove("b")
   if not stack.change_layers(stack.lower_layers()).is_empty() { panic("nothing has changed") }
+}
+
+// The clashes' paths come to 400 MB.
+fn try_joining_deep_branch() {
+  var stack = Stack<Int>.new()
+  stack.make_branch("a/".repeat(20_000))
+  if stack.change_layers([stack.top_layer()]).size != 20_000 { panic("each level is joined") }
 }
 
 // Each of the other values needs a whiteout, since they're all in one branch.
@@ -172,6 +181,7 @@ fn main() {
   timed("edit and squash a tree of 100,000 levels", () => try_deep_tree())
   try_changing_layers()
   timed("change the layers under a tree of 100,000 levels", () => try_changing_deep_layers())
+  timed("join a branch of 20,000 levels", () => try_joining_deep_branch())
   try_reverting_one_of_many()
   timed("revert a value in a removed tree of 100,000 levels", () => try_reverting_deep_value())
 }

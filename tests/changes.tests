@@ -89,7 +89,8 @@ test "case 3: my rename follows theirs" {
   name = each("mine", "palette")
   var stack = Stack.over([stock()])
   stack.rename("colors", name)
-  expect change(edit stack, [stock(), mod([("palette/sun", :value("gold"))])]) == ""
+  expect change(edit stack, [stock(), mod([("palette/sun", :value("gold"))])])
+    == if name == "mine" { "" } else { "palette joined" }
   expect names(stack, name) == "sea sky sun"
   if name == "mine" {
     expect marks(stack) == [("mine", :moved_from("palette")), ("palette", :whiteout)]
@@ -173,7 +174,7 @@ test "ordinary branches that land on one path merge" {
   var stack = Stack.over([stock()])
   stack.put("colors/sky", "red")
   stack.put("palette/moon", "white")
-  expect change(edit stack, [stock(), mod()]) == ""
+  expect change(edit stack, [stock(), mod()]) == "palette joined"
   expect contents(stack) == "palette/moon=white palette/sea=teal palette/sky=red sounds/birds=chirp"
 }
 
@@ -221,7 +222,8 @@ test "an ordinary branch masks only a new value at its own path" {
   stack.make_branch("drafts")
   stack.make_branch("notes")
   update = values([("colors", "none"), ("drafts/first", "hello"), ("notes", "none")])
-  expect change(edit stack, [update]) == "colors masking, colors/sky orphaned, notes masking"
+  expect change(edit stack, [update])
+    == "colors masking, colors/sky orphaned, drafts joined, notes masking"
   expect contents(stack) == "colors/sky=red drafts/first=hello"
 }
 

@@ -32,3 +32,29 @@ test "case 2: the same rename" {
   expect stack.get("skin/icons/save") == "disk"
   expect add_mod(edit stack, renaming("art", "skin")) == ""
 }
+
+test "each of my branches that's joined is reported, even inside my pointer" {
+  var stack = Stack.over([stock()])
+  stack.rename("music", "tunes")
+  stack.make_branch("tunes/dusk/early/quiet")
+  expect add_mod(edit stack, values([("music/dusk/early/thrush", "song")]))
+    == "tunes/dusk joined, tunes/dusk/early joined"
+}
+
+test "a pointer is joined if it comes to its source, and not if the two move together" {
+  var stack = Stack.over([stock()])
+  stack.rename("music/day", "art/day")
+  mod = Layer<Text>.of([("art", :whiteout), ("music", :moved_from("art")), ("music/day", :branch)])
+  expect add_mod(edit stack, mod) == "music/day joined"
+
+  stack = Stack.resume([stock()], Layer.of([("art", :moved_from("art"))]))
+  expect add_mod(edit stack, renaming("art", "skin")) == ""
+  expect marks(stack) == [("skin", :moved_from("skin"))]
+}
+
+test "a pointer's own path is where it lands, even inside my seal" {
+  var stack = Stack.over([stock()])
+  stack.rename("art/icons", "ui/icons")
+  stack.seal("ui")
+  expect add_mod(edit stack, renaming("art", "ui")) == "ui/icons joined"
+}
