@@ -58,3 +58,26 @@ test "a pointer's own path is where it lands, even inside my seal" {
   stack.seal("ui")
   expect add_mod(edit stack, renaming("art", "ui")) == "ui/icons joined"
 }
+
+test "case 3: a swap" {
+  var stack = Stack.over([stock()])
+  stack.rename("sounds", "mine")
+  swap = Layer<Text>.of([("sounds", :moved_from("art")), ("art", :moved_from("sounds"))])
+  expect add_mod(edit stack, swap) == "mine orphaned, sounds orphaned"
+  expect names(stack, "mine") == "icons"
+
+  stack = Stack.over([stock()])
+  stack.rename("music", "tunes")
+  expect add_mod(edit stack, Layer.of([("music/day", :whiteout)])) == ""
+}
+
+test "case 4: an old name is used again" {
+  mod = Layer<Text>.of([("audio", :moved_from("sounds")), ("sounds", :sealed)])
+  var stack = Stack.over([stock()])
+  stack.remove("sounds")
+  expect add_mod(edit stack, mod) == "sounds orphaned"
+
+  stack = Stack.over([stock()])
+  stack.rename("sounds", "mine")
+  expect add_mod(edit stack, mod) == "mine orphaned, sounds orphaned"
+}
