@@ -106,6 +106,13 @@ fn is_masking(landed: Landed, place: Str, before: Model, after: Model, targets: 
   })
 }
 
+// Whether one path was a branch with entries, and another is a branch with none of their names.
+fn lost_names(before: Model, old_path: Text?, after: Model, new_path: Text?) -> Bool {
+  had = before.list(old_path else return false) else return false
+  has = after.list(new_path else return false) else return false
+  not had.is_empty() and not had.any(entry => has.any(other => other.name == entry.name))
+}
+
 // Whether a mark is joined, given the path that's now below it.
 fn is_joined(landed: Landed, place: Text?, after: Model, moves: [(Text, Text)]) -> Bool {
   match landed.mark {
@@ -179,7 +186,14 @@ pub fn change(old_layers: [Marks], top: Marks, new_layers: [Marks]) -> Outcome {
       found.add((landed.end, :masking))
     }
 
-    if lost_entry or lost_branch { found.add((landed.end, :orphaned)) }
+    lost_names_below = landed.mark is :whiteout | :sealed | :moved_from(_)
+      and lost_names(before, landed.old_place, after, place)
+    lost_source_names = landed.mark is :moved_from(source)
+      and lost_names(before, key(source), after, follow(moves, key(source)))
+    if lost_entry or lost_branch or lost_names_below or lost_source_names {
+      found.add((landed.end, :orphaned))
+    }
+
     if is_joined(landed, place, after, moves) { found.add((landed.end, :joined)) }
   }
 

@@ -163,3 +163,16 @@ test "a rename that's switched on and off with no clash leaves all as it was" (s
     expect view_of(all_layers(stack)) == view_of(all_layers(earlier))
   }
 }
+
+test "a branch that I renamed keeps one of its names, unless there's a clash" (seed: u64) {
+  var rng = random.new(seed)
+  game = any_game(edit rng)
+  for path, _ in view_of([game]).items {
+    var stack = Stack.over([game])
+    if refusal_of(edit stack, :rename(path, "mine")) is not none { continue }
+    had = stack.list("mine") else continue
+    :changed(_, clashes) = outcome_of(edit stack, modded(edit rng, [game])) else continue
+    expect clashes.any(clash => clash.path == "mine")
+      or had.any(entry => stack.has("mine/{entry.name}"))
+  }
+}
