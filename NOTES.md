@@ -85,6 +85,9 @@
 - A mark is *orphaned* if it had an entry below it and now has none, or is a pointer that led to a
   branch and no longer does. A whiteout that's dropped can be orphaned. So is a holder with nothing below
   it now, if it merges with a branch of mine that holds edits: what it holds is judged after the merge.
+- A whiteout, seal or pointer is also orphaned if the branch below it had entries, and the branch there
+  now has none of their names. For a pointer, the same goes for the branch that it leads to. Only the
+  names directly in the branch count.
 - Each ordinary branch of mine that had no branch below it and now has one is *joined*. So is a pointer
   whose source is now its own path and wasn't before, whether or not a branch is there.
 - Clashes are given by their new paths, once each and in walking order. Masking outranks orphaned, and

@@ -86,7 +86,8 @@ for clash in theme.change_layers([update]) { Console.print("{clash.path} is {cla
 Your marks follow the branches that moved, and whiteouts with nothing left to hide are dropped. Your
 marks always win, but a `Clash { path, kind }` reports each path where one is:
 - `:masking`, since it hides something that's new or has changed
-- `:orphaned`, since what was below it is gone, or the branch that it pointed to
+- `:orphaned`, since what was below it is gone, or the branch that it pointed to. For a whiteout, seal
+  or pointer, a branch that has none of its old names counts as gone
 - `:joined`, since it's a branch that you made and the layers now have one there too, or they've made
   the same rename as you. If you then take them away, your branch may go with theirs
 

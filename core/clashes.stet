@@ -9,15 +9,17 @@ pub data Clash { path: Text, kind: ClashKind }
 
 pub type ClashKind =
   | masking   // The mark hides something that's new or has changed.
-  | orphaned  // What was below the mark is gone, or the branch that it pointed to.
+  | orphaned  // What the mark covered or pointed to is gone, or has none of its old names.
   | joined    // The layers now have a branch that was mine alone, or have made my rename.
 
 // `targets` has the branches that my pointers lead to. `compared` remembers `has_news_inside`,
-// since marks in several pointers may all hide one large branch.
+// since marks in several pointers may all hide one large branch, and `emptied` does the same for
+// `has_lost_names`.
 type Judge<V: Owned> {
   after: read Outline<V>,
   targets: Set<PathId>,
   compared: Map<(PathId?, PathId), Bool>,
+  emptied: Map<(PathId, PathId), Bool>,
 }
 
 // A path that's still to be judged. `kept` is what the new writable layer has there.
@@ -33,7 +35,7 @@ type Visit<V: Owned> {
 pub fn find<V: Owned + Equal>(landed: Landing<V>, top: Node<V>, after: Outline<V>) -> List<Clash> {
   claim if landed.fits(some(after), after) { result.is_empty() }
 
-  var judge = Judge { after, targets: pointer_targets(top, after), compared: Map() }
+  var judge = Judge { after, targets: pointer_targets(top, after), compared: Map(), emptied: Map() }
   var clashes = List<Clash>()
   var at = ""
   var pending: List<Visit<V>> = [
@@ -107,9 +109,33 @@ fn Judge.clash_at<V: Owned + Equal>(edit self, visit: Visit<V>) -> ClashKind? {
   kind
 }
 
-fn Judge.is_orphaned(self, mark: Carried<V>, below: read Outline<V>?) -> Bool {
-  (mark.was_below is not none and below is none)
-    or (mark.led_to_branch and @after.target_of(mark.role.base()) is none)
+fn Judge.is_orphaned(edit self, mark: Carried<V>, below: read Outline<V>?) -> Bool {
+  if mark.was_below is not none and below is none { return true }
+  if mark.led_to is some(earlier) {
+    target = @after.target_of(mark.role.base()) else return true
+    if @has_lost_names(earlier, target) { return true }
+  }
+
+  mark.role is :whiteout | :branch(:sealed | :moved(_))
+    and mark.was_below is some(:branch(earlier))
+    and below is some(:branch(fork))
+    and @has_lost_names(earlier, fork)
+}
+
+// Whether an old branch had entries, and a new one has none of their names.
+fn Judge.has_lost_names(edit self, was: Fork<V>, now: Fork<V>) -> Bool {
+  if was.children.is_empty() { return false }
+  @emptied.get_or_insert_by((was.id, now.id), () => not share_a_name(was, now))
+}
+
+// This goes through the smaller branch, since many small ones may be compared with one that's
+// large.
+fn share_a_name<V: Owned>(a: Fork<V>, b: Fork<V>) -> Bool {
+  if a.children.size <= b.children.size {
+    a.children.any((name, _) => b.children.has(name))
+  } else {
+    b.children.any((name, _) => a.children.has(name))
+  }
 }
 
 fn is_joined<V: Owned>(mark: Carried<V>, below: read Outline<V>?) -> Bool {

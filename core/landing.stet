@@ -5,7 +5,7 @@ part proofs/landing, proofs/unchanged
 
 import ./meaning { AnyName, AnyPath, Sight, beneath_at, node_at, says, seen }
 import ./moves { Moves }
-import ./outline { Outline }
+import ./outline { Fork, Outline }
 import ./tree { Base, Branch, Node }
 
 // The marks that land on one path, and those that land under it.
@@ -16,7 +16,7 @@ pub data Carried<V: Owned> {
   role: Role<V>,
   is_enclosed: Bool,  // It was inside one of my seals or pointers.
   was_below: read Outline<V>?,
-  led_to_branch: Bool,        // It's a pointer, and the old layers showed a branch there.
+  led_to: read Fork<V>?,      // It's a pointer, and the old layers showed this branch there.
   now_leads_to_itself: Bool,  // It's a pointer that lands on its source, and wasn't there before.
 }
 
@@ -167,7 +167,7 @@ fn Trip.mark_for(
   is_enclosed: Bool,
   route: Route,
 ) -> Carried<V> {
-  from node, below
+  from self, node, below
   claim if node is :value(value) { result.role is :value(own) and identical(own, value) }
   claim result.is_enclosed == is_enclosed
   claim if @moves.is_empty() { result.role.is_of(node) and result.fits(below, @before) }
@@ -182,10 +182,10 @@ fn Trip.mark_for(
     }
   }
 
-  led_to_branch = node is :branch(branch) and @before.target_of(branch.base) is not none
+  led_to = if node is :branch(branch) { @before.target_of(branch.base) } else { none }
   led_to_itself = node is :branch(branch) and leads_to(branch.base, route.start)
   now_leads_to_itself = not led_to_itself and role is :branch(base) and leads_to(base, route.end)
-  Carried { role, is_enclosed, was_below: below, led_to_branch, now_leads_to_itself }
+  Carried { role, is_enclosed, was_below: below, led_to, now_leads_to_itself }
 }
 
 fn leads_to(base: Base, path: [Str]) -> Bool {

@@ -166,7 +166,7 @@ test "marks inside my pointer go along with it, wherever their branch went" {
   stack.rename("art", "mine")
   stack.put("mine/colors/sky", "red")
   expect change(edit stack, [art, renaming("art/colors", "tints")])
-    == "mine/colors orphaned, mine/colors/sky orphaned"
+    == "art orphaned, mine orphaned, mine/colors orphaned, mine/colors/sky orphaned"
   expect contents(stack) == "mine/colors/sky=red tints/sky=blue"
 }
 
@@ -268,7 +268,7 @@ test "clashes come in walking order, from the root" {
   expect change(edit stack, []) == "a orphaned, a/b orphaned, a- orphaned"
   stack.seal("")
   expect change(edit stack, [stock()]) == " masking"
-  expect change(edit stack, []) == ""
+  expect change(edit stack, []) == " orphaned"
 }
 
 test "a NaN that's still there hasn't changed" {

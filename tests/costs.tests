@@ -165,3 +165,10 @@ test "changing layers isn't quadratic in the number of pointers" {
   (stack, lower) = each(Crowd.all).build()
   expect tasks.isolated(limits, f: () => stack.preview_layers(lower)) == []
 }
+
+test "a large branch's names are compared once, however many pointers lead to it" {
+  pointers = Layer.of(List.filled_by(size, at => ("{at}", Mark<Int>.moved_from("mods"))))
+  stack = Stack.resume([layer_of(List.filled_by(size, at => "mods/old{at}"))], pointers)
+  lower = [layer_of(List.filled_by(size, at => "mods/new{at}"))]
+  expect tasks.isolated(limits, f: () => stack.preview_layers(lower)).size == size
+}

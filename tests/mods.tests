@@ -44,7 +44,7 @@ test "each of my branches that's joined is reported, even inside my pointer" {
 test "a pointer is joined if it comes to its source, and not if the two move together" {
   var stack = Stack.over([stock()])
   stack.rename("music/day", "art/day")
-  mod = Layer<Text>.of([("art", :whiteout), ("music", :moved_from("art")), ("music/day", :branch)])
+  mod = Layer.of(renaming("art", "music").marks() + [("music/day/lark", :value("trill"))])
   expect add_mod(edit stack, mod) == "music/day joined"
 
   stack = Stack.resume([stock()], Layer.of([("art", :moved_from("art"))]))
@@ -80,4 +80,37 @@ test "case 4: an old name is used again" {
   stack = Stack.over([stock()])
   stack.rename("sounds", "mine")
   expect add_mod(edit stack, mod) == "mine orphaned, sounds orphaned"
+}
+
+test "a seal is orphaned if its branch has lost all its names, and my other marks aren't" {
+  var stack = Stack.over([stock()])
+  stack.seal("art")
+  stack.put("music/theme", "march")
+  stack.remove("sounds")
+  stack.put("sounds", "off")
+  emptied = Layer<Text>.of([("art", :sealed), ("music", :sealed), ("sounds", :sealed)])
+  expect add_mod(edit stack, emptied) == "art orphaned"
+
+  // Now the branch has no names to lose.
+  expect add_mod(edit stack, emptied) == ""
+}
+
+test "a pointer is orphaned by the branch below it too" {
+  var stack = Stack.over([stock()])
+  stack.remove("art")
+  stack.rename("sounds", "art")
+  expect add_mod(edit stack, Layer.of([("art/icons", :whiteout)])) == "art orphaned"
+}
+
+test "only the names directly in a branch count, whatever their kinds" {
+  var stack = Stack.over([stock()])
+  stack.rename("art", "skin")
+  expect add_mod(edit stack, values([("art/icons", "none")])) == ""
+}
+
+test "orphaned outranks joined" {
+  var stack = Stack.over([stock()])
+  stack.rename("art", "skin")
+  mod = Layer.of(renaming("art", "skin").marks() + [("skin/icons", :whiteout)])
+  expect add_mod(edit stack, mod) == "skin orphaned"
 }

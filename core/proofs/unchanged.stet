@@ -54,7 +54,7 @@ pub spec fn Landing.stands_for(self, node: Node<V>) -> Bool {
 pub spec fn Carried.fits(self, below: Outline<V>?, root: Outline<V>) -> Bool {
   outline.alike(@was_below, below)
     and (@role is not :holder or below is some(:branch(_)))
-    and (not @led_to_branch or root.inside(@role.base(), none) is some(:branch(_)))
+    and (@led_to is none or root.inside(@role.base(), none) is some(:branch(_)))
 }
 
 pub spec fn Landing.fits(self, below: Outline<V>?, root: Outline<V>) -> Bool {
