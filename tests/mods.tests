@@ -114,3 +114,31 @@ test "orphaned outranks joined" {
   mod = Layer.of(renaming("art", "skin").marks() + [("skin/icons", :whiteout)])
   expect add_mod(edit stack, mod) == "skin orphaned"
 }
+
+test "case 5: revealed" {
+  var stack = Stack.over([stock()])
+  if each(false, true) {
+    stack.seal("music")
+  } else {
+    stack.remove("music")
+    if each(false, true) { stack.put("night/bat", "squeak") }
+  }
+
+  expect add_mod(edit stack, renaming("music/night", "night")) == "night revealed"
+  expect stack.get("night/owl") == "hoot"
+
+  stack = Stack.over([stock()])
+  stack.remove("art")
+  expect add_mod(edit stack, renaming("art/icons", "icons")) == "art orphaned, icons revealed"
+}
+
+test "case 6: still hidden" {
+  var stack = Stack.over([stock()])
+  stack.remove("music")
+  expect add_mod(edit stack, renaming("music", "tunes")) == "" and not stack.has("tunes")
+
+  stack = Stack.over([stock()])
+  stack.remove("music")
+  stack.remove("art")
+  expect add_mod(edit stack, renaming("music/night", "art/night")) == "art masking"
+}
