@@ -10,6 +10,7 @@ pub data Clash { path: Text, kind: ClashKind }
 pub type ClashKind =
   | masking   // The mark hides something that's new or has changed.
   | orphaned  // What the mark covered or pointed to is gone, or has none of its old names.
+  | revealed  // A branch has moved here, out from under one of my marks.
   | joined    // The layers now have a branch that was mine alone, or have made my rename.
 
 // `targets` has the branches that my pointers lead to. `compared` remembers `has_news_inside`,

@@ -122,8 +122,20 @@ fn is_joined(landed: Landed, place: Text?, after: Model, moves: [(Text, Text)]) 
   }
 }
 
+// Whether a value, whiteout, seal or pointer is at or above a path.
+fn is_covered(marks: [(Text, Mark<Int>)], path: Str) -> Bool {
+  marks.any(((at, mark)) => mark is not :branch and path.starts_with(key(at)))
+}
+
+fn revealed(old_marks: Marks, new_marks: Marks, moves: [(Text, Text)]) -> List<Text> {
+  paths = moves
+    .filter(((start, end)) => is_covered(old_marks, start) and not is_covered(new_marks, end))
+    .map(((_, end)) => end)
+  paths.filter(path => not paths.any(outer => is_inside(path, outer)))
+}
+
 // A path gets the first of these that applies to it.
-const ranking: List<ClashKind> = [:masking, :orphaned, :joined]
+const ranking: List<ClashKind> = [:masking, :orphaned, :revealed, :joined]
 
 pub fn change(old_layers: [Marks], top: Marks, new_layers: [Marks]) -> Outcome {
   before = view_of(old_layers)
@@ -196,6 +208,8 @@ pub fn change(old_layers: [Marks], top: Marks, new_layers: [Marks]) -> Outcome {
 
     if is_joined(landed, place, after, moves) { found.add((landed.end, :joined)) }
   }
+
+  for path in revealed(top, kept, moves) { found.add((path, :revealed)) }
 
   var kinds = Map<Text, ClashKind>()
   for kind in ranking {

@@ -176,3 +176,15 @@ test "a branch that I renamed keeps one of its names, unless there's a clash" (s
       or had.any(entry => stack.has("mine/{entry.name}"))
   }
 }
+
+test "a rename that reports no clash shows no value that I had hidden" (seed: u64) {
+  var rng = random.new(seed)
+  game = any_game(edit rng)
+  for _ in 0..20 {
+    var stack = edited(edit rng, Stack.over([game]), 4)
+    shown = walked(stack, "").map(((_, value)) => value)
+    mod = one_rename(edit rng, stack)
+    :changed(_, []) = outcome_of(edit stack, [game, mod]) else continue
+    expect walked(stack, "").all(((_, value)) => shown.has(value))
+  }
+}
