@@ -88,7 +88,9 @@
 - A whiteout, seal or pointer is also orphaned if the branch below it had entries, and the branch there
   now has none of their names. For a pointer, the same goes for the branch that it leads to. Only the
   names directly in the branch count.
+- A moved branch's new path is *revealed* if one of my values, whiteouts, seals or pointers was at or
+  above its old path, and none is now at or above its new one. No path under a revealed one is revealed.
 - Each ordinary branch of mine that had no branch below it and now has one is *joined*. So is a pointer
   whose source is now its own path and wasn't before, whether or not a branch is there.
-- Clashes are given by their new paths, once each and in walking order. Masking outranks orphaned, and
-  then joined.
+- Clashes are given by their new paths, once each and in walking order. Masking outranks orphaned,
+  then revealed, then joined.

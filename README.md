@@ -84,12 +84,15 @@ for clash in theme.change_layers([update]) { Console.print("{clash.path} is {cla
 // colors/sky is masking
 ```
 Your marks follow the branches that moved, and whiteouts with nothing left to hide are dropped. Your
-marks always win, but a `Clash { path, kind }` reports each path where one is:
-- `:masking`, since it hides something that's new or has changed
-- `:orphaned`, since what was below it is gone, or the branch that it pointed to. For a whiteout, seal
-  or pointer, a branch that has none of its old names counts as gone
-- `:joined`, since it's a branch that you made and the layers now have one there too, or they've made
-  the same rename as you. If you then take them away, your branch may go with theirs
+marks always win, but a `Clash { path, kind }` reports each path that may surprise you, as the first of
+these that applies:
+- `:masking`: your mark hides something that's new or has changed.
+- `:orphaned`: what was below your mark is gone, or the branch that it pointed to. For a whiteout, seal
+  or pointer, a branch that has none of its old names counts as gone.
+- `:revealed`: a branch has moved here from under your value, whiteout, seal or pointer, and nothing of
+  yours hides it now. You can remove it again.
+- `:joined`: you made this branch and the layers now have one here too, or they've made the same rename
+  as you. If you then take them away, your branch may go with theirs.
 
 If two edits would collide, the whole change fails with `Refused { path, reason: :collision }`. Only
 these two calls need values that have `==`. They copy the writable layer's values, and no others.

@@ -16,6 +16,7 @@ import ./core/outline
 import ./core/path_ids { PathIds }
 import ./core/paths
 import ./core/places { Place }
+import ./core/reveals
 import ./core/squash
 import ./core/tree { Node }
 import ./core/view
@@ -671,7 +672,7 @@ fn Stack.carried_over<V: Owned + Copy + Equal>(
     landing.shows_as_before(landed, @top, @lower, top, lower, after)
   }
 
-  found = clashes.find(landed, top, after)
+  found = clashes.find(landed, top, after, reveals.find(@top, before, top, after, moved))
   (top, found)
 }
 

@@ -3,6 +3,7 @@
 import ./landing { Carried, Landing }
 import ./outline { Fork, Outline }
 import ./path_ids { PathId }
+import ./reveals { Reveals }
 import ./tree { Node }
 
 pub data Clash { path: Text, kind: ClashKind }
@@ -30,23 +31,29 @@ type Visit<V: Owned> {
   landed: read Landing<V>,
   kept: read Node<V>?,
   below: read Outline<V>?,
+  revealed: read Reveals?,
 }
 
 // Returns the clashes in walking order. `top` is the layer that `landed` settled into.
-pub fn find<V: Owned + Equal>(landed: Landing<V>, top: Node<V>, after: Outline<V>) -> List<Clash> {
-  claim if landed.fits(some(after), after) { result.is_empty() }
+pub fn find<V: Owned + Equal>(
+  landed: Landing<V>,
+  top: Node<V>,
+  after: Outline<V>,
+  revealed: Reveals?,
+) -> List<Clash> {
+  spec is_same = landed.fits(some(after), after) and revealed is none
+  claim if is_same { result.is_empty() }
 
+  no_marks = Landing<V> { marks: [], children: Map() }
   var judge = Judge { after, targets: pointer_targets(top, after), compared: Map(), emptied: Map() }
   var clashes = List<Clash>()
   var at = ""
   var pending: List<Visit<V>> = [
-    Visit { parent_size: 0, name: "", landed, kept: top, below: after },
+    Visit { parent_size: 0, name: "", landed, kept: top, below: after, revealed },
   ]
   while pending.pop() is some(visit) {
-    invariant if landed.fits(some(after), after) {
-      clashes.is_empty()
-        and judge.is_content()
-        and every left in pending { left.landed.fits(left.below, after) }
+    invariant if is_same {
+      clashes.is_empty() and judge.is_content() and every left in pending { left.is_quiet(after) }
     }
 
     at.truncate(visit.parent_size)
@@ -55,22 +62,34 @@ pub fn find<V: Owned + Equal>(landed: Landing<V>, top: Node<V>, after: Outline<V
     if judge.clash_at(visit) is some(kind) { clashes.push(Clash { path: at, kind }) }
 
     inside = after.through(visit.landed.role().base(), visit.below)
-    for name in reverse visit.landed.children.keys().sorted() {
-      invariant if landed.fits(some(after), after) {
-        every left in pending { left.landed.fits(left.below, after) }
+    for name in reverse visit.names() {
+      invariant if is_same {
+        every left in pending { left.is_quiet(after) }
       }
 
       pending.push(Visit {
         parent_size: at.size,
         name,
-        landed: visit.landed.children[name],
+        landed: visit.landed.children.get(name) else no_marks,
         kept: if visit.kept is some(:branch(branch)) { branch.children.get(name) } else { none },
         below: outline.child(inside, name),
+        revealed: if visit.revealed is some(:inside(names)) { names.get(name) } else { none },
       })
     }
   }
 
   clashes
+}
+
+// Returns the names that lead to a mark or a revealed path, in order.
+fn Visit.names(self) -> List<Str> {
+  from self
+
+  var names = @landed.children.keys()
+  if @revealed is some(:inside(others)) { names.append(others.keys()) }
+  names.sort()
+  names.dedup()
+  names
 }
 
 fn pointer_targets<V: Owned>(top: Node<V>, after: Outline<V>) -> Set<PathId> {
@@ -87,17 +106,17 @@ fn pointer_targets<V: Owned>(top: Node<V>, after: Outline<V>) -> Set<PathId> {
 
 fn Judge.clash_at<V: Owned + Equal>(edit self, visit: Visit<V>) -> ClashKind? {
   claim identical(@after, old @after)
-  claim if (old self).is_content() and visit.landed.fits(visit.below, old @after) {
+  claim if (old self).is_content() and visit.is_quiet(old @after) {
     @is_content() and result is none
   }
 
   holds_edits = visit.kept is some(:branch(branch))
     and branch.base is :merged
     and not branch.children.is_empty()
-  var kind: ClashKind? = none
+  var kind: ClashKind? = if visit.revealed is some(:here) { :revealed } else { none }
   for mark in visit.landed.standing() {
     invariant identical(@after, old @after)
-    invariant if (old self).is_content() and visit.landed.fits(visit.below, old @after) {
+    invariant if (old self).is_content() and visit.is_quiet(old @after) {
       @is_content() and kind is none
     }
 
@@ -208,4 +227,9 @@ fn is_same<V: Equal>(a: V, b: V) -> Bool { a == b or (a != a and b != b) }
 // Whether no comparison has found anything new.
 spec fn Judge.is_content(self) -> Bool {
   every _, has_news in @compared { not has_news }
+}
+
+// Whether nothing has changed for the marks at and under a path.
+spec fn Visit.is_quiet(self, after: Outline<V>) -> Bool {
+  @landed.fits(@below, after) and @revealed is none
 }

@@ -62,8 +62,11 @@ pub fn Moves.new_path<V: Owned>(self, entry: read Outline<V>?) -> List<Str>? {
   claim if @is_empty() { result is none }
 
   some(:branch(fork)) = entry else return none
-  @ids.names(try @new_paths.get(fork.id))
+  @ids.names(try @new_id(fork.id))
 }
+
+// The same, by the ids of the two paths.
+pub fn Moves.new_id(self, old_id: PathId) -> PathId? { @new_paths.get(old_id) }
 
 // Returns where a path goes, by the deepest branch at or above it that moved.
 pub fn Moves.redirect<V: Owned>(self, path: [Text], before: Outline<V>) -> List<Text> {

@@ -125,6 +125,25 @@ fn try_changing_deep_layers() {
   if not stack.change_layers(stack.lower_layers()).is_empty() { panic("nothing has changed") }
 }
 
+// A mod moves each set out of the branch that I removed, and one more to 100,000 levels down.
+fn try_revealing_branches() {
+  count = side * side * side
+  stock = filled(count, 1)
+  var mod = Stack.over([stock])
+  for set in 0..side * side {
+    mod.rename("assets/pack{set / side}/set{set % side}", "set{set}")
+  }
+
+  mod.rename("assets/pack0", "a/".repeat(100_000))
+
+  var stack = Stack.over([stock])
+  stack.remove("assets")
+  timed("change to a mod that reveals {count} values", () => {
+    clashes = stack.change_layers([stock, mod.top_layer()])
+    if clashes.count(clash => clash.kind is :revealed) != 10_001 { panic("the clashes are wrong") }
+  })
+}
+
 // The clashes' paths come to 400 MB.
 fn try_joining_deep_branch() {
   var stack = Stack<Int>.new()
@@ -181,6 +200,7 @@ fn main() {
   timed("edit and squash a tree of 100,000 levels", () => try_deep_tree())
   try_changing_layers()
   timed("change the layers under a tree of 100,000 levels", () => try_changing_deep_layers())
+  try_revealing_branches()
   timed("join a branch of 20,000 levels", () => try_joining_deep_branch())
   try_reverting_one_of_many()
   timed("revert a value in a removed tree of 100,000 levels", () => try_reverting_deep_value())

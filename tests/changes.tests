@@ -166,7 +166,7 @@ test "marks inside my pointer go along with it, wherever their branch went" {
   stack.rename("art", "mine")
   stack.put("mine/colors/sky", "red")
   expect change(edit stack, [art, renaming("art/colors", "tints")])
-    == "art orphaned, mine orphaned, mine/colors orphaned, mine/colors/sky orphaned"
+    == "art orphaned, mine orphaned, mine/colors orphaned, mine/colors/sky orphaned, tints revealed"
   expect contents(stack) == "mine/colors/sky=red tints/sky=blue"
 }
 

@@ -172,3 +172,21 @@ test "a large branch's names are compared once, however many pointers lead to it
   lower = [layer_of(List.filled_by(size, at => "mods/new{at}"))]
   expect tasks.isolated(limits, f: () => stack.preview_layers(lower)).size == size
 }
+
+// Each branch leaves one that I removed, for another that's far down and that I may have removed
+// too.
+test "finding what's revealed isn't quadratic in the number of moves or in their depth" {
+  is_hidden = each(false, true)
+  deep = if is_hidden { "deep/".repeat(size) } else { "deep" }
+  stock = layer_of(List.filled_by(size, at => "mods/{at}/title") + ["mods/kept", "deep/kept"])
+  var mod = Stack.over([stock])
+  for at in 0..size { mod.rename("mods/{at}", "new/{at}") }
+  mod.rename("new", "{deep}/new")
+  lower = [stock, mod.top_layer()]
+
+  var stack = Stack.over([stock])
+  stack.remove("mods")
+  if is_hidden { stack.remove("deep") }
+  expect tasks.isolated(limits, f: () => stack.preview_layers(lower)).size
+    == if is_hidden { 1 } else { size }
+}

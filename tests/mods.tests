@@ -142,3 +142,48 @@ test "case 6: still hidden" {
   stack.remove("art")
   expect add_mod(edit stack, renaming("music/night", "art/night")) == "art masking"
 }
+
+test "a branch is revealed from under my value or my pointer too" {
+  var stack = Stack.over([stock()])
+  stack.remove("music")
+  if each(false, true) { stack.put("music", "off") } else { stack.rename("art", "music") }
+  expect add_mod(edit stack, renaming("music/night", "night")) == "night revealed"
+}
+
+test "revealed paths take their place in walking order, and can be removed again" {
+  var stack = Stack.over([stock()])
+  stack.remove("music")
+  stack.put("new/a/mine", "hum")
+  stack.put("new-", "1")
+  lower = [stock(), renaming("music/night", "new/z/night"), renaming("music/day", "day")]
+  expect change(edit stack, lower + [values([("new-", "2")])])
+    == "day revealed, music orphaned, new joined, new/z/night revealed, new- masking"
+  stack.remove("day")
+  stack.remove("new/z/night")
+  expect contents(stack) == "art/icons/save=disk new/a/mine=hum new-=1 sounds/birds=chirp"
+}
+
+test "a path under a revealed one isn't revealed, but it can be joined" {
+  var stack = Stack.over([stock()])
+  stack.remove("music")
+  stack.make_branch("night/dawn")
+  lower = [stock(), renaming("music/night", "night"), renaming("music/day", "night/day")]
+  expect change(edit stack, lower + [values([("night/dawn/cock", "crow")])])
+    == "music orphaned, night revealed, night/dawn joined"
+}
+
+test "a revealed branch is reported at its own path, and not where my pointer shows it" {
+  var stack = Stack.over([stock()])
+  stack.remove("music")
+  stack.rename("sounds", "mine")
+  stack.revert("sounds")
+  expect add_mod(edit stack, renaming("music/night", "sounds/night")) == "sounds/night revealed"
+}
+
+test "what I removed isn't revealed if it's moved into a branch that I renamed, though it shows" {
+  var stack = Stack.over([stock()])
+  stack.remove("music")
+  stack.rename("sounds", "mine")
+  expect add_mod(edit stack, renaming("music/night", "sounds/night")) == ""
+  expect stack.get("mine/night/owl") == "hoot"
+}

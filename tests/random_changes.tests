@@ -3,6 +3,7 @@
 import random
 import strata { Layer, Stack }
 import ./change_model { Marks, Outcome }
+import ./model { key }
 import ./random_edits {
   all_layers, any_layer, any_path, any_stack, any_step, expect_shows, idle_whiteouts, refusal_of,
   view_of, walked,
@@ -141,12 +142,17 @@ fn one_rename(edit rng: random.Rng, mine: Stack<Int>) -> Layer<Int> {
   stack.top_layer()
 }
 
-// Whether a mod renames a branch to where I have a seal, or a pointer to some other branch. The
-// rules don't always report that, and switching the mod off then takes my mark along.
+// Whether a mod renames a branch to where I have a seal, a pointer to some other branch, or a value
+// while my pointer leads to that branch. The rules don't always call that masking, and switching
+// the mod off then takes my mark along.
 fn takes_my_path(mod: Layer<Int>, mine: Layer<Int>) -> Bool {
+  marks = mine.marks()
   mod.marks().any(((path, theirs)) => {
-    own = mine.marks().first_where(((at, _)) => at == path)?.1
-    theirs is :moved_from(_) and own is some(:sealed | :moved_from(_)) and own != theirs
+    theirs is :moved_from(_) and match marks.first_where(((at, _)) => at == path)?.1 {
+      some(:value(_)) => marks.any(((_, own)) => own == theirs)
+      some(:branch) | none => false
+      some(own) => own != theirs
+    }
   })
 }
 
@@ -177,6 +183,16 @@ test "a branch that I renamed keeps one of its names, unless there's a clash" (s
   }
 }
 
+// Whether a mod renames a branch into one that my pointer leads to. By the rules that isn't
+// revealed if my marks cover its new path, though it shows through the pointer.
+fn feeds_my_pointer(mod: Layer<Int>, mine: Layer<Int>) -> Bool {
+  mod.marks().any(((path, theirs)) => {
+    theirs is :moved_from(_)
+      and mine.marks()
+        .any(((_, own)) => own is :moved_from(source) and path.starts_with(key(source)))
+  })
+}
+
 test "a rename that reports no clash shows no value that I had hidden" (seed: u64) {
   var rng = random.new(seed)
   game = any_game(edit rng)
@@ -184,6 +200,7 @@ test "a rename that reports no clash shows no value that I had hidden" (seed: u6
     var stack = edited(edit rng, Stack.over([game]), 4)
     shown = walked(stack, "").map(((_, value)) => value)
     mod = one_rename(edit rng, stack)
+    if feeds_my_pointer(mod, stack.top_layer()) { continue }
     :changed(_, []) = outcome_of(edit stack, [game, mod]) else continue
     expect walked(stack, "").all(((_, value)) => shown.has(value))
   }

@@ -1,0 +1,72 @@
+// Finds the branches that have moved out from under my marks. NOTES.md has the rule.
+
+import ./moves { Moves }
+import ./outline { Fork, Outline }
+import ./path_ids { PathId }
+import ./tree { Node }
+
+// Either a path is revealed, or some of the names in it lead to paths that are.
+pub type Reveals = here | inside(Map<Str, Reveals>)
+
+// Returns none if no path is revealed. `old_top` was over `before`, and `new_top` is over `after`.
+pub fn find<V: Owned>(
+  old_top: Node<V>,
+  before: Outline<V>,
+  new_top: Node<V>,
+  after: Outline<V>,
+  moves: Moves,
+) -> Reveals? {
+  from after
+  claim if moves.is_empty() { result is none }
+
+  arrivals = covered_moves(old_top, before, moves)
+  if arrivals.is_empty() { none } else { uncovered(new_top, after, arrivals) }
+}
+
+// Returns the new paths of the moved branches that a mark used to cover. One that only went along
+// with its parent is left out: either that was covered too, or the mark was its own and has
+// followed.
+fn covered_moves<V: Owned>(top: Node<V>, before: Outline<V>, moves: Moves) -> Set<PathId> {
+  claim if moves.is_empty() { result.is_empty() }
+
+  var arrivals = Set<PathId>()
+
+  // Each entry comes with my mark at its path, or the outermost one that covers it.
+  var pending: List<(read Node<V>, read Outline<V>)> = [(top, before)]
+  while pending.pop() is some((node, entry)) {
+    :branch(fork) = entry else continue
+    if covers(node) and moves.new_id(fork.id) is some(id) { arrivals.add(id) }
+    for name, child in fork.children {
+      pending.push((if covers(node) { node } else { child_of(node, name) else continue }, child))
+    }
+  }
+
+  arrivals
+}
+
+// Returns the outermost of the arrivals at or under an entry, apart from those that a mark covers.
+// allow(may-not-terminate): each call goes one level down the tree.
+fn uncovered<V: Owned>(node: read Node<V>?, entry: Outline<V>, arrivals: Set<PathId>) -> Reveals? {
+  from entry
+
+  :branch(fork) = entry else return none
+  if node is some(mark) and covers(mark) { return none }
+  if arrivals.has(fork.id) { return :here }
+  var inside = Map<Str, Reveals>()
+  for name, child in fork.children {
+    inside[name] = uncovered(child_of(node, name), child, arrivals) else continue
+  }
+
+  if inside.is_empty() { none } else { :inside(inside) }
+}
+
+// Whether a mark is a value, a whiteout, a seal or a pointer.
+fn covers<V: Owned>(node: Node<V>) -> Bool {
+  not (node is :branch(branch) and branch.base is :merged)
+}
+
+fn child_of<V: Owned>(node: read Node<V>?, name: Str) -> read Node<V>? {
+  from node
+
+  if node is some(:branch(branch)) { branch.children.get(name) } else { none }
+}
