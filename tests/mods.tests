@@ -187,3 +187,12 @@ test "what I removed isn't revealed if it's moved into a branch that I renamed, 
   expect add_mod(edit stack, renaming("music/night", "sounds/night")) == ""
   expect stack.get("mine/night/owl") == "hoot"
 }
+
+test "case 7: a pointer is kept" {
+  var stack = Stack.over([stock()])
+  stack.rename("sounds", "mine")
+  expect change(edit stack, []) == "mine orphaned, sounds orphaned"
+  stack.rename("mine", "ours")
+  expect marks(stack) == [("ours", :moved_from("sounds"))]
+  expect change(edit stack, [stock()]) == "" and stack.get("ours/birds") == "chirp"
+}
