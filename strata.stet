@@ -338,6 +338,11 @@ pub fn Stack.rename<V: Owned + Copy>(edit self, old_path: Str, new_path: Str) fa
   claim if succeeds and (old self).is_sealed(start) { @is_sealed(target) }
   claim if succeeds { @only_moves_idle_whiteouts(target, old self, start) }
 
+  // A branch with a pointer still inherits from its source, whether or not the layers have that.
+  claim if succeeds and (old self).has_pointer(start) {
+    @inherits_from(target) == (old self).inherits_from(start)
+  }
+
   from_names = paths.parse(old_path)
   to_names = paths.parse(new_path)
   if from_names.is_empty() { fail refused(from_names, :is_root) }
@@ -810,6 +815,19 @@ spec fn Stack.shows_own(self, value: V) -> Bool {
 
 spec fn Stack.is_sealed(self, path: [Text]) -> Bool {
   @stored(path) is some(:branch(branch)) and branch.base is :sealed
+}
+
+spec fn Stack.has_pointer(self, path: [Text]) -> Bool {
+  @stored(path) is some(:branch(branch)) and branch.base is :moved(_)
+}
+
+// The path in the lower layers that the branch at a path gets its other entries from.
+spec fn Stack.inherits_from(self, path: [Text]) -> [Text]? {
+  match @stored(path) {
+    none => meaning.covered(@top, path)
+    some(:branch(branch)) => meaning.source_of(branch.base, meaning.covered(@top, path))
+    some(:value(_) | :whiteout) => none
+  }
 }
 
 spec fn Stack.can_rename(self, start: [Text], target: [Text]) -> Bool {

@@ -162,15 +162,6 @@ proof fn sealing_only_hides<V: Owned>(
   }
 }
 
-// The path in the lower layers that the branch at a path gets its other entries from.
-spec fn Stack.inherits_from(self, path: [Text]) -> [Text]? {
-  match @stored(path) {
-    none => meaning.covered(@top, path)
-    some(:branch(branch)) => meaning.source_of(branch.base, meaning.covered(@top, path))
-    some(:value(_) | :whiteout) => none
-  }
-}
-
 // Whether a node shows what a path does, and has the same children as the writable layer has there.
 spec fn Stack.is_shown_by(self, path: [Text], node: Node<V>) -> Bool {
   node is not :whiteout
