@@ -23,6 +23,7 @@
 10. A preview or a refused change alters nothing, and no read-only layer is ever altered.
 11. After a revert inside a branch that I removed, the path shows just what the read-only layers have
     for it, all the way down, and my writable layer has no mark at or under it.
+12. Renaming a branch never cuts it off from its pointer's source.
 
 ## Other rules
 - Empty names in a path are skipped, so `/a//b/` is `a/b`. Any other text is an ordinary name, even
@@ -33,6 +34,8 @@
 - Renaming a lower value copies it, so its origin becomes the writable layer.
 - A branch that's made or moved where the writable layer has removed a lower one gets a seal, unless
   it has a pointer. The seal stays through later renames, even one that takes it back.
+- A renamed branch keeps its pointer, even one that leads to nothing just then, unless it's put where
+  its source would show through anyway. An ordinary branch gets a pointer only if a branch is below it.
 - A branch's origin is the highest layer that has it, even if that's only to hold an edit inside it.
 - A sealed branch is opaque, not locked: it hides what the lower layers have in it, and can be edited.
 - Sealing a renamed branch drops its pointer. A branch that was moved into a sealed one keeps its

@@ -363,9 +363,14 @@ pub fn Stack.rename<V: Owned + Copy>(edit self, old_path: Str, new_path: Str) fa
   @hide(from_names)
   spec emptied = self
 
-  // A seal is kept even where it has nothing to hide, since the caller may have asked for it.
+  // A seal is kept even where it has nothing to hide, since the caller may have asked for it. So is
+  // a pointer to nothing, since other layers may have its source, unless that would show here
+  // anyway.
   if edit node is :branch(branch) and branch.base is not :sealed {
-    branch.base = view.base_for(@lower, source, @top.locate(to_names).beneath.source(to_names))
+    beneath = @top.locate(to_names).beneath.source(to_names)
+    if branch.base is :merged or source == beneath {
+      branch.base = view.base_for(@lower, source, beneath)
+    }
   }
 
   // At its new place, the node will show just what the old path did.
