@@ -1,6 +1,6 @@
 // Examples of what switching a mod reports. The numbered cases are the owner's.
 
-import strata { Layer, Stack }
+import strata { Clash, Layer, Stack }
 import ./changes { change, contents, marks, names, renaming, values }
 
 fn stock() -> Layer<Text> {
@@ -219,4 +219,21 @@ test "a pointer to nothing is kept where I removed a branch, and goes on hiding 
   stack.remove("art")
   stack.rename("mine", "art")
   expect marks(stack) == [("art", :moved_from("sounds"))] and names(stack, "art") == ""
+}
+
+data Lamp { color: Text, range: F64 }
+
+const nan = 0.0 / 0.0
+
+fn with_lamp(lamp: Lamp?) -> Layer<Lamp> {
+  Layer.of(if lamp is some(value) { [("lamp", :value(value))] } else { [] })
+}
+
+test "case 8: lamps" {
+  var stack = Stack.over([with_lamp(each(some(Lamp { color: "red", range: 1.0 }), none))])
+  stack.put("lamp", Lamp { color: "green", range: nan })
+  update = [with_lamp(Lamp { color: "blue", range: nan })]
+  expect stack.preview_layers(update) == [Clash { path: "lamp", kind: :masking }]
+  expect stack.change_layers(update) == [Clash { path: "lamp", kind: :masking }]
+  expect stack.preview_layers(update).is_empty() and stack.change_layers(update).is_empty()
 }
