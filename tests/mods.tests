@@ -237,3 +237,23 @@ test "case 8: lamps" {
   expect stack.change_layers(update) == [Clash { path: "lamp", kind: :masking }]
   expect stack.preview_layers(update).is_empty() and stack.change_layers(update).is_empty()
 }
+
+fn any_lamp() -> Lamp {
+  Lamp { color: each("red", "blue"), range: each(1.0, 2.0, nan) }
+}
+
+// The model's values are all Ints, which equal themselves.
+test "my value masks a changed one unless they are equal, wherever there are NaNs" {
+  earlier: Lamp? = if each(false, true) { any_lamp() } else { none }
+  mine = any_lamp()
+  update = any_lamp()
+  var stack = Stack.over([with_lamp(earlier)])
+  stack.put("lamp", mine)
+
+  has_nan = update.range.is_nan()
+  is_unchanged = earlier is some(lamp)
+    and if has_nan { lamp.range.is_nan() } else { lamp == update }
+  is_mine = not has_nan and update == mine
+  expect stack.change_layers([with_lamp(update)]).map(clash => clash.kind)
+    == if is_unchanged or is_mine { [] } else { [:masking] }
+}
