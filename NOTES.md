@@ -84,7 +84,8 @@
 - "Mine" there is the mark that does the hiding. So a seal or pointer that hides a new value is
   masking even if I've put an equal value inside it.
 - A value that doesn't equal itself, such as NaN, hasn't changed if the new one doesn't equal itself
-  either. So a change from one record with a NaN in it to another isn't reported.
+  either. So a change from one record with a NaN in it to another isn't reported. Such a value never
+  counts as equal to mine.
 - A mark is *orphaned* if it had an entry below it and now has none, or is a pointer that led to a
   branch and no longer does. A whiteout that's dropped can be orphaned. So is a holder with nothing below
   it now, if it merges with a branch of mine that holds edits: what it holds is judged after the merge.

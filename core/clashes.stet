@@ -169,7 +169,7 @@ fn Judge.is_masking<V: Owned + Equal>(edit self, mark: Carried<V>, below: Outlin
   }
 
   match below {
-    :value(value) if mark.role is :value(mine) and is_same(mine, value) => false
+    :value(value) if mark.role is :value(mine) and mine == value => false
     :value(_) => @has_news(mark.was_below, below)
     :branch(fork) => match mark.role {
       :value(_) | :whiteout => @has_news(mark.was_below, below)
@@ -188,7 +188,7 @@ fn Judge.has_news<V: Owned + Equal>(edit self, was: read Outline<V>?, entry: Out
   }
 
   match entry {
-    :value(value) => not (was is some(:value(earlier)) and is_same(earlier, value))
+    :value(value) => not (was is some(:value(earlier)) and is_unchanged(earlier, value))
     :branch(fork) if was is some(:branch(_)) => @has_news_inside(was, fork)
     :branch(fork) => not @targets.has(fork.id)
   }
@@ -222,7 +222,7 @@ fn Judge.has_news_inside<V: Owned + Equal>(
 }
 
 // A NaN doesn't equal itself, but layers that still hold one haven't changed.
-fn is_same<V: Equal>(a: V, b: V) -> Bool { a == b or (a != a and b != b) }
+fn is_unchanged<V: Equal>(was: V, now: V) -> Bool { was == now or (was != was and now != now) }
 
 // Whether no comparison has found anything new.
 spec fn Judge.is_content(self) -> Bool {
