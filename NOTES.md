@@ -1,13 +1,7 @@
 # Notes
 
 ## Open questions about the spec
-- **When I revert an entry inside a branch that I removed, does the rest of that branch come back?**
-  No. The ticket says that the revert takes the whiteout away. That alone would bring back all that
-  it hid, against rules 2 and 3, so each other entry on the way gets a whiteout of its own. None of
-  the ticket's cases has such an entry. To get the whole branch back, revert the branch.
-- **Should an entry that an update later adds to such a branch show?** It does, with no clash, as it
-  would if I had removed the other entries one by one. A seal would hide it, but then the reverted
-  entry would need a mark of its own, against rule 11.
+None.
 
 ## Rules that must always hold
 1. My edits never alter a lower layer.
@@ -45,6 +39,8 @@
 - If one of my whiteouts is above a path, and is all that keeps an entry from showing there, reverting
   the path brings back that entry and the branches that lead to it. A rename's whiteout counts too.
   Nothing is copied up, and the edits that I had made there before the removal don't come back.
+- The rest of that branch stays removed, with a whiteout for each other entry on the way. An entry that
+  an update later adds to it shows, with no clash. To get the whole branch back, revert the branch.
 - Any other revert is refused if the path's parent isn't a branch, and the refusal names that parent.
 - Reverting one end of a rename leaves the other. Reverting both loses what the writable layer had put
   in the entry, and keeps any branches that the rename made. To undo a rename, rename it back.
