@@ -130,6 +130,9 @@ fn Judge.clash_at<V: Owned + Equal>(edit self, visit: Visit<V>) -> ClashKind? {
 }
 
 fn Judge.is_orphaned(edit self, mark: Carried<V>, below: read Outline<V>?) -> Bool {
+  claim identical(@after, old @after)
+  claim if (old self).is_content() and mark.fits(below, old @after) { @is_content() and not result }
+
   if mark.was_below is not none and below is none { return true }
   if mark.led_to is some(earlier) {
     target = @after.target_of(mark.role.base()) else return true
@@ -144,7 +147,18 @@ fn Judge.is_orphaned(edit self, mark: Carried<V>, below: read Outline<V>?) -> Bo
 
 // Whether an old branch had entries, and a new one has none of their names.
 fn Judge.has_lost_names(edit self, was: Fork<V>, now: Fork<V>) -> Bool {
+  claim identical(@after, old @after)
+  claim if (old self).is_content()
+      and outline.alike(some(Outline<V>.branch(was)), some(Outline<V>.branch(now))) {
+    @is_content() and not result
+  }
+
   if was.children.is_empty() { return false }
+  proof outline.alike_children(
+    some(Outline<V>.branch(was)),
+    some(Outline<V>.branch(now)),
+    was.children.key_at(0),
+  )
   @emptied.get_or_insert_by((was.id, now.id), () => not share_a_name(was, now))
 }
 
@@ -226,7 +240,8 @@ fn is_unchanged<V: Equal>(was: V, now: V) -> Bool { was == now or (was != was an
 
 // Whether no comparison has found anything new.
 spec fn Judge.is_content(self) -> Bool {
-  every _, has_news in @compared { not has_news }
+  (every _, has_news in @compared { not has_news })
+    and every _, has_lost in @emptied { not has_lost }
 }
 
 // Whether nothing has changed for the marks at and under a path.

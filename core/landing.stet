@@ -74,7 +74,8 @@ fn carry<V: Owned>(
     if holds(node, value) { result.has(value) or moved.has(value) }
   }
 
-  claim if trip.moves.is_empty() {
+  claim identical(route, old route)
+  claim if trip.moves.is_empty() and (old route).stays() {
     identical(moved, old moved) and result.is_unmoved(node, below, is_enclosed, trip.before)
   }
 
@@ -107,9 +108,11 @@ fn carry_children<V: Owned>(
     }
   }
 
-  claim if trip.moves.is_empty() { identical(moved, old moved) }
+  spec is_still = (old trip).moves.is_empty() and (old route).stays()
+  claim identical(route, old route)
+  claim if is_still { identical(moved, old moved) }
   claim every name: Text {
-    if trip.moves.is_empty() {
+    if is_still {
       is_unmoved_child(
         result.get(name),
         branch.children.get(name),
@@ -122,8 +125,9 @@ fn carry_children<V: Owned>(
 
   var children = Map<Str, Landing<V>>()
   for name, child in branch.children {
+    invariant identical(route, old route)
     invariant every other: Text {
-      if trip.moves.is_empty() {
+      if is_still {
         is_unmoved_child(
           children.get(other),
           if _rest.has(other) { none } else { branch.children.get(other) },
@@ -170,7 +174,9 @@ fn Trip.mark_for(
   from self, node, below
   claim if node is :value(value) { result.role is :value(own) and identical(own, value) }
   claim result.is_enclosed == is_enclosed
-  claim if @moves.is_empty() { result.role.is_of(node) and result.fits(below, @before) }
+  claim if @moves.is_empty() and route.stays() {
+    result.role.is_of(node) and result.fits(below, @before)
+  }
 
   role: Role<V> = match node {
     :value(value) => :value(value)

@@ -24,6 +24,8 @@ spec fn is_unmoved_child<V: Owned>(
   landed is some(found) and found.is_unmoved(own, below, is_enclosed, root)
 }
 
+spec fn Route.stays(self) -> Bool { @start == @end }
+
 // Whether each path has one mark, which isn't inside anything that it wasn't in.
 pub spec fn Landing.is_plain(self, is_enclosed: Bool) -> Bool {
   @marks.size == 1 and @marks[0].is_enclosed == is_enclosed and every _, child in @children {
@@ -54,7 +56,11 @@ pub spec fn Landing.stands_for(self, node: Node<V>) -> Bool {
 pub spec fn Carried.fits(self, below: Outline<V>?, root: Outline<V>) -> Bool {
   outline.alike(@was_below, below)
     and (@role is not :holder or below is some(:branch(_)))
-    and (@led_to is none or root.inside(@role.base(), none) is some(:branch(_)))
+    and (@role is not :branch(:merged) or below is not some(:branch(_)))
+    and not @now_leads_to_itself
+    and if @led_to is some(fork) {
+      outline.alike(some(Outline<V>.branch(fork)), root.inside(@role.base(), none))
+    }
 }
 
 pub spec fn Landing.fits(self, below: Outline<V>?, root: Outline<V>) -> Bool {
