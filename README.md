@@ -97,6 +97,16 @@ these that applies:
 If two edits would collide, the whole change fails with `Refused { path, reason: :collision }`. Only
 these two calls need values that have `==`. They copy the writable layer's values, and no others.
 
+The layers can't always say what a mod meant, so a change with no clashes isn't always harmless:
+- **A swap of branches that share a name inside can go unreported.** One name in common is enough, and
+  your renamed branch then has the other one's entries.
+- **Switching a mod off doesn't always undo switching it on.** That's so after a clash, and sometimes
+  without one. If a mod renames an empty branch, or one that your pointer leads to, onto a mark of
+  yours, switching it off can take that mark to the branch's old path. To be able to go back, keep
+  `top_layer()` and give it to `Stack.resume`.
+- **What you removed can come back inside a branch that you renamed,** if a mod moves it into that
+  branch's source. It isn't revealed, since your whiteout covers the source.
+
 ## Costs
 A lookup takes a hash lookup for each name in the path, in each layer down to the one that answers.
 Among a million values, that was about 0.2 µs under one layer and 5 µs under a hundred. `walk`,
@@ -141,7 +151,7 @@ Nothing limits a stack's size, so take care with edits or layers that come from 
 | `put` | The path shows the value | The path is a branch, or is under a value |
 | `make_branch` | A new branch is empty, even where one was removed. If it was there, nothing changes | The path is a value, or is under one |
 | `remove` | Nothing shows at or under the path | The path is the root, or is missing |
-| `rename` | The new path shows just what the old one did, all the way down, and the old one is gone. Nothing in a branch is copied up from a lower layer, and its seal is kept. If the paths are the same, nothing changes | The old path is the root or is missing, or the new one is a different path that's taken, is under a value or is inside the old one |
+| `rename` | The new path shows just what the old one did, all the way down, and the old one is gone. Nothing in a branch is copied up from a lower layer, and its seal is kept. A branch with a pointer still gets its entries from that source, even if the layers have nothing there just then. If the paths are the same, nothing changes | The old path is the root or is missing, or the new one is a different path that's taken, is under a value or is inside the old one |
 | `seal` | The branch is marked as sealed, and shows just the writable layer's entries, with what's in any branches that were moved into it. Nothing new shows, and no value changes | The path isn't a branch |
 | `revert` | The writable layer has no mark at or under the path. The path shows just what its parent gets for it from the layers below, all the way down | The path's parent isn't a branch, apart from the next row's case |
 | `revert`, under one of the writable layer's whiteouts | That layer has no mark at or under the path. The path shows just what the whiteout hid there, all the way down, and the rest of the branch stays removed | The whiteout hid nothing at that path |
@@ -170,7 +180,7 @@ tested.
 
 ## What's only tested
 tests/ compares random edits, squashes and changes of layers with plain models. That and the examples
-in strata.tests, tests/reverts.tests and tests/changes.tests check the rest:
+there and in strata.tests check the rest:
 - `walk` and `origin`, and that an edit leaves no needless empty branch for `origin` to name
 - the path and the reason that a refusal gives
 - that a seal with nothing to hide lasts through edits in and around its branch, and that an edit
@@ -182,7 +192,8 @@ in strata.tests, tests/reverts.tests and tests/changes.tests check the rest:
   `top_layer` pass on the right layers in the right order
 - that stacks on several cores can share a layer
 - for layers that show something else, where each mark lands, what collides, which holders are dropped,
-  what clashes, and that nothing is copied up
+  which paths are masking, orphaned, revealed or joined, and that nothing is copied up
+- the clashes of values that have a NaN in them
 
 No cost is proved. tests/costs.tests limits the work of `origin`, `list`, `walk`, the edits,
 squashing and previewing a change, on stacks that are wide, deep or have many layers. test/scale.stet

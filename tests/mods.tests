@@ -188,6 +188,23 @@ test "what I removed isn't revealed if it's moved into a branch that I renamed, 
   expect stack.get("mine/night/owl") == "hoot"
 }
 
+test "a swap of branches that share a name goes unreported" {
+  game = [stock(), values([("art/credits", "painter"), ("sounds/credits", "singer")])]
+  var stack = Stack.over(game)
+  stack.rename("sounds", "mine")
+  swap = Layer<Text>.of([("sounds", :moved_from("art")), ("art", :moved_from("sounds"))])
+  expect change(edit stack, game + [swap]) == "" and names(stack, "mine") == "credits icons"
+}
+
+test "switching off a mod that reported nothing can move my value" {
+  var stack = Stack.over([stock()])
+  stack.rename("sounds", "mine")
+  stack.revert("sounds")
+  stack.put("audio", "off")
+  expect add_mod(edit stack, renaming("sounds", "audio")) == ""
+  expect change(edit stack, [stock()]) == "" and stack.get("sounds") == "off"
+}
+
 test "case 7: a pointer is kept" {
   var stack = Stack.over([stock()])
   stack.rename("sounds", "mine")
