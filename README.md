@@ -119,11 +119,12 @@ edits. With 100,000 edits over a million values each took about 0.6 s, or up to 
 were a million branches too. test/scale.stet times these calls, apart from that last case.
 
 Nothing limits a stack's size, so take care with edits or layers that come from strangers:
-- **Depth.** Only the call stack limits it. A native program handles 100,000 levels, but `squash`
-  and `flatten` panic somewhat above 120,000, `change_layers` and `preview_layers` above 110,000, a
-  `revert` in a removed branch above 130,000, and other calls further on. Limiting a path's length
-  isn't enough, since each `rename` can push a whole branch further down. Limit the number of renames
-  too.
+- **Depth.** Only the call stack limits it. With Int or Text values, a native program handles 100,000
+  levels, but `squash` and `flatten` panic somewhat above 120,000, `change_layers` and `preview_layers`
+  above 110,000, a `revert` in a removed branch above 130,000, and other calls further on. A larger
+  value type allows fewer: `put` panics at about 16,000 levels with `[u8; 4096]`, and at about 1,000
+  with `[u8; 65536]`. Limiting a path's length isn't enough, since each `rename` can push a whole
+  branch further down. Limit the number of renames too.
 - **Saving a deep layer.** `marks` returns the whole path of each branch, which is 400 MB for one
   value that's 20,000 levels down. So do the clashes, if all those branches are orphaned or joined.
 - **Pointers.** Several can lead to one branch, so each small layer can double what shows. `walk`,
