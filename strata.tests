@@ -1,4 +1,5 @@
 import cores
+import ./tests/helpers { contents, names }
 
 fn base() -> Layer<Int> {
   var stack = Stack<Int>.new()
@@ -21,11 +22,11 @@ test "the highest layer wins, and branches merge" {
 }
 
 test "only a slash is special in a path, and names are compared byte for byte" {
-  names = [" ", ".", "..", "E", "a\\b", "e", "e ", "e\u{301}", "\u{e9}"]
+  odd_names = [" ", ".", "..", "E", "a\\b", "e", "e ", "e\u{301}", "\u{e9}"]
   var stack = Stack<Int>.new()
-  for value, name in reverse names { stack.put("odd/{name}", value) }
-  expect stack.names("") == "odd" and stack.names("odd") == names.join(" ")
-  for value, name in names { expect stack.get("odd/{name}") == value }
+  for value, name in reverse odd_names { stack.put("odd/{name}", value) }
+  expect names(stack, "") == "odd" and names(stack, "odd") == odd_names.join(" ")
+  for value, name in odd_names { expect stack.get("odd/{name}") == value }
 }
 
 test "stacks that share a layer don't see each other's edits" {
@@ -79,14 +80,6 @@ test "a refusal names the value that's in the way, however deep it is" {
   expect stack.rename("title", path) fails rename_refusal and rename_refusal == refusal
 }
 
-fn Stack.names(self, path: Str) -> Text? { (try @list(path)).map(entry => entry.name).join(" ") }
-
-fn contents(stack: Stack<Int>, start: Str = "") -> Text {
-  var lines = List<Text>()
-  stack.walk(start, (path, value) => lines.push("{path}={value}"))
-  lines.join(" ")
-}
-
 test "a listing merges the layers, and is sorted" {
   var stack = Stack.over([base()])
   stack.put("fonts/body", 10)
@@ -99,14 +92,14 @@ test "a listing merges the layers, and is sorted" {
     Entry { name: "mono", kind: :branch },
   ]
 
-  expect stack.names("") == "fonts title" and stack.names("fonts/icons/small") == ""
+  expect names(stack, "") == "fonts title" and names(stack, "fonts/icons/small") == ""
   expect stack.list("title") is none and stack.list("colors") is none
 }
 
 test "make_branch keeps a branch, and doesn't replace a value" {
   var stack = Stack.over([base()])
   stack.make_branch("fonts")
-  expect stack.names("fonts") == "body mono"
+  expect names(stack, "fonts") == "body mono"
   expect stack.make_branch("title") fails Refused { path: "title", reason: :is_value }
   expect stack.make_branch("title/a") fails Refused { path: "title", reason: :is_value }
 }
@@ -141,7 +134,7 @@ test "a removed entry is gone, with all that was under it" {
   stack.put("title", 11)
   stack.remove("fonts/mono")
   stack.remove("title")
-  expect contents(stack) == "fonts/body=1" and stack.names("fonts") == "body"
+  expect contents(stack) == "fonts/body=1" and names(stack, "fonts") == "body"
   expect not stack.has("fonts/mono/bold") and not stack.has("title")
   expect stack.remove("title") fails Refused { path: "title", reason: :missing }
   expect stack.remove("/") fails Refused { path: "", reason: :is_root }
@@ -159,7 +152,7 @@ test "a branch that's removed and recreated starts empty" {
 
   if each(false, true) { stack.make_branch("fonts") }
   stack.make_branch("fonts/mono")
-  expect stack.names("fonts") == "mono" and stack.names("fonts/mono") == ""
+  expect names(stack, "fonts") == "mono" and names(stack, "fonts/mono") == ""
   expect not stack.has("fonts/body") and not stack.has("fonts/mono/bold")
 }
 
@@ -293,13 +286,13 @@ test "revert keeps the branches above its path, and any seal on them" {
   var stack = Stack.over([base()])
   stack.put("notes/today", 10)
   stack.revert("notes/today")
-  expect stack.names("notes") == ""
+  expect names(stack, "notes") == ""
 
   stack.remove("fonts")
   expect stack.revert("fonts/serif") fails Refused { path: "fonts", reason: :missing }
   stack.put("fonts/body", 11)
   stack.revert("fonts/body")
-  expect stack.names("fonts") == ""
+  expect names(stack, "fonts") == ""
 }
 
 test "renaming a lower branch leaves a pointer, and copies nothing" {
@@ -320,7 +313,7 @@ test "renaming a lower branch leaves a pointer, and copies nothing" {
   ]
 
   stack.revert("text/faces/mono")
-  expect stack.names("text/faces/mono") == "bold light"
+  expect names(stack, "text/faces/mono") == "bold light"
 }
 
 test "pointers are followed through several layers" {
@@ -347,8 +340,8 @@ test "reverting one end of a rename leaves the other" {
 
   var without_old = copy renamed, without_new = copy renamed
   without_old.revert("fonts/mono")
-  expect without_old.names("fonts/mono") == "bold light"
-    and without_old.names("code") == "bold light"
+  expect names(without_old, "fonts/mono") == "bold light"
+    and names(without_old, "code") == "bold light"
   without_new.revert("code")
   expect contents(without_new) == "fonts/body=1 title=4" and not without_new.has("code")
 }

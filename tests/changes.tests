@@ -1,6 +1,7 @@
 // Examples of changing the read-only layers. The numbered cases are the owner's.
 
 import strata { Clash, Layer, Mark, Refused, Stack }
+import ./helpers { all_layers, change, contents, marks, marks_of, names }
 
 pub fn values(pairs: [(Text, Text)]) -> Layer<Text> {
   Layer.of(pairs.map(((path, value)) => (path, Mark<Text>.value(value))))
@@ -21,38 +22,12 @@ fn mod(more: [(Text, Mark<Text>)] = []) -> Layer<Text> {
 
 fn pets() -> Layer<Text> { values([("pets/cat", "tom"), ("pets/dog", "rex")]) }
 
-pub fn contents(stack: Stack<Text>) -> Text {
-  var lines = List<Text>()
-  stack.walk("", (path, value) => lines.push("{path}={value}"))
-  lines.join(" ")
-}
-
-pub fn names(stack: Stack<Text>, path: Str) -> Text? {
-  (try stack.list(path)).map(entry => entry.name).join(" ")
-}
-
-pub fn marks(stack: Stack<Text>) -> List<(Text, Mark<Text>)> { stack.top_layer().marks() }
-
-fn all_marks(layers: [Layer<Text>]) -> List<List<(Text, Mark<Text>)>> {
-  layers.map(layer => layer.marks())
-}
-
-// Previews a change and then makes it. Returns the clashes as text.
-pub fn change(edit stack: Stack<Text>, lower: [Layer<Text>]) -> Text {
-  earlier = all_marks(stack.lower_layers() + [stack.top_layer()])
-  preview = stack.preview_layers(lower)
-  expect all_marks(stack.lower_layers() + [stack.top_layer()]) == earlier
-  expect stack.change_layers(lower) == preview
-  expect all_marks(stack.lower_layers()) == all_marks(lower)
-  preview.map(clash => "{clash.path} {clash.kind}").join(", ")
-}
-
 fn expect_collision(edit stack: Stack<Text>, lower: [Layer<Text>], path: Str) {
-  earlier = all_marks(stack.lower_layers() + [stack.top_layer()])
+  earlier = marks_of(all_layers(stack))
   refusal = Refused { path, reason: :collision }
   expect stack.preview_layers(lower) fails previewed and previewed == refusal
   expect stack.change_layers(lower) fails given and given == refusal
-  expect all_marks(stack.lower_layers() + [stack.top_layer()]) == earlier
+  expect marks_of(all_layers(stack)) == earlier
 }
 
 test "case 1: an update" {

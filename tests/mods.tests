@@ -1,7 +1,8 @@
 // Examples of what switching a mod reports. The numbered cases are the owner's.
 
 import strata { Clash, Layer, Stack }
-import ./changes { change, contents, marks, names, renaming, values }
+import ./changes { renaming, values }
+import ./helpers { change, contents, marks, names }
 
 fn stock() -> Layer<Text> {
   values([

@@ -2,11 +2,11 @@
 
 import random
 import strata { Layer, Stack }
-import ./change_model { Marks, Outcome }
+import ./change_model { Outcome }
+import ./helpers { all_layers, marks_of, walked }
 import ./model { key }
 import ./random_edits {
-  all_layers, any_layer, any_path, any_stack, any_step, expect_shows, idle_whiteouts, refusal_of,
-  view_of, walked,
+  any_layer, any_path, any_stack, any_step, expect_shows, idle_whiteouts, refusal_of, view_of,
 }
 
 fn edited(edit rng: random.Rng, take stack: Stack<Int>, most_steps: Int) -> Stack<Int> {
@@ -53,8 +53,6 @@ fn my_stack(edit rng: random.Rng, lower: [Layer<Int>]) -> Stack<Int> {
 
   edited(edit rng, start, 12)
 }
-
-fn marks_of(layers: [Layer<Int>]) -> List<Marks> { layers.map(layer => layer.marks()) }
 
 fn outcome_of(edit stack: Stack<Int>, lower: [Layer<Int>]) -> Outcome {
   clashes = stack.change_layers(lower) catch refusal { return :refused(refusal.path) }

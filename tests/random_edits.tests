@@ -2,6 +2,7 @@
 
 import random
 import strata { Layer, Mark, Refused, Stack }
+import ./helpers { all_layers, marks_of, walked }
 import ./model { Model, key, origin_of, parent, plain }
 
 pub type Step =
@@ -77,10 +78,6 @@ pub fn view_of(layers: [Layer<Int>]) -> Model {
   view
 }
 
-pub fn all_layers(stack: Stack<Int>) -> List<Layer<Int>> {
-  stack.lower_layers() + [stack.top_layer()]
-}
-
 fn apply(edit stack: Stack<Int>, step: Step) {
   match step {
     :put(path, value) => stack.put(path, value)
@@ -128,18 +125,12 @@ fn predict(edit view: Model, step: Step, below: Model, marks: [(Text, Mark<Int>)
   none
 }
 
-pub fn walked(stack: Stack<Int>, start: Str) -> List<(Text, Int)> {
-  var visits = List<(Text, Int)>()
-  stack.walk(start, (path, value) => visits.push((path, value)))
-  visits
-}
-
 // Returns the same path, with empty names all through it.
 fn respell(path: Str) -> Text { "/" + path.replace("/", "//") }
 
 // Tries every path that the model has, and each name under it.
 pub fn expect_shows(stack: Stack<Int>, view: Model) {
-  layers = all_layers(stack).map(layer => layer.marks())
+  layers = marks_of(all_layers(stack))
   for path, item in view.items {
     expect stack.list(path) == view.list(path)
     expect walked(stack, respell(path)) == view.walk(path)
@@ -225,7 +216,7 @@ test "a stack agrees with the model" (seed: u64) {
   var view = view_of(all_layers(stack))
   for _ in 0..30 {
     step = any_step(edit rng, view)
-    lower = stack.lower_layers().map(layer => layer.marks())
+    lower = marks_of(stack.lower_layers())
     below = view_of(stack.lower_layers())
     marks = stack.top_layer().marks()
     refusal = refusal_of(edit stack, step)
@@ -239,8 +230,7 @@ test "a stack agrees with the model" (seed: u64) {
     expect unrelated(new_marks, targets) == unrelated(marks, targets)
     expect idle_whiteouts(below, new_marks) <= idle_whiteouts(below, marks)
     expect idle_branches(below, new_marks) <= idle_branches(below, marks)
-    expect stack.lower_layers().map(layer => layer.marks())
-      == if step is :freeze { lower + [marks] } else { lower }
+    expect marks_of(stack.lower_layers()) == if step is :freeze { lower + [marks] } else { lower }
 
     if refusal is none {
       seals = sealed_paths(new_marks)
@@ -308,8 +298,8 @@ test "squashing any layers changes no lookup or listing" (seed: u64) {
 
       left = all_layers(squashed)
       expect idle_whiteouts(view_of(left[..first]), left[first].marks()) == 0
-      expect (left[..first] + left[first + 1..]).map(layer => layer.marks())
-        == (layers[..first] + layers[last + 1..]).map(layer => layer.marks())
+      expect marks_of(left[..first] + left[first + 1..])
+        == marks_of(layers[..first] + layers[last + 1..])
     }
   }
 

@@ -1,6 +1,7 @@
 // Examples of reverting an entry inside a removed branch. The numbered cases are the owner's.
 
-import strata { Layer, Mark, Origin, Refused, Stack }
+import strata { Layer, Origin, Refused, Stack }
+import ./helpers { marks, names }
 
 fn stock(birds: Str = "chirp") -> Layer<Text> {
   Layer.of([
@@ -19,12 +20,6 @@ fn extras() -> Layer<Text> {
     ("sounds/wind", :value("whoosh")),
   ])
 }
-
-fn names(stack: Stack<Text>, path: Str) -> Text? {
-  (try stack.list(path)).map(entry => entry.name).join(" ")
-}
-
-fn marks(stack: Stack<Text>) -> List<(Text, Mark<Text>)> { stack.top_layer().marks() }
 
 fn expect_refused(edit stack: Stack<Text>, path: Str, refusal: Refused) {
   earlier = marks(stack)
