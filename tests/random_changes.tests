@@ -3,11 +3,10 @@
 import random
 import strata { Layer, Stack }
 import ./change_model { Outcome }
+import ./generators { any_layer, any_path, any_stack, any_step, refusal_of }
 import ./helpers { all_layers, marks_of, walked }
 import ./model { key }
-import ./random_edits {
-  any_layer, any_path, any_stack, any_step, expect_shows, idle_whiteouts, refusal_of, view_of,
-}
+import ./model_checks { expect_shows, idle_whiteouts, view_of }
 
 fn edited(edit rng: random.Rng, take stack: Stack<Int>, most_steps: Int) -> Stack<Int> {
   for _ in 0..=rng.below(most_steps) {
@@ -19,7 +18,7 @@ fn edited(edit rng: random.Rng, take stack: Stack<Int>, most_steps: Int) -> Stac
 }
 
 // Returns a layer that only renames branches.
-fn renaming(edit rng: random.Rng, lower: [Layer<Int>]) -> Layer<Int> {
+fn any_renames(edit rng: random.Rng, lower: [Layer<Int>]) -> Layer<Int> {
   var stack = Stack.over(lower)
   for _ in 0..6 {
     branches = view_of(all_layers(stack)).items.filter((_, item) => item is :branch)
@@ -37,7 +36,7 @@ fn modded(edit rng: random.Rng, common: [Layer<Int>]) -> List<Layer<Int>> {
     layers.push(match rng.below(8) {
       0 => any_layer(edit rng)
       1..=2 => edited(edit rng, Stack.over(layers), 4).top_layer()
-      else => renaming(edit rng, layers)
+      else => any_renames(edit rng, layers)
     })
   }
 
@@ -131,7 +130,7 @@ fn any_game(edit rng: random.Rng) -> Layer<Int> {
 }
 
 // Returns a layer that renames one branch. It often picks a name that I've used.
-fn one_rename(edit rng: random.Rng, mine: Stack<Int>) -> Layer<Int> {
+fn any_one_rename(edit rng: random.Rng, mine: Stack<Int>) -> Layer<Int> {
   var stack = Stack.over(mine.lower_layers())
   branches = view_of(mine.lower_layers()).items.filter((_, item) => item is :branch).keys()
   targets = mine.top_layer().marks().map(((path, _)) => path) + [any_path(edit rng)]
@@ -159,7 +158,7 @@ test "a rename that's switched on and off with no clash leaves all as it was" (s
   game = any_game(edit rng)
   for _ in 0..20 {
     earlier = edited(edit rng, Stack.over([game]), 4)
-    mod = one_rename(edit rng, earlier)
+    mod = any_one_rename(edit rng, earlier)
     if takes_my_path(mod, earlier.top_layer()) { continue }
     var stack = copy earlier
     :changed(_, []) = outcome_of(edit stack, [game, mod]) else continue
@@ -197,7 +196,7 @@ test "a rename that reports no clash shows no value that I had hidden" (seed: u6
   for _ in 0..20 {
     var stack = edited(edit rng, Stack.over([game]), 4)
     shown = walked(stack, "").map(((_, value)) => value)
-    mod = one_rename(edit rng, stack)
+    mod = any_one_rename(edit rng, stack)
     if feeds_my_pointer(mod, stack.top_layer()) { continue }
     :changed(_, []) = outcome_of(edit stack, [game, mod]) else continue
     expect walked(stack, "").all(((_, value)) => shown.has(value))

@@ -2,98 +2,12 @@
 
 import random
 import strata { Layer, Mark, Refused, Stack }
-import ./helpers { all_layers, marks_of, walked }
-import ./model { Model, key, origin_of, parent, plain }
-
-pub type Step =
-  | put(Text, Int)
-  | make_branch(Text)
-  | remove(Text)
-  | rename(Text, Text)
-  | seal(Text)
-  | revert(Text)
-  | freeze
-
-// There are few names so that steps often meet, and one is a prefix of another.
-const names: List<Text> = ["a", "a-", "b"]
-
-pub fn any_path(edit rng: random.Rng) -> Text {
-  var path = ""
-  for _ in 0..=rng.below(3) { path.add("{names[rng.below(names.size)]}/") }
-  path
+import ./generators {
+  Step, any_layer, any_mark, any_stack, any_step, refusal_of, respell, used_path,
 }
-
-fn used_path(edit rng: random.Rng, view: Model) -> Text {
-  if rng.below(8) == 0 { any_path(edit rng) } else { view.items.key_at(rng.below(view.items.size)) }
-}
-
-pub fn any_step(edit rng: random.Rng, view: Model) -> Step {
-  match rng.below(20) {
-    0..=4 => :put(any_path(edit rng), rng.below(1000))
-    5..=6 => :make_branch(any_path(edit rng))
-    7..=9 => :remove(used_path(edit rng, view))
-    10..=14 => :rename(used_path(edit rng, view), any_path(edit rng))
-    15 => :seal(used_path(edit rng, view))
-    16 => :revert(any_path(edit rng))
-    17 => :revert(used_path(edit rng, view))
-    else => :freeze
-  }
-}
-
-fn any_mark(edit rng: random.Rng) -> (Text, Mark<Int>) {
-  path = if rng.below(40) == 0 { "" } else { any_path(edit rng) }
-  mark: Mark<Int> = match rng.below(10) {
-    0..=3 => :value(rng.below(1000))
-    4..=5 => :whiteout
-    6 => :branch
-    7 => :sealed
-    else => :moved_from(if rng.below(10) == 0 { "" } else { any_path(edit rng) })
-  }
-
-  (path, mark)
-}
-
-// Returns a layer that was made for no stack in particular, so its markers may hide or point to
-// nothing.
-pub fn any_layer(edit rng: random.Rng) -> Layer<Int> {
-  var marks = List<(Text, Mark<Int>)>()
-  for _ in 0..rng.below(16) {
-    (path, mark) = any_mark(edit rng)
-    _ = Layer.of(marks + [(path, mark)]) catch _ { continue }
-    marks.push((path, mark))
-  }
-
-  Layer.of(marks) catch _ { panic("each mark was accepted") }
-}
-
-pub fn any_stack(edit rng: random.Rng) -> Stack<Int> {
-  var layers = List<Layer<Int>>()
-  for _ in 0..rng.below(5) { layers.push(any_layer(edit rng)) }
-  if rng.below(4) == 0 { Stack.resume(layers, any_layer(edit rng)) } else { Stack.over(layers) }
-}
-
-pub fn view_of(layers: [Layer<Int>]) -> Model {
-  var view = Model {}
-  for layer in layers { view = view.under(layer.marks()) }
-  view
-}
-
-fn apply(edit stack: Stack<Int>, step: Step) {
-  match step {
-    :put(path, value) => stack.put(path, value)
-    :make_branch(path) => stack.make_branch(path)
-    :remove(path) => stack.remove(path)
-    :rename(source, target) => stack.rename(source, target)
-    :seal(path) => stack.seal(path)
-    :revert(path) => stack.revert(path)
-    :freeze => _ = stack.freeze()
-  }
-}
-
-pub fn refusal_of(edit stack: Stack<Int>, step: Step) -> Refused? {
-  apply(edit stack, step) catch refusal { return refusal }
-  none
-}
+import ./helpers { all_layers, marks_of }
+import ./model { Model, key, parent, plain }
+import ./model_checks { expect_shows, idle_branches, idle_whiteouts, view_of }
 
 // Sealing and reverting depend on what the writable layer holds, so those steps edit its marks.
 fn predict(edit view: Model, step: Step, below: Model, marks: [(Text, Mark<Int>)]) -> Refused? {
@@ -123,52 +37,6 @@ fn predict(edit view: Model, step: Step, below: Model, marks: [(Text, Mark<Int>)
   }
 
   none
-}
-
-// Returns the same path, with empty names all through it.
-fn respell(path: Str) -> Text { "/" + path.replace("/", "//") }
-
-// Tries every path that the model has, and each name under it.
-pub fn expect_shows(stack: Stack<Int>, view: Model) {
-  layers = marks_of(all_layers(stack))
-  for path, item in view.items {
-    expect stack.list(path) == view.list(path)
-    expect walked(stack, respell(path)) == view.walk(path)
-    for name in names {
-      expect stack.kind(path + name) == view.kind("{path}{name}/")
-      if not stack.has(path + name) {
-        expect walked(stack, path + name).is_empty() and stack.origin(path + name) is none
-      }
-    }
-
-    origin = stack.origin(path) else panic("{path} has no origin")
-    expect origin == origin_of(layers, path)
-    if item is :value(value) {
-      expect stack.get(path) == value
-      expect layers[origin.layer].has((origin.path, :value(value)))
-    } else {
-      expect stack.get(path) is none
-    }
-  }
-}
-
-// Counts the whiteouts that could be dropped with no change to what's shown.
-pub fn idle_whiteouts(below: Model, marks: [(Text, Mark<Int>)]) -> Int {
-  view = below.under(marks)
-  marks.count(((path, mark)) => {
-    mark is :whiteout and below.under(marks.filter(((other, _)) => other != path)) == view
-  })
-}
-
-// Counts the ordinary branches that hold nothing and could be dropped with no change to what's
-// shown. Each would make `origin` name a layer that has nothing to do with the branch.
-fn idle_branches(below: Model, marks: [(Text, Mark<Int>)]) -> Int {
-  view = below.under(marks)
-  marks.count(((path, mark)) => {
-    mark is :branch
-      and not marks.any(((other, _)) => other.starts_with(key(path)))
-      and below.under(marks.filter(((other, _)) => other != path)) == view
-  })
 }
 
 fn sealed_paths(marks: [(Text, Mark<Int>)]) -> List<Text> {
