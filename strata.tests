@@ -1,17 +1,9 @@
 import cores
 import ./tests/helpers { contents, names }
-
-fn base() -> Layer<Int> {
-  var stack = Stack<Int>.new()
-  stack.put("fonts/body", 1)
-  stack.put("fonts/mono/bold", 2)
-  stack.put("fonts/mono/light", 3)
-  stack.put("title", 4)
-  stack.freeze()
-}
+import ./tests/samples { fonts }
 
 test "the highest layer wins, and branches merge" {
-  var stack = Stack.over([base()])
+  var stack = Stack.over([fonts()])
   stack.put("fonts/body", 10)
   stack.put("/fonts//mono/wide/", 11)
   expect stack.get("fonts/body") == 10 and stack.get("fonts/mono/wide") == 11
@@ -30,14 +22,14 @@ test "only a slash is special in a path, and names are compared byte for byte" {
 }
 
 test "stacks that share a layer don't see each other's edits" {
-  shared_layer = base()
+  shared_layer = fonts()
   var first = Stack.over([shared_layer])
   first.put("title", 10)
   expect first.get("title") == 10 and Stack.over([shared_layer]).get("title") == 4
 }
 
 test "stacks on several cores can edit over one layer at the same time" {
-  shared_layer = base()
+  shared_layer = fonts()
   marks = shared_layer.marks()
   results = simulate(only: [], () => cores.map([10, 11, 12], value => {
     var stack = Stack.over([shared_layer])
@@ -56,13 +48,13 @@ test "a value hides a lower branch, even under a higher one" {
   var middle = Stack<Int>.new(), upper = Stack<Int>.new()
   middle.put("fonts", 10)
   upper.put("fonts/serif", 11)
-  stack = Stack.over([base(), middle.freeze(), upper.freeze()])
+  stack = Stack.over([fonts(), middle.freeze(), upper.freeze()])
   expect stack.layer_count() == 4
   expect stack.get("fonts/serif") == 11 and not stack.has("fonts/body")
 }
 
 test "put replaces neither a branch nor a value above it" {
-  var stack = Stack.over([base()])
+  var stack = Stack.over([fonts()])
   expect stack.put("fonts", 10) fails Refused { path: "fonts", reason: :is_branch }
   expect stack.put("", 10) fails Refused { path: "", reason: :is_branch }
   expect stack.put("title/a/b", 10) fails Refused { path: "title", reason: :is_value }
@@ -72,7 +64,7 @@ test "put replaces neither a branch nor a value above it" {
 test "a refusal names the value that's in the way, however deep it is" {
   value = "a/".repeat(each(0..8)) + "value"
   path = value + "/b".repeat(each(1..8))
-  var stack = Stack.over([base()])
+  var stack = Stack.over([fonts()])
   stack.put(value, 10)
   refusal = Refused { path: value, reason: :is_value }
   expect stack.put(path, 11) fails put_refusal and put_refusal == refusal
@@ -81,7 +73,7 @@ test "a refusal names the value that's in the way, however deep it is" {
 }
 
 test "a listing merges the layers, and is sorted" {
-  var stack = Stack.over([base()])
+  var stack = Stack.over([fonts()])
   stack.put("fonts/body", 10)
   stack.put("fonts/Wide", 11)
   stack.make_branch("fonts/icons/small")
@@ -97,7 +89,7 @@ test "a listing merges the layers, and is sorted" {
 }
 
 test "make_branch keeps a branch, and doesn't replace a value" {
-  var stack = Stack.over([base()])
+  var stack = Stack.over([fonts()])
   stack.make_branch("fonts")
   expect names(stack, "fonts") == "body mono"
   expect stack.make_branch("title") fails Refused { path: "title", reason: :is_value }
@@ -107,7 +99,7 @@ test "make_branch keeps a branch, and doesn't replace a value" {
 type Stopped { path: Text }
 
 test "walk visits values in order, and stops at a failure" {
-  var stack = Stack.over([base()])
+  var stack = Stack.over([fonts()])
   stack.put("fonts-old", 10)
   expect contents(stack) == "fonts/body=1 fonts/mono/bold=2 fonts/mono/light=3 fonts-old=10 title=4"
   expect stack.walk("fonts/mono", (path, _) => { fail Stopped { path } }) fails Stopped {
@@ -116,7 +108,7 @@ test "walk visits values in order, and stops at a failure" {
 }
 
 test "walk starts at any path, and gives each one as the stack shows it" {
-  var stack = Stack.over([base()])
+  var stack = Stack.over([fonts()])
   expect contents(stack, "/fonts//body") == "fonts/body=1"
   expect contents(stack, "fonts//mono/") == "fonts/mono/bold=2 fonts/mono/light=3"
   expect contents(stack, each("colors", "title/size")) == ""
@@ -128,7 +120,7 @@ test "walk starts at any path, and gives each one as the stack shows it" {
 }
 
 test "a removed entry is gone, with all that was under it" {
-  lower = base()
+  lower = fonts()
   var stack = Stack.over([lower])
   stack.put("fonts/mono/wide", 10)
   stack.put("title", 11)
@@ -142,7 +134,7 @@ test "a removed entry is gone, with all that was under it" {
 }
 
 test "a branch that's removed and recreated starts empty" {
-  var stack = Stack.over([base()])
+  var stack = Stack.over([fonts()])
   stack.remove("fonts")
   if each(false, true) { stack.freeze() }
   if each(false, true) {
@@ -157,7 +149,7 @@ test "a branch that's removed and recreated starts empty" {
 }
 
 test "a whiteout is written only if a lower layer has something to hide" {
-  var stack = Stack.over([base()])
+  var stack = Stack.over([fonts()])
   stack.put("notes/today", 10)
   stack.put("title", 11)
   stack.remove("notes/today")
@@ -185,7 +177,7 @@ test "a layer is built from marks in any order, and can be reopened" {
     ("title", :whiteout),
   ]
 
-  var stack = Stack.resume([base()], mod)
+  var stack = Stack.resume([fonts()], mod)
   stack.remove("fonts/mono/wide")
   expect contents(stack) == "fonts/body=1"
   expect contents(Stack.over(stack.lower_layers() + [mod])) == "fonts/body=1 fonts/mono/wide=10"
@@ -193,7 +185,7 @@ test "a layer is built from marks in any order, and can be reopened" {
 
 test "edits keep a reopened layer's other marks, even those that do nothing over these layers" {
   saved = Layer<Int>.of([("ads", :whiteout), ("art", :moved_from("sprites"))])
-  var stack = Stack.resume([base()], saved)
+  var stack = Stack.resume([fonts()], saved)
   stack.put("fonts/serif", 10)
   stack.remove("fonts/body")
   stack.rename("fonts", "faces")
@@ -204,7 +196,7 @@ test "edits keep a reopened layer's other marks, even those that do nothing over
 }
 
 test "a seal that a rename needed stays when it's renamed back" {
-  var stack = Stack.over([base()])
+  var stack = Stack.over([fonts()])
   stack.put("drafts/serif", 10)
   stack.remove("fonts")
   stack.rename("drafts", "fonts")
@@ -235,7 +227,7 @@ test "marks that contradict each other are refused" {
 }
 
 test "origin names the layer that supplied an entry" {
-  var stack = Stack.over([base(), Layer<Int>.of([("title", :value(10))])])
+  var stack = Stack.over([fonts(), Layer<Int>.of([("title", :value(10))])])
   stack.put("fonts/body", 11)
   expect stack.origin("fonts/mono/bold") == Origin { layer: 0, path: "fonts/mono/bold" }
   expect stack.origin("/title") == Origin { layer: 1, path: "title" }
@@ -244,7 +236,7 @@ test "origin names the layer that supplied an entry" {
 }
 
 test "origin gives the path where a renamed entry is stored" {
-  var stack = Stack.over([base()])
+  var stack = Stack.over([fonts()])
   stack.rename("fonts", "faces")
   expect stack.origin("faces") == Origin { layer: 1, path: "faces" }
   expect stack.origin("faces/mono") == Origin { layer: 0, path: "fonts/mono" }
@@ -252,7 +244,7 @@ test "origin gives the path where a renamed entry is stored" {
 }
 
 test "a branch's origin is a lower layer again once the edits in it are gone" {
-  var stack = Stack.over([base()])
+  var stack = Stack.over([fonts()])
   stack.put("fonts/mono/wide", 10)
   expect stack.origin("fonts")?.layer == 1
   match each("remove", "rename", "revert") {
@@ -265,7 +257,7 @@ test "a branch's origin is a lower layer again once the edits in it are gone" {
 }
 
 test "revert brings back what the lower layers have, and leaves no trace" {
-  var stack = Stack.over([base()])
+  var stack = Stack.over([fonts()])
   original = contents(stack)
   stack.put("fonts/mono/bold", 10)
   stack.put("fonts/mono/wide", 11)
@@ -283,7 +275,7 @@ test "revert brings back what the lower layers have, and leaves no trace" {
 }
 
 test "revert keeps the branches above its path, and any seal on them" {
-  var stack = Stack.over([base()])
+  var stack = Stack.over([fonts()])
   stack.put("notes/today", 10)
   stack.revert("notes/today")
   expect names(stack, "notes") == ""
@@ -296,7 +288,7 @@ test "revert keeps the branches above its path, and any seal on them" {
 }
 
 test "renaming a lower branch leaves a pointer, and copies nothing" {
-  var stack = Stack.over([base()])
+  var stack = Stack.over([fonts()])
   stack.put("fonts/mono/wide", 10)
   stack.remove("fonts/mono/light")
   stack.rename("fonts", "text/faces")
@@ -317,7 +309,7 @@ test "renaming a lower branch leaves a pointer, and copies nothing" {
 }
 
 test "pointers are followed through several layers" {
-  var stack = Stack.over([base()])
+  var stack = Stack.over([fonts()])
   stack.rename("fonts", "faces")
   if each(false, true) { stack.freeze() }
   stack.rename("faces/mono", "code")
@@ -328,14 +320,14 @@ test "pointers are followed through several layers" {
 }
 
 test "renaming a branch back leaves no trace" {
-  var stack = Stack.over([base()])
+  var stack = Stack.over([fonts()])
   stack.rename("fonts/mono", "code")
   stack.rename("code", "fonts/mono")
   expect stack.top_layer().marks().is_empty()
 }
 
 test "reverting one end of a rename leaves the other" {
-  var renamed = Stack.over([base()])
+  var renamed = Stack.over([fonts()])
   renamed.rename("fonts/mono", "code")
 
   var without_old = copy renamed, without_new = copy renamed
@@ -347,19 +339,19 @@ test "reverting one end of a rename leaves the other" {
 }
 
 test "reverting both ends of a rename loses the branch's edits, and keeps the new parents" {
-  var stack = Stack.over([base()])
+  var stack = Stack.over([fonts()])
   stack.put("fonts/body", 10)
   stack.put("fonts/serif", 11)
   stack.rename("fonts", "ui/theme/faces")
   (first, second) = each(("fonts", "ui/theme/faces"), ("ui/theme/faces", "fonts"))
   stack.revert(first)
   stack.revert(second)
-  expect contents(stack) == contents(Stack.over([base()]))
+  expect contents(stack) == contents(Stack.over([fonts()]))
   expect stack.top_layer().marks() == [("ui", :branch), ("ui/theme", :branch)]
 }
 
 test "renaming a branch back keeps its edits" {
-  var stack = Stack.over([base()])
+  var stack = Stack.over([fonts()])
   stack.put("fonts/serif", 10)
   stack.remove("fonts/body")
   marks = stack.top_layer().marks()
@@ -369,7 +361,7 @@ test "renaming a branch back keeps its edits" {
 }
 
 test "a branch that takes a removed one's name gets none of its entries" {
-  var stack = Stack.over([base()])
+  var stack = Stack.over([fonts()])
   stack.put("drafts/mono/wide", 10)
   stack.remove("fonts")
   stack.rename("drafts", "fonts")
@@ -377,7 +369,7 @@ test "a branch that takes a removed one's name gets none of its entries" {
 }
 
 test "rename overwrites nothing" {
-  var stack = Stack.over([base()])
+  var stack = Stack.over([fonts()])
   expect stack.rename("fonts/body", "title") fails Refused { path: "title", reason: :exists }
   expect stack.rename("fonts", "title/a") fails Refused { path: "title", reason: :is_value }
   expect stack.rename("fonts", "fonts/a") fails Refused { path: "fonts/a", reason: :inside_itself }
@@ -388,7 +380,7 @@ test "rename overwrites nothing" {
 }
 
 test "a sealed branch keeps only the writable layer's entries" {
-  var stack = Stack.over([base()])
+  var stack = Stack.over([fonts()])
   stack.put("fonts/mono/wide", 10)
   stack.remove("fonts/mono/bold")
   stack.seal("fonts")
@@ -403,7 +395,7 @@ test "a sealed branch keeps only the writable layer's entries" {
 }
 
 test "a branch that was moved into a sealed one keeps its entries" {
-  var stack = Stack.over([base()])
+  var stack = Stack.over([fonts()])
   stack.remove("fonts/mono/bold")
   stack.rename("fonts/mono", "fonts/code")
   stack.seal("fonts")
@@ -416,11 +408,11 @@ test "a renamed branch keeps its seal, even if that has nothing to hide yet" {
   stack.seal("drafts")
   stack.rename("drafts", "fonts")
   expect stack.top_layer().marks() == [("fonts", :sealed), ("fonts/serif", :value(10))]
-  expect contents(Stack.resume([base()], stack.top_layer())) == "fonts/serif=10 title=4"
+  expect contents(Stack.resume([fonts()], stack.top_layer())) == "fonts/serif=10 title=4"
 }
 
 test "a squashed layer keeps the markers that the layers under it need, and no others" {
-  var stack = Stack.over([base()])
+  var stack = Stack.over([fonts()])
   stack.rename("fonts", "faces")
   stack.put("draft", 10)
   stack.freeze()
@@ -444,7 +436,7 @@ test "a squashed layer keeps the markers that the layers under it need, and no o
 }
 
 test "squash refuses layers that the stack doesn't have" {
-  var stack = Stack.over([base()])
+  var stack = Stack.over([fonts()])
   (first, last) = each((-1, 0), (1, 0), (0, 2), (Int.min_value(), Int.max_value()))
   expect stack.squash(first, last) fails NoSuchLayers { first, last, layer_count: 2 }
   expect stack.layer_count() == 2

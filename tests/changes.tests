@@ -1,37 +1,13 @@
 // Examples of changing the read-only layers. The numbered cases are the owner's.
 
-import strata { Clash, Layer, Mark, Refused, Stack }
-import ./helpers { all_layers, change, contents, marks, marks_of, names }
-
-pub fn values(pairs: [(Text, Text)]) -> Layer<Text> {
-  Layer.of(pairs.map(((path, value)) => (path, Mark<Text>.value(value))))
-}
-
-fn stock() -> Layer<Text> {
-  values([("colors/sky", "blue"), ("colors/sea", "teal"), ("sounds/birds", "chirp")])
-}
-
-// Returns a layer that renames a branch.
-pub fn renaming(source: Str, target: Str) -> Layer<Text> {
-  Layer.of([(source, :whiteout), (target, :moved_from(source))])
-}
-
-fn mod(more: [(Text, Mark<Text>)] = []) -> Layer<Text> {
-  Layer.of(renaming("colors", "palette").marks() + more)
-}
+import strata { Clash, Layer, Stack }
+import ./helpers { change, contents, expect_collision, marks, names }
+import ./samples { renaming, theme, values }
 
 fn pets() -> Layer<Text> { values([("pets/cat", "tom"), ("pets/dog", "rex")]) }
 
-fn expect_collision(edit stack: Stack<Text>, lower: [Layer<Text>], path: Str) {
-  earlier = marks_of(all_layers(stack))
-  refusal = Refused { path, reason: :collision }
-  expect stack.preview_layers(lower) fails previewed and previewed == refusal
-  expect stack.change_layers(lower) fails given and given == refusal
-  expect marks_of(all_layers(stack)) == earlier
-}
-
 test "case 1: an update" {
-  var stack = Stack.over([stock()])
+  var stack = Stack.over([theme()])
   stack.put("colors/sky", "red")
   stack.put("colors/sea", "navy")
   stack.remove("sounds")
@@ -50,22 +26,25 @@ test "case 1: an update" {
 }
 
 test "case 2: a mod off and on" {
-  var stack = Stack.over([stock(), mod()])
+  var stack = Stack.over([theme(), renaming("colors", "palette")])
   stack.put("palette/sky", "red")
   stack.remove("palette/sea")
   earlier = marks(stack)
-  expect change(edit stack, [stock()]) == "" and not stack.has("palette")
+  expect change(edit stack, [theme()]) == "" and not stack.has("palette")
   expect contents(stack) == "colors/sky=red sounds/birds=chirp"
   expect stack.origin("colors/sky")?.layer == 1
-  expect change(edit stack, [stock(), mod()]) == "" and marks(stack) == earlier
+  expect change(edit stack, [theme(), renaming("colors", "palette")]) == ""
+    and marks(stack) == earlier
 }
 
 test "case 3: my rename follows theirs" {
   name = each("mine", "palette")
-  var stack = Stack.over([stock()])
+  var stack = Stack.over([theme()])
   stack.rename("colors", name)
-  expect change(edit stack, [stock(), mod([("palette/sun", :value("gold"))])])
-    == if name == "mine" { "" } else { "palette joined" }
+  expect change(edit stack, [
+    theme(),
+    renaming("colors", "palette", [("palette/sun", :value("gold"))]),
+  ]) == if name == "mine" { "" } else { "palette joined" }
   expect names(stack, name) == "sea sky sun"
   if name == "mine" {
     expect marks(stack) == [("mine", :moved_from("palette")), ("palette", :whiteout)]
@@ -75,20 +54,20 @@ test "case 3: my rename follows theirs" {
 }
 
 test "case 4: a mod's own entries go" {
-  var stack = Stack.over([stock(), pets()])
+  var stack = Stack.over([theme(), pets()])
   stack.remove("pets/cat")
   var with_dog = copy stack
-  expect change(edit stack, [stock()]) == "pets/cat orphaned"
+  expect change(edit stack, [theme()]) == "pets/cat orphaned"
   expect not stack.has("pets") and marks(stack).is_empty()
 
   with_dog.put("pets/dog", "fido")
-  expect change(edit with_dog, [stock()]) == "pets orphaned, pets/cat orphaned, pets/dog orphaned"
+  expect change(edit with_dog, [theme()]) == "pets orphaned, pets/cat orphaned, pets/dog orphaned"
   expect with_dog.get("pets/dog") == "fido"
   expect marks(with_dog) == [("pets", :branch), ("pets/dog", :value("fido"))]
 }
 
 test "case 5: what I renamed goes" {
-  var stack = Stack.over([stock()])
+  var stack = Stack.over([theme()])
   stack.rename("colors", "mine")
   stack.put("mine/moon", "white")
   expect change(edit stack, [values([("sounds/birds", "chirp")])])
@@ -99,26 +78,28 @@ test "case 5: what I renamed goes" {
 
 test "case 6: collisions" {
   (path, value) = each(("palette/sky", "pink"), ("palette", "plain"))
-  var stack = Stack.over([stock()])
+  var stack = Stack.over([theme()])
   stack.put("colors/sky", "red")
   stack.put(path, value)
-  expect_collision(edit stack, [stock(), mod()], path)
+  expect_collision(edit stack, [theme(), renaming("colors", "palette")], path)
   expect stack.layer_count() == 2
 }
 
 test "case 7: two places it could go" {
-  var stack = Stack.over([stock()])
+  var stack = Stack.over([theme()])
   stack.put("colors/sky", "red")
-  expect change(edit stack, [stock(), mod([("tints", :moved_from("colors"))])])
-    == "colors orphaned, colors/sky orphaned"
+  expect change(edit stack, [
+    theme(),
+    renaming("colors", "palette", [("tints", :moved_from("colors"))]),
+  ]) == "colors orphaned, colors/sky orphaned"
   expect stack.get("colors/sky") == "red"
   expect stack.get("palette/sky") == "blue" and stack.get("tints/sky") == "blue"
 }
 
 test "case 8: a seal follows" {
-  var stack = Stack.over([stock()])
+  var stack = Stack.over([theme()])
   stack.seal("sounds")
-  expect change(edit stack, [stock(), renaming("sounds", "audio")]) == ""
+  expect change(edit stack, [theme(), renaming("sounds", "audio")]) == ""
   expect not stack.has("sounds") and names(stack, "audio") == ""
   expect marks(stack) == [("audio", :sealed)]
 }
@@ -146,34 +127,34 @@ test "marks inside my pointer go along with it, wherever their branch went" {
 }
 
 test "ordinary branches that land on one path merge" {
-  var stack = Stack.over([stock()])
+  var stack = Stack.over([theme()])
   stack.put("colors/sky", "red")
   stack.put("palette/moon", "white")
-  expect change(edit stack, [stock(), mod()]) == "palette joined"
+  expect change(edit stack, [theme(), renaming("colors", "palette")]) == "palette joined"
   expect contents(stack) == "palette/moon=white palette/sea=teal palette/sky=red sounds/birds=chirp"
 }
 
 test "an edit can't land inside a seal or a pointer, and the outermost is named" {
-  var stack = Stack.over([stock()])
+  var stack = Stack.over([theme()])
   stack.put("colors/sky", "red")
   stack.rename("sounds", "ui")
   if each(false, true) { stack.seal("ui") }
   stack.put("ui/tints/sky", "pink")
   stack.seal("ui/tints")
-  expect_collision(edit stack, [stock(), renaming("colors", "ui/tints")], "ui")
+  expect_collision(edit stack, [theme(), renaming("colors", "ui/tints")], "ui")
 }
 
 test "a whiteout gives way to a pointer, even one that's inside a seal" {
-  var stack = Stack.over([stock()])
+  var stack = Stack.over([theme()])
   stack.remove("colors")
   stack.rename("sounds", "ui/tints")
   stack.seal("ui")
-  expect change(edit stack, [stock(), renaming("colors", "ui/tints")]) == "ui masking"
+  expect change(edit stack, [theme(), renaming("colors", "ui/tints")]) == "ui masking"
   expect contents(stack) == "ui/tints/birds=chirp"
 }
 
 test "with no layers left, my own empty branches and seals stay" {
-  var stack = Stack.over([stock()])
+  var stack = Stack.over([theme()])
   stack.make_branch("drafts")
   stack.seal("sounds")
   stack.remove("colors/sea")
@@ -182,7 +163,7 @@ test "with no layers left, my own empty branches and seals stay" {
 }
 
 test "a whiteout inside my pointer stays only if it has something to hide there" {
-  var stack = Stack.over([stock()])
+  var stack = Stack.over([theme()])
   stack.rename("colors", "mine")
   stack.remove("mine/sea")
   stack.remove("mine/sky")
@@ -192,7 +173,7 @@ test "a whiteout inside my pointer stays only if it has something to hide there"
 }
 
 test "an ordinary branch masks only a new value at its own path" {
-  var stack = Stack.over([stock()])
+  var stack = Stack.over([theme()])
   stack.put("colors/sky", "red")
   stack.make_branch("drafts")
   stack.make_branch("notes")
@@ -203,21 +184,21 @@ test "an ordinary branch masks only a new value at its own path" {
 }
 
 test "a seal or a pointer masks what's new inside it, and not the branch itself" {
-  var stack = Stack.over([stock()])
+  var stack = Stack.over([theme()])
   stack.make_branch("quiet")
   stack.seal("quiet")
   stack.rename("colors", "mine")
   path = each("mine", "quiet")
-  expect stack.preview_layers([stock(), Layer.of([(path, :branch)])]).is_empty()
-  expect stack.preview_layers([stock(), Layer.of([("{path}/inner", :branch)])])
+  expect stack.preview_layers([theme(), Layer.of([(path, :branch)])]).is_empty()
+  expect stack.preview_layers([theme(), Layer.of([("{path}/inner", :branch)])])
     == [Clash { path, kind: :masking }]
 }
 
 test "a seal masks a new value even if I put an equal one inside it" {
-  var stack = Stack.over([stock()])
+  var stack = Stack.over([theme()])
   stack.seal("sounds")
   stack.put("sounds/owl", "hoot")
-  expect change(edit stack, [stock(), values([("sounds/owl", "hoot")])]) == "sounds masking"
+  expect change(edit stack, [theme(), values([("sounds/owl", "hoot")])]) == "sounds masking"
 }
 
 test "what my pointer leads to isn't masked, unless the mark is inside it" {
@@ -231,7 +212,7 @@ test "what my pointer leads to isn't masked, unless the mark is inside it" {
 }
 
 test "a path that's masking and orphaned is only masking" {
-  var stack = Stack.over([stock()])
+  var stack = Stack.over([theme()])
   stack.rename("colors", "mine")
   expect change(edit stack, [values([("mine", "theirs")])]) == "colors orphaned, mine masking"
 }
@@ -242,7 +223,7 @@ test "clashes come in walking order, from the root" {
   stack.put("a/b", "4")
   expect change(edit stack, []) == "a orphaned, a/b orphaned, a- orphaned"
   stack.seal("")
-  expect change(edit stack, [stock()]) == " masking"
+  expect change(edit stack, [theme()]) == " masking"
   expect change(edit stack, []) == " orphaned"
 }
 

@@ -1,19 +1,8 @@
 // Examples of what switching a mod reports. The numbered cases are the owner's.
 
 import strata { Clash, Layer, Stack }
-import ./changes { renaming, values }
-import ./helpers { change, contents, marks, names }
-
-fn stock() -> Layer<Text> {
-  values([
-    ("art/icons/save", "disk"),
-    ("music/day/lark", "trill"),
-    ("music/night/owl", "hoot"),
-    ("sounds/birds", "chirp"),
-  ])
-}
-
-fn add_mod(edit stack: Stack<Text>, mod: Layer<Text>) -> Text { change(edit stack, [stock(), mod]) }
+import ./helpers { add_mod, change, contents, marks, names }
+import ./samples { renaming, stock, values }
 
 test "case 1: joined" {
   var stack = Stack.over([stock()])
@@ -45,7 +34,7 @@ test "each of my branches that's joined is reported, even inside my pointer" {
 test "a pointer is joined if it comes to its source, and not if the two move together" {
   var stack = Stack.over([stock()])
   stack.rename("music/day", "art/day")
-  mod = Layer.of(renaming("art", "music").marks() + [("music/day/lark", :value("trill"))])
+  mod = renaming("art", "music", [("music/day/lark", :value("trill"))])
   expect add_mod(edit stack, mod) == "music/day joined"
 
   stack = Stack.resume([stock()], Layer.of([("art", :moved_from("art"))]))
@@ -112,7 +101,7 @@ test "only the names directly in a branch count, whatever their kinds" {
 test "orphaned outranks joined" {
   var stack = Stack.over([stock()])
   stack.rename("art", "skin")
-  mod = Layer.of(renaming("art", "skin").marks() + [("skin/icons", :whiteout)])
+  mod = renaming("art", "skin", [("skin/icons", :whiteout)])
   expect add_mod(edit stack, mod) == "skin orphaned"
 }
 

@@ -2,23 +2,11 @@
 
 import strata { Layer, Origin, Refused, Stack }
 import ./helpers { marks, names }
+import ./samples { stock, values }
 
-fn stock(birds: Str = "chirp") -> Layer<Text> {
-  Layer.of([
-    ("art/icons/save", :value("disk")),
-    ("music/night/frog", :value("croak")),
-    ("music/night/owl", :value("hoot")),
-    ("sounds/birds", :value(birds)),
-  ])
-}
-
-// In the stock layer, most entries are alone in their branches. This one gives them company.
+// In the stock layer, each value is alone in its branch. This one gives them company.
 fn extras() -> Layer<Text> {
-  Layer.of([
-    ("music/day/lark", :value("song")),
-    ("music/theme", :value("march")),
-    ("sounds/wind", :value("whoosh")),
-  ])
+  values([("music/night/frog", "croak"), ("music/theme", "march"), ("sounds/wind", "whoosh")])
 }
 
 fn expect_refused(edit stack: Stack<Text>, path: Str, refusal: Refused) {
@@ -37,11 +25,11 @@ test "case 1: a value" {
 }
 
 test "case 2: a branch" {
-  var stack = Stack.over([stock()])
+  var stack = Stack.over([stock(), extras()])
   stack.remove("music")
   stack.revert("music/night")
   expect names(stack, "music/night") == "frog owl"
-  expect stack.origin("music/night") == Origin { layer: 0, path: "music/night" }
+  expect stack.origin("music/night") == Origin { layer: 1, path: "music/night" }
 }
 
 test "case 3: further down" {
@@ -132,8 +120,12 @@ test "the rest of a renamed branch stays only at its new end" {
 }
 
 test "what a read-only layer hides gets no whiteout, and doesn't come back" {
-  mod = Layer<Text>.of([("music/night/frog", :whiteout)])
-  var stack = Stack.over([stock(), mod])
+  mod = Layer<Text>.of([
+    ("music/day", :whiteout),
+    ("music/night/frog", :whiteout),
+    ("music/theme", :whiteout),
+  ])
+  var stack = Stack.over([stock(), extras(), mod])
   stack.remove("music")
   expect_refused(edit stack, "music/night/frog", Refused { path: "music/night", reason: :missing })
   expect_refused(edit stack, "music/night/owl/call", Refused {
