@@ -1,6 +1,6 @@
 // Reads and changes stacks for the other tests, through the package's public calls.
 
-import strata { Layer, Mark, Refused, Stack }
+import strata { Layer, Mark, Stack }
 import ./samples { stock }
 
 // Returns the names in a branch, with spaces between them.
@@ -45,12 +45,4 @@ pub fn change<V: Owned + Copy + Equal>(edit stack: Stack<V>, lower: [Layer<V>]) 
 // Changes to the stock with just this mod over it.
 pub fn add_mod(edit stack: Stack<Text>, mod: Layer<Text>) -> Text {
   change(edit stack, [stock(), mod])
-}
-
-pub fn expect_collision(edit stack: Stack<Text>, lower: [Layer<Text>], path: Str) {
-  earlier = marks_of(all_layers(stack))
-  refusal = Refused { path, reason: :collision }
-  expect stack.preview_layers(lower) fails previewed and previewed == refusal
-  expect stack.change_layers(lower) fails given and given == refusal
-  expect marks_of(all_layers(stack)) == earlier
 }
