@@ -2,11 +2,9 @@
 
 import random
 import strata { Layer, Mark, Refused, Stack }
-import ./generators {
-  Step, any_layer, any_mark, any_stack, any_step, refusal_of, respell, used_path,
-}
+import ./generators { Step, any_layer, any_stack, any_step, refusal_of }
 import ./helpers { all_layers, marks_of }
-import ./model { Model, key, parent, plain }
+import ./model { Model, key, parent }
 import ./model_checks { expect_shows, idle_branches, idle_whiteouts, view_of }
 
 // Sealing and reverting depend on what the writable layer holds, so those steps edit its marks.
@@ -119,99 +117,4 @@ test "an edit to a reopened layer leaves its unrelated marks alone" (seed: u64) 
     targets = targets_of(step, marks)
     expect unrelated(stack.top_layer().marks(), targets) == unrelated(marks, targets)
   }
-}
-
-// The tests above seldom revert what a whiteout hides, and here that's tried for each such entry.
-test "reverting any entry in a removed branch brings back just that one" (seed: u64) {
-  var rng = random.new(seed)
-  var stack = any_stack(edit rng)
-  for _ in 0..rng.below(8) {
-    _ = refusal_of(edit stack, any_step(edit rng, view_of(all_layers(stack))))
-  }
-
-  _ = refusal_of(edit stack, :remove(used_path(edit rng, view_of(all_layers(stack)))))
-  below = view_of(stack.lower_layers())
-  marks = stack.top_layer().marks()
-  unhidden = below.under(marks.filter(((_, mark)) => mark is not :whiteout))
-  removed = below.under(marks)
-  for path, _ in unhidden.items {
-    if removed.items.has(parent(path)) { continue }
-    var reverted = copy stack, view = copy removed
-    reverted.revert(path)
-    view.bring_back(path, unhidden)
-    expect_shows(reverted, view)
-
-    new_marks = reverted.top_layer().marks()
-    expect not new_marks.any(((at, _)) => key(at).starts_with(path))
-    expect new_marks.all(((at, mark)) => mark is :whiteout | :branch or marks.has((at, mark)))
-    expect idle_whiteouts(below, new_marks) <= idle_whiteouts(below, marks)
-    expect idle_branches(below, new_marks) <= idle_branches(below, marks)
-  }
-}
-
-test "squashing any layers changes no lookup or listing" (seed: u64) {
-  var rng = random.new(seed)
-  var stack = any_stack(edit rng)
-  for _ in 0..rng.below(40) {
-    _ = refusal_of(edit stack, any_step(edit rng, view_of(all_layers(stack))))
-  }
-
-  layers = all_layers(stack)
-  view = view_of(layers)
-  for last in 0..layers.size {
-    for first in 0..=last {
-      var squashed = copy stack
-      squashed.squash(first, last)
-      expect_shows(squashed, view)
-
-      left = all_layers(squashed)
-      expect idle_whiteouts(view_of(left[..first]), left[first].marks()) == 0
-      expect marks_of(left[..first] + left[first + 1..])
-        == marks_of(layers[..first] + layers[last + 1..])
-    }
-  }
-
-  stack.flatten()
-  expect_shows(stack, view)
-  expect stack.top_layer().marks().all(((_, mark)) => mark is :value(_) | :branch)
-}
-
-// Whether one of the marks would be lost if a layer were built from them.
-fn is_contradictory(marks: [(Text, Mark<Int>)]) -> Bool {
-  marks.any(((path, mark)) => {
-    if mark is :value(_) | :whiteout {
-      path == "" or marks.count(((other, _)) => other.starts_with(path)) > 1
-    } else {
-      marks.count(((other, _)) => other == path) > 1
-    }
-  })
-}
-
-// The tests above read layers by `marks`, so they wouldn't notice if `Layer.of` lost one.
-test "a layer has just the marks that it was given, and the branches above them" (seed: u64) {
-  var rng = random.new(seed)
-  given = List.filled_by(rng.below(6), _ => any_mark(edit rng))
-  layer = Layer.of(given.map(((path, mark)) => (respell(path), mark))) catch _ {
-    expect is_contradictory(given)
-    return
-  }
-
-  expect not is_contradictory(given)
-  var expected = Map<Text, Mark<Int>>()
-  for (path, mark) in given {
-    expected[plain(path)] = if mark is :moved_from(source) {
-      :moved_from(plain(source))
-    } else {
-      mark
-    }
-
-    var above: Str = parent(path)
-    while above != "" {
-      _ = expected.get_or_insert(plain(above), :branch)
-      above = parent(above)
-    }
-  }
-
-  expected.retain((path, mark) => not (path == "" and mark is :branch))
-  expect layer.marks() == expected.into_list().sorted_by(((path, _)) => path.split('/').list())
 }

@@ -1,8 +1,12 @@
-// Examples of reverting an entry inside a removed branch. The numbered cases are the owner's.
+// Reverting a path, and bringing back an entry inside a removed branch.
 
+import random
 import strata { Layer, Origin, Refused, Stack }
-import ./helpers { marks, names }
-import ./samples { stock, values }
+import ./generators { any_stack, any_step, refusal_of, used_path }
+import ./helpers { all_layers, contents, marks, names }
+import ./model { key, parent }
+import ./model_checks { expect_shows, idle_branches, idle_whiteouts, view_of }
+import ./samples { fonts, stock, values }
 
 // In the stock layer, each value is alone in its branch. This one gives them company.
 fn extras() -> Layer<Text> {
@@ -15,7 +19,62 @@ fn expect_refused(edit stack: Stack<Text>, path: Str, refusal: Refused) {
   expect marks(stack) == earlier
 }
 
-test "case 1: a value" {
+test "revert brings back what the lower layers have, and leaves no trace" {
+  var stack = Stack.over([fonts()])
+  original = contents(stack)
+  stack.put("fonts/mono/bold", 10)
+  stack.put("fonts/mono/wide", 11)
+  stack.remove("title")
+  stack.revert("fonts/mono/bold")
+  expect stack.get("fonts/mono/bold") == 2 and stack.get("fonts/mono/wide") == 11
+
+  stack.revert("fonts/mono/wide")
+  stack.revert("title")
+  expect contents(stack) == original and stack.top_layer().marks().is_empty()
+
+  stack.remove("fonts")
+  stack.revert(each("", "fonts"))
+  expect contents(stack) == original
+}
+
+test "revert keeps the branches above its path, and any seal on them" {
+  var stack = Stack.over([fonts()])
+  stack.put("notes/today", 10)
+  stack.revert("notes/today")
+  expect names(stack, "notes") == ""
+
+  stack.remove("fonts")
+  expect stack.revert("fonts/serif") fails Refused { path: "fonts", reason: :missing }
+  stack.put("fonts/body", 11)
+  stack.revert("fonts/body")
+  expect names(stack, "fonts") == ""
+}
+
+test "reverting one end of a rename leaves the other" {
+  var renamed = Stack.over([fonts()])
+  renamed.rename("fonts/mono", "code")
+
+  var without_old = copy renamed, without_new = copy renamed
+  without_old.revert("fonts/mono")
+  expect names(without_old, "fonts/mono") == "bold light"
+    and names(without_old, "code") == "bold light"
+  without_new.revert("code")
+  expect contents(without_new) == "fonts/body=1 title=4" and not without_new.has("code")
+}
+
+test "reverting both ends of a rename loses the branch's edits, and keeps the new parents" {
+  var stack = Stack.over([fonts()])
+  stack.put("fonts/body", 10)
+  stack.put("fonts/serif", 11)
+  stack.rename("fonts", "ui/theme/faces")
+  (first, second) = each(("fonts", "ui/theme/faces"), ("ui/theme/faces", "fonts"))
+  stack.revert(first)
+  stack.revert(second)
+  expect contents(stack) == contents(Stack.over([fonts()]))
+  expect stack.top_layer().marks() == [("ui", :branch), ("ui/theme", :branch)]
+}
+
+test "a value comes back from a removed branch, and leaves no mark" {
   var stack = Stack.over([stock()])
   stack.remove("sounds")
   stack.revert("sounds/birds")
@@ -24,7 +83,7 @@ test "case 1: a value" {
   expect names(stack, "sounds") == "birds" and marks(stack).is_empty()
 }
 
-test "case 2: a branch" {
+test "a whole branch comes back from a removed one" {
   var stack = Stack.over([stock(), extras()])
   stack.remove("music")
   stack.revert("music/night")
@@ -32,7 +91,7 @@ test "case 2: a branch" {
   expect stack.origin("music/night") == Origin { layer: 1, path: "music/night" }
 }
 
-test "case 3: further down" {
+test "an entry comes back with the branches that lead to it, and without my earlier edit" {
   var stack = Stack.over([stock()])
   stack.put("art/icons/save", "tape")
   stack.remove("art")
@@ -41,7 +100,7 @@ test "case 3: further down" {
   expect stack.kind("art") == :branch and stack.kind("art/icons") == :branch
 }
 
-test "case 4: inside a renamed branch" {
+test "an entry comes back inside a renamed branch" {
   var stack = Stack.over([stock()])
   stack.rename("art", "skin")
   stack.remove("skin/icons")
@@ -50,7 +109,7 @@ test "case 4: inside a renamed branch" {
   expect stack.origin("skin/icons/save") == Origin { layer: 0, path: "art/icons/save" }
 }
 
-test "case 5: the old end of a rename" {
+test "an entry comes back at the old end of a rename" {
   var stack = Stack.over([stock()])
   stack.rename("sounds", "audio")
   stack.put("audio/birds", "tweet")
@@ -58,7 +117,7 @@ test "case 5: the old end of a rename" {
   expect stack.get("sounds/birds") == "chirp" and stack.get("audio/birds") == "tweet"
 }
 
-test "case 6: it follows an update" {
+test "an entry that came back follows an update" {
   var stack = Stack.over([stock()])
   stack.remove("sounds")
   stack.revert("sounds/birds")
@@ -66,7 +125,7 @@ test "case 6: it follows an update" {
   expect stack.get("sounds/birds") == "trill"
 }
 
-test "case 7: still refused" {
+test "a revert is refused unless my whiteout hides an entry there" {
   var stack = Stack.over([stock()])
   stack.remove("sounds")
   expect_refused(edit stack, "sounds/owl", Refused { path: "sounds", reason: :missing })
@@ -74,7 +133,7 @@ test "case 7: still refused" {
   expect_refused(edit stack, "sounds/birds", Refused { path: "sounds", reason: :missing })
 }
 
-test "case 8: something else is there now" {
+test "nothing comes back once a value or a new branch has replaced the removed one" {
   var removed = Stack.over([stock()])
   removed.remove("sounds")
 
@@ -150,4 +209,32 @@ test "after an update the rest is still removed, but a new entry shows" {
   rain = Layer<Text>.of([("sounds/rain", :value("patter"))])
   expect stack.change_layers([stock(birds: "trill"), extras(), rain]).is_empty()
   expect stack.get("sounds/birds") == "trill" and names(stack, "sounds") == "birds rain"
+}
+
+// Random edits seldom revert what a whiteout hides, so here that's tried for each such entry.
+test "reverting any entry in a removed branch brings back just that one" (seed: u64) {
+  var rng = random.new(seed)
+  var stack = any_stack(edit rng)
+  for _ in 0..rng.below(8) {
+    _ = refusal_of(edit stack, any_step(edit rng, view_of(all_layers(stack))))
+  }
+
+  _ = refusal_of(edit stack, :remove(used_path(edit rng, view_of(all_layers(stack)))))
+  below = view_of(stack.lower_layers())
+  marks = stack.top_layer().marks()
+  unhidden = below.under(marks.filter(((_, mark)) => mark is not :whiteout))
+  removed = below.under(marks)
+  for path, _ in unhidden.items {
+    if removed.items.has(parent(path)) { continue }
+    var reverted = copy stack, view = copy removed
+    reverted.revert(path)
+    view.bring_back(path, unhidden)
+    expect_shows(reverted, view)
+
+    new_marks = reverted.top_layer().marks()
+    expect not new_marks.any(((at, _)) => key(at).starts_with(path))
+    expect new_marks.all(((at, mark)) => mark is :whiteout | :branch or marks.has((at, mark)))
+    expect idle_whiteouts(below, new_marks) <= idle_whiteouts(below, marks)
+    expect idle_branches(below, new_marks) <= idle_branches(below, marks)
+  }
 }
