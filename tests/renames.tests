@@ -25,6 +25,14 @@ test "renaming a lower branch leaves a pointer, and copies nothing" {
   expect names(stack, "text/faces/mono") == "bold light"
 }
 
+test "a renamed value is copied, so it stops following updates" {
+  var stack = Stack.over([stock()])
+  stack.rename("sounds/birds", "sounds/song")
+  expect stack.origin("sounds/song") == Origin { layer: 1, path: "sounds/song" }
+  expect change(edit stack, [stock(birds: "tweet")]) == "sounds/birds masking"
+  expect stack.get("sounds/song") == "chirp"
+}
+
 test "pointers are followed through several layers" {
   var stack = Stack.over([fonts()])
   stack.rename("fonts", "faces")

@@ -74,6 +74,14 @@ test "reverting both ends of a rename loses the branch's edits, and keeps the ne
   expect stack.top_layer().marks() == [("ui", :branch), ("ui/theme", :branch)]
 }
 
+test "reverting a path after a flatten removes it" {
+  var stack = Stack.over([stock()])
+  stack.put("sounds/birds", "tweet")
+  stack.flatten()
+  stack.revert("sounds/birds")
+  expect not stack.has("sounds/birds") and names(stack, "sounds") == ""
+}
+
 test "a value comes back from a removed branch, and leaves no mark" {
   var stack = Stack.over([stock()])
   stack.remove("sounds")

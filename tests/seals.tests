@@ -1,8 +1,8 @@
 // Sealing a branch.
 
 import strata { Refused, Stack }
-import ./helpers { contents }
-import ./samples { fonts }
+import ./helpers { contents, marks, names }
+import ./samples { fonts, stock }
 
 test "a sealed branch keeps only the writable layer's entries" {
   var stack = Stack.over([fonts()])
@@ -25,4 +25,19 @@ test "a branch that was moved into a sealed one keeps its entries" {
   stack.rename("fonts/mono", "fonts/code")
   stack.seal("fonts")
   expect contents(stack) == "fonts/code/light=3 title=4"
+}
+
+test "sealing a renamed branch drops its pointer and its whiteouts, and keeps its branches" {
+  var stack = Stack.over([stock()])
+  stack.rename("music", "tunes")
+  stack.put("tunes/theme", "march")
+  stack.remove("tunes/night/owl")
+  stack.seal("tunes")
+  expect names(stack, "tunes") == "night theme" and names(stack, "tunes/night") == ""
+  expect marks(stack) == [
+    ("music", :whiteout),
+    ("tunes", :sealed),
+    ("tunes/night", :branch),
+    ("tunes/theme", :value("march")),
+  ]
 }

@@ -3,9 +3,9 @@
 import random
 import strata { NoSuchLayers, Stack }
 import ./generators { any_stack, any_step, refusal_of }
-import ./helpers { all_layers, contents, marks_of }
+import ./helpers { all_layers, change, contents, marks, marks_of, names }
 import ./model_checks { expect_shows, idle_whiteouts, view_of }
-import ./samples { fonts }
+import ./samples { fonts, stock }
 
 test "a squashed layer keeps the markers that the layers under it need, and no others" {
   var stack = Stack.over([fonts()])
@@ -29,6 +29,16 @@ test "a squashed layer keeps the markers that the layers under it need, and no o
   stack.flatten()
   expect stack.layer_count() == 1 and contents(stack) == shown
   expect stack.top_layer().marks().all(((_, mark)) => mark is :value(_) | :branch)
+}
+
+test "a squash drops a pointer to nothing, so its branch stays empty when the source returns" {
+  var stack = Stack.over([stock()])
+  stack.rename("sounds", "mine")
+  expect change(edit stack, []) == "mine orphaned, sounds orphaned"
+  stack.squash(0, 0)
+  expect marks(stack) == [("mine", :branch)]
+  expect change(edit stack, [stock()]) == ""
+  expect names(stack, "mine") == "" and stack.get("sounds/birds") == "chirp"
 }
 
 test "squash refuses layers that the stack doesn't have" {

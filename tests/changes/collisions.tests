@@ -2,7 +2,7 @@
 
 import strata { Layer, Refused, Stack }
 import ../helpers { all_layers, change, contents, marks_of }
-import ../samples { renaming, theme }
+import ../samples { renaming, stock, theme }
 
 fn expect_collision(edit stack: Stack<Text>, lower: [Layer<Text>], path: Str) {
   earlier = marks_of(all_layers(stack))
@@ -29,6 +29,13 @@ test "an edit can't land inside a seal or a pointer, and the outermost is named"
   stack.put("ui/tints/sky", "pink")
   stack.seal("ui/tints")
   expect_collision(edit stack, [theme(), renaming("colors", "ui/tints")], "ui")
+}
+
+test "two removals collide if a mod moves one branch into the other" {
+  var stack = Stack.over([stock()])
+  stack.remove("sounds")
+  stack.remove("music")
+  expect_collision(edit stack, [stock(), renaming("sounds", "music/sounds")], "music")
 }
 
 test "a whiteout gives way to a pointer, even one that's inside a seal" {

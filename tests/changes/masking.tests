@@ -1,8 +1,8 @@
 // When a change of layers reports that my mark hides something new.
 
 import strata { Clash, Layer, Stack }
-import ../helpers { change, contents }
-import ../samples { theme, values }
+import ../helpers { add_mod, change, contents }
+import ../samples { stock, theme, values }
 
 test "my marks mask what an update changes or adds, unless it equals my value" {
   var stack = Stack.over([theme()])
@@ -60,6 +60,22 @@ test "what my pointer leads to isn't masked, unless the mark is inside it" {
   update = values([("art/colors/sea", "navy"), ("art/colors/sun", "gold")])
   expect change(edit stack, [update]) == "mine/sea masking"
   expect change(edit stack, [update, values([("art/logo", "star")])]) == "art masking"
+}
+
+// One answer for the new branch wouldn't do, since the two whiteouts had different ones below them.
+test "two whiteouts that come to hide one branch are each judged by what they hid before" {
+  lower = Layer<Int>.of([("a/x/v", :value(1)), ("b/x/v", :value(2))])
+  mine = Layer<Int>.of([("a/x", :whiteout), ("p", :moved_from("b")), ("p/x", :whiteout)])
+  mod = Layer<Int>.of([("a", :moved_from("b")), ("b", :whiteout)])
+  var stack = Stack.resume([lower], mine)
+  expect change(edit stack, [lower, mod]) == "a/x masking"
+}
+
+// One answer for what was below wouldn't do, since the two seals now hide different branches.
+test "two seals that had nothing below them are each judged by what they hide now" {
+  var stack = Stack.resume([stock()], Layer<Text>.of([("drafts", :sealed), ("saves", :sealed)]))
+  expect add_mod(edit stack, Layer.of([("drafts", :branch), ("saves/x", :value("1"))]))
+    == "saves masking"
 }
 
 test "a NaN that's still there hasn't changed" {

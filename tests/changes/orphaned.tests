@@ -2,7 +2,7 @@
 
 import strata { Layer, Stack }
 import ../helpers { add_mod, change, marks, names }
-import ../samples { stock, theme, values }
+import ../samples { renaming, stock, theme, values }
 
 fn pets() -> Layer<Text> { values([("pets/cat", "tom"), ("pets/dog", "rex")]) }
 
@@ -76,4 +76,25 @@ test "only the names directly in a branch count, whatever their kinds" {
   var stack = Stack.over([stock()])
   stack.rename("art", "skin")
   expect add_mod(edit stack, values([("art/icons", "none")])) == ""
+}
+
+// One answer for the new branch wouldn't do, since the two pointers led to different ones.
+test "two pointers that come to lead to one branch are each judged by what they led to before" {
+  mine = Layer<Text>.of([("p", :moved_from("art")), ("q", :moved_from("sounds"))])
+  var stack = Stack.resume([stock()], mine)
+  expect add_mod(edit stack, renaming("sounds", "art")) == "p orphaned"
+  expect stack.get("p/birds") == "chirp" and stack.get("q/birds") == "chirp"
+}
+
+// One answer for the old branch wouldn't do, since the two marks now have different ones.
+test "two marks whose branch becomes two are each judged by the one that they have now" {
+  mine = Layer<Text>.of([
+    ("p", :moved_from("music")),
+    ("p/day", :whiteout),
+    ("q", :moved_from("music/day")),
+  ])
+
+  mod = renaming("music", "tunes", [("tunes/day", :sealed), ("morning", :moved_from("music/day"))])
+  var stack = Stack.resume([stock()], mine)
+  expect add_mod(edit stack, mod) == "p/day orphaned" and stack.get("q/lark") == "trill"
 }
