@@ -8,7 +8,7 @@ pub type Marks = List<(Text, Mark<Int>)>
 
 pub type Outcome = refused(Text) | changed(Marks, List<Clash>)
 
-fn view_of(layers: [Marks]) -> Model {
+fn shown_by(layers: [Marks]) -> Model {
   var view = Model {}
   for marks in layers { view = view.under(marks) }
   view
@@ -42,9 +42,9 @@ fn home(layers: [Marks], path: Str) -> Text? {
 
 // Returns the old and new path of each branch that moved.
 fn moves_between(old_layers: [Marks], new_layers: [Marks]) -> List<(Text, Text)> {
-  after = view_of(new_layers)
+  after = shown_by(new_layers)
   homes = after.items.keys().filter(path => path != "").map(path => (path, home(new_layers, path)))
-  view_of(old_layers).items.filter_map((path, item) => {
+  shown_by(old_layers).items.filter_map((path, item) => {
     if item is not :branch or after.kind(path) == :branch { return none }
     its_home = home(old_layers, path)
     [(only, _)] = homes.filter(((_, other)) => other == its_home) else return none
@@ -78,6 +78,14 @@ fn land(top: Marks, before: Model, moves: [(Text, Text)]) -> List<Landed> {
   })
 }
 
+// Leaves out each whiteout that gives way to a pointer.
+fn standing_marks(all: [Landed]) -> List<Landed> {
+  all.filter(landed => {
+    landed.mark is not :whiteout
+      or not all.any(other => other.end == landed.end and other.mark is :moved_from(_))
+  })
+}
+
 fn collisions(edits: [Landed]) -> List<Text> {
   edits
     .filter(
@@ -89,9 +97,53 @@ fn collisions(edits: [Landed]) -> List<Text> {
     .map(outer => outer.end)
 }
 
-// Whether a mark is masking, given the path that's now below it.
-fn is_masking(landed: Landed, place: Str, before: Model, after: Model, targets: [Text]) -> Bool {
-  after.items.any((path, item) => {
+// Redirects the pointers, and drops the whiteouts that have nothing to hide.
+fn settle(edits: [Landed], after: Model, moves: [(Text, Text)]) -> Marks {
+  redirected: Marks = edits.map(landed => {
+    :moved_from(source) = landed.mark else return (landed.end, landed.mark)
+    (landed.end, :moved_from(plain(follow(moves, key(source)))))
+  })
+
+  redirected.filter(((path, mark)) => {
+    mark is not :whiteout or (place_below(redirected, path) is some(at) and after.items.has(at))
+  })
+}
+
+// Returns a layer's marks as the package lists them, with the branches that lead to these edits.
+fn layer_with(edits: Marks) -> Marks {
+  var marks = Map.of_pairs(edits)
+  for (path, _) in edits {
+    var above: Str = parent(path)
+    while above != "" {
+      _ = marks.get_or_insert(above, :branch)
+      above = parent(above)
+    }
+  }
+
+  marks.keys().sorted_by(path => walking_order(path)).map(path => (plain(path), marks[path]))
+}
+
+// What the marks are judged by. `kept` has the edits that are left, at their new paths.
+data Facts { before: Model, after: Model, moves: List<(Text, Text)>, kept: Marks }
+
+// Returns the branches that my pointers lead to.
+fn Facts.targets(self) -> List<Text> {
+  @kept.filter_map(((_, mark)) => {
+    :moved_from(source) = mark else return none
+    if @after.kind(key(source)) == :branch { key(source) } else { none }
+  })
+}
+
+// Whether a path is left with an ordinary branch that has edits in it.
+fn Facts.holds_edits(self, path: Str) -> Bool {
+  @kept.all(((at, mark)) => at != path or mark is :branch)
+    and @kept.any(((at, _)) => is_inside(at, path))
+}
+
+fn Facts.is_masking(self, landed: Landed) -> Bool {
+  place = place_below(@kept, landed.end) else return false
+  targets = @targets()
+  @after.items.any((path, item) => {
     rest = path.strip_prefix(place) else return false
     counts = match landed.mark {
       :branch => rest == "" and item is :value(_)
@@ -100,24 +152,38 @@ fn is_masking(landed: Landed, place: Str, before: Model, after: Model, targets: 
       :whiteout => true
     }
 
-    is_same = landed.old_place is some(old_place) and before.items.get(old_place + rest) == item
+    is_same = landed.old_place is some(old_place) and @before.items.get(old_place + rest) == item
     is_led_to = targets.any(target => target.starts_with(place) and path.starts_with(target))
     counts and not is_same and not is_led_to
   })
 }
 
+fn Facts.is_orphaned(self, landed: Landed) -> Bool {
+  place = place_below(@kept, landed.end)
+  lost_entry = (landed.old_place is some(old_place) and @before.items.has(old_place))
+    and not (place is some(new_place) and @after.items.has(new_place))
+  lost_branch = landed.mark is :moved_from(source)
+    and @before.kind(key(source)) == :branch
+    and @after.kind(follow(@moves, key(source))) != :branch
+  lost_names_below =
+    landed.mark is :whiteout | :sealed | :moved_from(_) and @lost_names(landed.old_place, place)
+  lost_source_names =
+    landed.mark is :moved_from(source) and @lost_names(key(source), follow(@moves, key(source)))
+  lost_entry or lost_branch or lost_names_below or lost_source_names
+}
+
 // Whether one path was a branch with entries, and another is a branch with none of their names.
-fn lost_names(before: Model, old_path: Text?, after: Model, new_path: Text?) -> Bool {
-  had = before.list(old_path else return false) else return false
-  has = after.list(new_path else return false) else return false
+fn Facts.lost_names(self, old_path: Text?, new_path: Text?) -> Bool {
+  had = @before.list(old_path else return false) else return false
+  has = @after.list(new_path else return false) else return false
   not had.is_empty() and not had.any(entry => has.any(other => other.name == entry.name))
 }
 
-// Whether a mark is joined, given the path that's now below it.
-fn is_joined(landed: Landed, place: Text?, after: Model, moves: [(Text, Text)]) -> Bool {
+fn Facts.is_joined(self, landed: Landed) -> Bool {
+  place = place_below(@kept, landed.end)
   match landed.mark {
-    :branch => not landed.is_holder and place is some(at) and after.kind(at) == :branch
-    :moved_from(source) => key(source) != landed.start and follow(moves, key(source)) == landed.end
+    :branch => not landed.is_holder and place is some(at) and @after.kind(at) == :branch
+    :moved_from(source) => key(source) != landed.start and follow(@moves, key(source)) == landed.end
     else => false
   }
 }
@@ -134,83 +200,26 @@ fn revealed(old_marks: Marks, new_marks: Marks, moves: [(Text, Text)]) -> List<T
   paths.filter(path => not paths.any(outer => is_inside(path, outer)))
 }
 
+// Returns every kind of clash that applies to each path. `top` has the marks from before the
+// change.
+fn Facts.judge(self, top: Marks, standing: [Landed]) -> Set<(Text, ClashKind)> {
+  var found = Set<(Text, ClashKind)>()
+  for landed in standing {
+    if landed.is_holder and not @holds_edits(landed.end) { continue }
+    if @is_masking(landed) { found.add((landed.end, :masking)) }
+    if @is_orphaned(landed) { found.add((landed.end, :orphaned)) }
+    if @is_joined(landed) { found.add((landed.end, :joined)) }
+  }
+
+  for path in revealed(top, @kept, @moves) { found.add((path, :revealed)) }
+  found
+}
+
 // A path gets the first of these that applies to it.
 const ranking: List<ClashKind> = [:masking, :orphaned, :revealed, :joined]
 
-pub fn change(old_layers: [Marks], top: Marks, new_layers: [Marks]) -> Outcome {
-  before = view_of(old_layers)
-  after = view_of(new_layers)
-  moves = moves_between(old_layers, new_layers)
-  all = land(top, before, moves)
-  standing = all.filter(landed => {
-    landed.mark is not :whiteout
-      or not all.any(other => other.end == landed.end and other.mark is :moved_from(_))
-  })
-
-  edits = standing.filter(landed => not landed.is_holder)
-  if collisions(edits).min_by(path => walking_order(path)) is some(path) {
-    return :refused(plain(path))
-  }
-
-  redirected: Marks = edits.map(
-    landed => (
-      landed.end,
-      match landed.mark {
-        :moved_from(source) => :moved_from(plain(follow(moves, key(source))))
-        else => landed.mark
-      },
-    )
-  )
-
-  kept = redirected.filter(((path, mark)) => {
-    mark is not :whiteout or (place_below(redirected, path) is some(at) and after.items.has(at))
-  })
-
-  var marks = Map.of_pairs(kept)
-  for (path, _) in kept {
-    var above: Str = parent(path)
-    while above != "" {
-      _ = marks.get_or_insert(above, :branch)
-      above = parent(above)
-    }
-  }
-
-  targets: List<Text> = kept.filter_map(((_, mark)) => {
-    if mark is :moved_from(source) and after.kind(key(source)) == :branch {
-      key(source)
-    } else {
-      none
-    }
-  })
-
-  var found = Set<(Text, ClashKind)>()
-  for landed in standing {
-    holds_edits =
-      marks.get(landed.end) == :branch and kept.any(((path, _)) => is_inside(path, landed.end))
-    if landed.is_holder and not holds_edits { continue }
-    place = place_below(kept, landed.end)
-    lost_entry = (landed.old_place is some(old_place) and before.items.has(old_place))
-      and not (place is some(new_place) and after.items.has(new_place))
-    lost_branch = landed.mark is :moved_from(source)
-      and before.kind(key(source)) == :branch
-      and after.kind(follow(moves, key(source))) != :branch
-    if place is some(at) and is_masking(landed, at, before, after, targets) {
-      found.add((landed.end, :masking))
-    }
-
-    lost_names_below = landed.mark is :whiteout | :sealed | :moved_from(_)
-      and lost_names(before, landed.old_place, after, place)
-    lost_source_names = landed.mark is :moved_from(source)
-      and lost_names(before, key(source), after, follow(moves, key(source)))
-    if lost_entry or lost_branch or lost_names_below or lost_source_names {
-      found.add((landed.end, :orphaned))
-    }
-
-    if is_joined(landed, place, after, moves) { found.add((landed.end, :joined)) }
-  }
-
-  for path in revealed(top, kept, moves) { found.add((path, :revealed)) }
-
+// Returns one clash for each path, in walking order.
+fn rank(found: Set<(Text, ClashKind)>) -> List<Clash> {
   var kinds = Map<Text, ClashKind>()
   for kind in ranking {
     for (path, other) in found {
@@ -218,10 +227,20 @@ pub fn change(old_layers: [Marks], top: Marks, new_layers: [Marks]) -> Outcome {
     }
   }
 
-  :changed(
-    marks.keys().sorted_by(path => walking_order(path)).map(path => (plain(path), marks[path])),
-    kinds.keys()
-      .sorted_by(path => walking_order(path))
-      .map(path => { Clash { path: plain(path), kind: kinds[path] } }),
-  )
+  paths = kinds.keys().sorted_by(path => walking_order(path))
+  paths.map(path => Clash { path: plain(path), kind: kinds[path] })
+}
+
+pub fn change(old_layers: [Marks], top: Marks, new_layers: [Marks]) -> Outcome {
+  before = shown_by(old_layers)
+  after = shown_by(new_layers)
+  moves = moves_between(old_layers, new_layers)
+  standing = standing_marks(land(top, before, moves))
+  edits = standing.filter(landed => not landed.is_holder)
+  if collisions(edits).min_by(path => walking_order(path)) is some(path) {
+    return :refused(plain(path))
+  }
+
+  kept = settle(edits, after, moves)
+  :changed(layer_with(kept), rank(Facts { before, after, moves, kept }.judge(top, standing)))
 }
