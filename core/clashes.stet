@@ -71,7 +71,7 @@ pub fn find<V: Owned + Equal>(
         parent_size: at.size,
         name,
         landed: visit.landed.children.get(name) else no_marks,
-        kept: if visit.kept is some(:branch(branch)) { branch.children.get(name) } else { none },
+        kept: tree.child_node(visit.kept, name),
         below: outline.child(inside, name),
         revealed: if visit.revealed is some(:inside(names)) { names.get(name) } else { none },
       })
@@ -110,9 +110,7 @@ fn Judge.clash_at<V: Owned + Equal>(edit self, visit: Visit<V>) -> ClashKind? {
     @is_content() and result is none
   }
 
-  holds_edits = visit.kept is some(:branch(branch))
-    and branch.base is :merged
-    and not branch.children.is_empty()
+  holds_edits = visit.kept is some(node) and node.is_ordinary() and not node.is_bare()
   var kind: ClashKind? = if visit.revealed is some(:here) { :revealed } else { none }
   for mark in visit.landed.standing() {
     invariant identical(@after, old @after)

@@ -55,7 +55,7 @@ fn merges_in<V: Owned>(take shares: List<Share<V>>, edit ids: PathIds) -> Map<St
     for name, node in share.branch.children {
       edit merge = merges.get_or_insert(name, Merge { shares: [], is_closed: false })
       if merge.is_closed { continue }
-      merge.is_closed = not (node is :branch(inner) and inner.base is :merged)
+      merge.is_closed = not node.is_ordinary()
       :branch(branch) = node else continue
       merge.shares.push(Share { branch, path: ids.child(share.path, name), below: share.below })
       if branch.base is :moved(source) {

@@ -93,7 +93,7 @@ fn add_part<V: Owned>(
   spot = root.locate(path)
   if spot.node is some(node) {
     parts.push(Part { node, below })
-    if not (node is :branch(branch) and branch.base is :merged) { return none }
+    if not node.is_ordinary() { return none }
   }
 
   spot.beneath.source(path)

@@ -1,4 +1,5 @@
-// Finds the branches that have moved out from under my marks. NOTES.md has the rule.
+// Finds the branches that have moved out from under my marks. NOTES.md has the rule. A mark covers
+// the paths at and under its own, unless it's an ordinary branch.
 
 import ./moves { Moves }
 import ./outline { Fork, Outline }
@@ -35,9 +36,12 @@ fn covered_moves<V: Owned>(top: Node<V>, before: Outline<V>, moves: Moves) -> Se
   var pending: List<(read Node<V>, read Outline<V>)> = [(top, before)]
   while pending.pop() is some((node, entry)) {
     :branch(fork) = entry else continue
-    if covers(node) and moves.new_id(fork.id) is some(id) { arrivals.add(id) }
+    is_covered = not node.is_ordinary()
+    if is_covered and moves.new_id(fork.id) is some(id) { arrivals.add(id) }
     for name, child in fork.children {
-      pending.push((if covers(node) { node } else { child_of(node, name) else continue }, child))
+      pending.push(
+        (if is_covered { node } else { tree.child_node(node, name) else continue }, child)
+      )
     }
   }
 
@@ -50,23 +54,12 @@ fn uncovered<V: Owned>(node: read Node<V>?, entry: Outline<V>, arrivals: Set<Pat
   from entry
 
   :branch(fork) = entry else return none
-  if node is some(mark) and covers(mark) { return none }
+  if node is some(mark) and not mark.is_ordinary() { return none }
   if arrivals.has(fork.id) { return :here }
   var inside = Map<Str, Reveals>()
   for name, child in fork.children {
-    inside[name] = uncovered(child_of(node, name), child, arrivals) else continue
+    inside[name] = uncovered(tree.child_node(node, name), child, arrivals) else continue
   }
 
   if inside.is_empty() { none } else { :inside(inside) }
-}
-
-// Whether a mark is a value, a whiteout, a seal or a pointer.
-fn covers<V: Owned>(node: Node<V>) -> Bool {
-  not (node is :branch(branch) and branch.base is :merged)
-}
-
-fn child_of<V: Owned>(node: read Node<V>?, name: Str) -> read Node<V>? {
-  from node
-
-  if node is some(:branch(branch)) { branch.children.get(name) } else { none }
 }

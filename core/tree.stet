@@ -30,6 +30,17 @@ pub fn empty_branch<V: Owned>(take base: Base) -> Node<V> {
   :branch(Branch { base, children: Map() })
 }
 
+// Whether this is a branch that merges with the one at its own place in the layers below. Every
+// other node covers what's there.
+pub fn Node.is_ordinary(self) -> Bool { self is :branch(branch) and branch.base is :merged }
+
+// Returns the node that a branch has under a name.
+pub fn child_node<V: Owned>(parent: read Node<V>?, name: Str) -> read Node<V>? {
+  from parent
+
+  if parent is some(:branch(branch)) { branch.children.get(name) } else { none }
+}
+
 // What a layer has at a path. `beneath` is what the branches above the path let through: it's what
 // would show there if the node were taken away.
 pub data Spot<V: Owned> { node: read Node<V>?, beneath: Base }
@@ -127,7 +138,7 @@ pub fn Node.erase(edit self, path: [Text]) -> Node<V>? {
 
 // Whether this is a branch that adds nothing to a lower branch at the same place.
 pub fn Node.is_bare(self) -> Bool {
-  self is :branch(branch) and branch.base is :merged and branch.children.is_empty()
+  @is_ordinary() and self is :branch(branch) and branch.children.is_empty()
 }
 
 // Erases the node at a path if it's bare, and then each branch above it that this leaves bare.
@@ -176,7 +187,7 @@ fn Branch.drop_whiteouts(edit self) {
   spec kept = @children
   for _, edit child in @children {
     spec before = child
-    if edit child is :branch(inner) and inner.base is :merged { inner.drop_whiteouts() }
+    if child.is_ordinary() and edit child is :branch(inner) { inner.drop_whiteouts() }
     proof cleared_branch(child, before)
   }
 
