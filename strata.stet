@@ -234,12 +234,10 @@ pub fn Stack.walk<V: Owned, E>(self, path: Str, visit: fn(Str, V) fails E) fails
   names = paths.parse(path)
   var at = paths.show(names)
 
-  // Each place comes with the size of its parent's path, which `at` starts with, and its own name.
+  // Each place comes with the size of its parent's path, and its own name.
   var pending: List<(Size, Str, Place<V>)> = [(at.size, "", places.at(@top, @lower, names))]
   while pending.pop() is some((parent_size, name, place)) {
-    at.truncate(parent_size)
-    if not at.is_empty() and not name.is_empty() { at.push('/') }
-    at.add(name)
+    paths.step_to(edit at, parent_size, name)
     if place.node() is some(:value(value)) {
       visit(at, value)
     } else {

@@ -3,6 +3,7 @@
 import ./landing { Carried, Landing }
 import ./outline { Fork, Outline }
 import ./path_ids { PathId }
+import ./paths
 import ./reveals { Reveals }
 import ./tree { Node }
 
@@ -56,9 +57,7 @@ pub fn find<V: Owned + Equal>(
       clashes.is_empty() and judge.is_content() and every left in pending { left.is_quiet(after) }
     }
 
-    at.truncate(visit.parent_size)
-    if not at.is_empty() { at.push('/') }
-    at.add(visit.name)
+    paths.step_to(edit at, visit.parent_size, visit.name)
     if judge.clash_at(visit) is some(kind) { clashes.push(Clash { path: at, kind }) }
 
     inside = after.through(visit.landed.role().base(), visit.below)

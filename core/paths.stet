@@ -18,6 +18,15 @@ pub fn child(path: Str, name: Str) -> Text {
   if path.is_empty() { name } else { "{path}/{name}" }
 }
 
+// Moves a depth-first walk's path on to the next entry. That entry's parent is at or above the last
+// one, so `path` already starts with it. Keeping just its size lets a walk reuse one Text, where a
+// path for each entry would be quadratic in the tree's depth. An empty name stays at the parent.
+pub fn step_to(edit path: Text, parent_size: Size, name: Str) {
+  path.truncate(parent_size)
+  if not path.is_empty() and not name.is_empty() { path.push('/') }
+  path.add(name)
+}
+
 pub fn parent(path: [Text]) -> [Text] {
   require path.size > 0
 
