@@ -1,4 +1,11 @@
 // Finds each branch's home, which is its path in the lowest layer that it merges with.
+//
+// This merges layers by the same rule as places.stet, so a change to that rule goes in both. It
+// can't use a Place, for two reasons:
+// - A home is a path, so each Share has its path in its own layer. A Part has none, and numbering
+//   one for each would slow down every listing, walk and squash.
+// - A Place says what shows, so it ends at the first pointer, and only follows that when it's
+//   opened. A home is at the far end of the pointers, so they're followed here at once.
 
 import ./path_ids { PathId, PathIds }
 import ./tree { Branch, Node }

@@ -1,4 +1,5 @@
 // Goes from a branch to what's in it, without searching the layers from their roots again.
+// homes.stet merges layers by the same rule, and says why it can't use this.
 
 part proofs/places
 
