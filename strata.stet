@@ -9,10 +9,10 @@ part core/proofs/revert, core/proofs/strata, core/proofs/whiteouts
 
 import ./core/clashes
 import ./core/landing
-import ./core/masks
 import ./core/meaning { AnyPath, Sight }
 import ./core/moves
 import ./core/outline
+import ./core/partial_whiteout
 import ./core/path_ids { PathIds }
 import ./core/paths
 import ./core/places { Place }
@@ -306,7 +306,7 @@ pub fn Stack.remove(edit self, path: Str) fails Refused {
   if @kind_at(names) is none { fail refused(names, :missing) }
   _ = @top.erase(names)
   @hide(names)
-  @tidy(paths.parent(names))
+  @drop_empty_holders(paths.parent(names))
   proof leaves_hold_nothing(self, names)
 }
 
@@ -376,8 +376,8 @@ pub fn Stack.rename<V: Owned + Copy>(edit self, old_path: Str, new_path: Str) fa
   @top.write(to_names, node)
   proof was_moved(self, before, from_names, to_names)
   proof moved_whiteouts(self, emptied, before, from_names, to_names)
-  @tidy(to_names)
-  @tidy(paths.parent(from_names))
+  @drop_empty_holders(to_names)
+  @drop_empty_holders(paths.parent(from_names))
 }
 
 // Returns a node for the writable layer that shows the same as a lower layer's entry.
@@ -469,7 +469,7 @@ pub fn Stack.revert(edit self, path: Str) fails Refused {
     meaning.split_path(some(@top), names, rest.names)
   }
 
-  @tidy(parent)
+  @drop_empty_holders(parent)
 }
 
 // Shows an entry that only a whiteout above it in the writable layer hides, and keeps the rest of
@@ -492,18 +492,18 @@ fn Stack.bring_back(edit self, path: [Text]) -> Bool {
   source = @top.locate(removed).beneath.source(removed) else return false
   if view.find_in(@lower, source + rest) is none { return false }
 
-  @top.write(removed, masks.all_but(places.among(@lower, source), rest))
-  proof mask_shows_entry(self, old self, removed, rest)
-  proof mask_hides_others(self, old self, removed, rest)
-  proof mask_whiteouts(self, old self, removed, rest)
-  @tidy(paths.parent(path))
+  @top.write(removed, partial_whiteout.all_but(places.among(@lower, source), rest))
+  proof entry_comes_back(self, old self, removed, rest)
+  proof others_stay_hidden(self, old self, removed, rest)
+  proof reverted_whiteouts(self, old self, removed, rest)
+  @drop_empty_holders(paths.parent(path))
   proof branches_lead_to(self, path)
   true
 }
 
-// Drops a branch from the writable layer if it was only there to hold edits that are now gone.
-// Otherwise `origin` would go on naming that layer.
-fn Stack.tidy(edit self, path: [Text]) {
+// Drops a branch from the writable layer if it was only there to hold edits that are now gone, and
+// then each such branch above it. Otherwise `origin` would go on naming that layer.
+fn Stack.drop_empty_holders(edit self, path: [Text]) {
   claim identical(@lower, old @lower)
   claim @shows_same_as(old self) and @adds_no_idle_whiteout(old self)
   claim every at: AnyPath {

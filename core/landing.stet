@@ -325,7 +325,7 @@ fn Landing.collides_within(self, outer: Role<V>) -> Bool {
 // Returns the new writable layer, given that nothing collides.
 pub fn Landing.settle<V: Owned + Copy>(self, after: Outline<V>) -> Node<V> {
   claim result is :branch(_)
-  claim is_trimmed(result, some(after), after)
+  claim needs_its_whiteouts(result, some(after), after)
   claim every value: V {
     if @keeps(value) { holds(result, value) }
   }
@@ -345,7 +345,7 @@ fn Landing.without_leftovers<V: Owned + Copy>(
   below: read Outline<V>?,
   after: Outline<V>,
 ) -> Node<V>? {
-  claim if result is some(node) { is_trimmed(node, below, after) }
+  claim if result is some(node) { needs_its_whiteouts(node, below, after) }
   claim every value: V {
     if @keeps(value) { result is some(node) and holds(node, value) }
   }

@@ -1,18 +1,27 @@
 part of landing
 
 // Whether each whiteout at or under a node has something to hide.
-pub spec fn is_trimmed<V: Owned>(node: Node<V>, below: Outline<V>?, root: Outline<V>) -> Bool {
+pub spec fn needs_its_whiteouts<V: Owned>(
+  node: Node<V>,
+  below: Outline<V>?,
+  root: Outline<V>,
+) -> Bool {
   match node {
     :value(_) => true
     :whiteout => below is not none
     :branch(branch) => every name, child in branch.children {
-      is_trimmed(child, outline.child_of(root.inside(branch.base, below), name), root)
+      needs_its_whiteouts(child, outline.child_of(root.inside(branch.base, below), name), root)
     }
   }
 }
 
-proof fn trimmed_at<V: Owned>(node: Node<V>?, below: Outline<V>?, root: Outline<V>, path: [Text]) {
-  require node is some(found) and is_trimmed(found, below, root),
+proof fn whiteout_is_needed<V: Owned>(
+  node: Node<V>?,
+  below: Outline<V>?,
+  root: Outline<V>,
+  path: [Text],
+) {
+  require node is some(found) and needs_its_whiteouts(found, below, root),
     node_at(node, path) is some(:whiteout)
 
   claim match beneath_at(node, path) {
@@ -25,7 +34,12 @@ proof fn trimmed_at<V: Owned>(node: Node<V>?, below: Outline<V>?, root: Outline<
 
   if path.size > 0 and node is some(:branch(branch)) {
     spec inside = root.inside(branch.base, below)
-    trimmed_at(branch.children.get(path[0]), outline.child_of(inside, path[0]), root, path[1..])
+    whiteout_is_needed(
+      branch.children.get(path[0]),
+      outline.child_of(inside, path[0]),
+      root,
+      path[1..],
+    )
     if branch.base is :moved(source) { outline.split_entry(some(root), source, path) }
   }
 }
@@ -35,11 +49,11 @@ pub proof fn no_whiteout_is_idle<V: Owned>(
   root: Outline<V>,
   lower: [Frozen<Node<V>>],
 ) {
-  require top is :branch(_), root.is_of(lower), is_trimmed(top, some(root), root)
+  require top is :branch(_), root.is_of(lower), needs_its_whiteouts(top, some(root), root)
 
   claim every path: AnyPath { not meaning.is_idle_whiteout(top, lower, path.names) } by {
     if node_at(some(top), path.names) is some(:whiteout) {
-      trimmed_at(some(top), some(root), root, path.names)
+      whiteout_is_needed(some(top), some(root), root, path.names)
     }
   }
 }

@@ -1,7 +1,8 @@
 part of strata
 
-// Whether the writable layer has a mask in place of a whiteout, and is otherwise as it was.
-spec fn Stack.has_mask(self, removed: [Text], rest: [Text], before: Stack<V>) -> Bool {
+// Whether the writable layer has a partial whiteout in place of a whole one, and is otherwise as it
+// was.
+spec fn Stack.has_partial_whiteout(self, removed: [Text], rest: [Text], before: Stack<V>) -> Bool {
   before.stored(removed) is some(:whiteout)
     and @has_old_whiteouts_outside(removed, before)
     and @only_differs_at(removed, before)
@@ -9,20 +10,20 @@ spec fn Stack.has_mask(self, removed: [Text], rest: [Text], before: Stack<V>) ->
       meaning.beneath_at(some(@top), removed),
       meaning.beneath_at(some(before.top), removed),
     )
-    and @stored(removed) is some(mask)
-    and masks.lets_through(mask, rest)
+    and @stored(removed) is some(node)
+    and partial_whiteout.lets_through(node, rest)
     and every at: AnyPath {
-      masks.masks_at(mask, rest, at.names, before.inherited(removed, at.names))
+      partial_whiteout.hides_at(node, rest, at.names, before.inherited(removed, at.names))
     }
 }
 
-proof fn mask_shows_entry<V: Owned>(
+proof fn entry_comes_back<V: Owned>(
   after: Stack<V>,
   before: Stack<V>,
   removed: [Text],
   rest: [Text],
 ) {
-  require after.has_mask(removed, rest, before)
+  require after.has_partial_whiteout(removed, rest, before)
 
   claim after.stored(removed + rest) is none
   claim every under: AnyPath {
@@ -38,13 +39,13 @@ proof fn mask_shows_entry<V: Owned>(
   meaning.split_node(some(after.top), removed, rest)
 }
 
-proof fn mask_hides_others<V: Owned>(
+proof fn others_stay_hidden<V: Owned>(
   after: Stack<V>,
   before: Stack<V>,
   removed: [Text],
   rest: [Text],
 ) {
-  require after.has_mask(removed, rest, before)
+  require after.has_partial_whiteout(removed, rest, before)
 
   claim after.only_differs_at(removed + rest, before)
 
@@ -62,13 +63,13 @@ proof fn mask_hides_others<V: Owned>(
   }
 }
 
-proof fn mask_whiteouts<V: Owned>(
+proof fn reverted_whiteouts<V: Owned>(
   after: Stack<V>,
   before: Stack<V>,
   removed: [Text],
   rest: [Text],
 ) {
-  require after.has_mask(removed, rest, before)
+  require after.has_partial_whiteout(removed, rest, before)
 
   claim after.adds_no_idle_whiteout(before)
 

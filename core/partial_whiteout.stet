@@ -1,6 +1,6 @@
-// Builds what takes a whiteout's place when one of the entries that it hid comes back.
+// Builds what takes a whiteout's place when `revert` brings back one of the entries that it hid.
 
-part proofs/masks
+part proofs/partial_whiteout
 
 import ./meaning { AnyName, AnyPath, Sight, apart, beneath_at, node_at, says }
 import ./places { Place }
@@ -13,7 +13,7 @@ pub fn all_but<V: Owned>(take place: Place<V>, path: [Text]) -> Node<V> {
   require path.size > 0
   claim lets_through(result, path)
   claim every at: AnyPath {
-    masks_at(result, path, at.names, (old place).shows(at.names))
+    hides_at(result, path, at.names, (old place).shows(at.names))
   }
 
   var children = Map<Text, Node<V>>()
@@ -21,7 +21,7 @@ pub fn all_but<V: Owned>(take place: Place<V>, path: [Text]) -> Node<V> {
   spec listed = entries
   for at, (name, inner) in take entries {
     invariant every other: AnyName {
-      if children.get(other.text) is some(child) { masks_child(child, old place, path, other.text) }
+      if children.get(other.text) is some(child) { hides_child(child, old place, path, other.text) }
     }
 
     invariant every i in 0..at { children.has(listed[i].0) or path == [listed[i].0] }
@@ -34,6 +34,6 @@ pub fn all_but<V: Owned>(take place: Place<V>, path: [Text]) -> Node<V> {
   }
 
   branch = Branch { base: :merged, children }
-  proof masked_branch(branch, old place, path)
+  proof hiding_branch(branch, old place, path)
   :branch(branch)
 }
