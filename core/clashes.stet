@@ -60,7 +60,7 @@ pub fn find<V: Owned + Equal>(
     paths.step_to(edit at, visit.parent_size, visit.name)
     if judge.clash_at(visit) is some(kind) { clashes.push(Clash { path: at, kind }) }
 
-    inside = after.through(visit.landed.role().base(), visit.below)
+    inside = after.through(visit.landed.base(), visit.below)
     for name in reverse visit.names() {
       invariant if is_same {
         every left in pending { left.is_quiet(after) }

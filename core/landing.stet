@@ -258,12 +258,30 @@ fn Landing.edits(self) -> List<Carried<V>> {
   @standing().filter(mark => mark.role is not :holder)
 }
 
-// Returns the edit that a path is left with if nothing collides, or else a holder.
-pub fn Landing.role(self) -> Role<V> {
+// Returns the edit that a path is left with if nothing collides, or none if no edit landed on it.
+fn Landing.final_edit(self) -> Role<V>? {
   from self
-  claim if @marks.size == 1 { identical(result, @marks[0].role) }
+  claim if @marks.size == 1 {
+    identical(result, if @marks[0].role is :holder { none } else { some(@marks[0].role) })
+  }
 
-  if @edits().first() is some(mark) { mark.role } else { :holder }
+  (try @edits().first()).role
+}
+
+// Returns where the names under this path come from. With no edit, it's an ordinary branch.
+pub fn Landing.base(self) -> Base {
+  if @final_edit() is some(role) { role.base() } else { :merged }
+}
+
+// What a mark that isn't an ordinary branch is, to the edits that land under it.
+type Cover = value_or_whiteout | seal_or_pointer
+
+fn Landing.cover(self) -> Cover? {
+  match try @final_edit() {
+    :value(_) | :whiteout => :value_or_whiteout
+    :branch(:sealed | :moved(_)) => :seal_or_pointer
+    :holder | :branch(:merged) => none
+  }
 }
 
 // Returns the shared or outer path of the first collision, in walking order.
@@ -274,27 +292,26 @@ pub fn Landing.collision(self) -> List<Text>? {
 
   claim if @is_plain(false) { result is none }
 
-  (try @collision_within(:holder)).reversed()
+  (try @collision_within(none)).reversed()
 }
 
 // The same, with the names from last to first. `outer` is the nearest mark above this path that
 // isn't an ordinary branch, if there is one.
 // allow(may-not-terminate): each call goes one level down the tree.
-fn Landing.collision_within(self, outer: Role<V>) -> List<Text>? {
+fn Landing.collision_within(self, outer: Cover?) -> List<Text>? {
   claim every value: V {
-    if result is none and @has(value) { @keeps(value) and outer is :holder | :branch(_) }
+    if result is none and @has(value) { @keeps(value) and outer is not some(:value_or_whiteout) }
   }
 
-  claim if outer is :holder | :branch(_) and @is_plain(not outer.is_ordinary()) { result is none }
+  claim if outer is not some(:value_or_whiteout) and @is_plain(outer is not none) { result is none }
 
   if @collides_within(outer) { return some([]) }
-  role = @role()
+  cover = @cover()
   for name in @children.keys().sorted() {
-    var names =
-      @children[name].collision_within(if role.is_ordinary() { outer } else { role }) else continue
+    var names = @children[name].collision_within(cover else outer) else continue
 
     // Any collision in here is with an edit that came from outside.
-    if not role.is_ordinary() { return some([]) }
+    if cover is not none { return some([]) }
     names.push(name)
     return names
   }
@@ -302,23 +319,23 @@ fn Landing.collision_within(self, outer: Role<V>) -> List<Text>? {
   none
 }
 
-fn Landing.collides_within(self, outer: Role<V>) -> Bool {
+fn Landing.collides_within(self, outer: Cover?) -> Bool {
   claim every mark in @marks {
     if not result and mark.role is :value(_) {
-      identical(@role(), mark.role) and outer is :holder | :branch(_)
+      identical(@final_edit(), some(mark.role)) and outer is not some(:value_or_whiteout)
     }
   }
 
-  claim if outer is :holder | :branch(_) and @is_plain(not outer.is_ordinary()) { not result }
+  claim if outer is not some(:value_or_whiteout) and @is_plain(outer is not none) { not result }
 
   edits = @edits()
   if edits.size > 1 and edits.any(mark => not mark.role.is_ordinary()) { return true }
   match outer {
-    :holder | :branch(:merged) => false
-    :value(_) | :whiteout => not edits.is_empty()
+    none => false
+    some(:value_or_whiteout) => not edits.is_empty()
 
     // An edit from another seal or pointer comes with that one, which collides first.
-    :branch(:sealed | :moved(_)) => edits.any(mark => not mark.is_enclosed)
+    some(:seal_or_pointer) => edits.any(mark => not mark.is_enclosed)
   }
 }
 
@@ -352,13 +369,13 @@ fn Landing.without_leftovers<V: Owned + Copy>(
 
   claim @settles_to(result, below, after)
 
-  role = @role()
-  if role is :value(value) { return :value(value) }
-  if role is :whiteout {
+  role = @final_edit()
+  if role is some(:value(value)) { return :value(value) }
+  if role is some(:whiteout) {
     return if below is none { none } else { :whiteout }
   }
 
-  base = role.base()
+  base: Base = if role is some(:branch(own)) { own } else { :merged }
   inside = after.through(base, below)
   var children = Map<Text, Node<V>>()
   for name, child in @children {
@@ -382,5 +399,5 @@ fn Landing.without_leftovers<V: Owned + Copy>(
     children[name] = child.without_leftovers(outline.child(inside, name), after) else continue
   }
 
-  if role is :holder and children.is_empty() { none } else { :branch(Branch { base, children }) }
+  if role is none and children.is_empty() { none } else { :branch(Branch { base, children }) }
 }

@@ -79,10 +79,10 @@ spec fn has_under<V: Owned>(children: Map<Str, Landing<V>>, name: Text, value: V
 
 // Whether a value has landed, and no other mark is in its way.
 pub spec fn Landing.keeps(self, value: V) -> Bool {
-  match @role() {
-    :value(own) => identical(own, value)
-    :whiteout => false
-    :holder | :branch(_) => any _, child in @children { child.keeps(value) }
+  match @final_edit() {
+    some(:value(own)) => identical(own, value)
+    some(:whiteout) => false
+    some(:holder | :branch(_)) | none => any _, child in @children { child.keeps(value) }
   }
 }
 

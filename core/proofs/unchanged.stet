@@ -42,8 +42,14 @@ spec fn Role.is_of(self, node: Node<V>) -> Bool {
   }
 }
 
+// Whether a node is this path's edit, or an ordinary branch if it has none.
+spec fn Landing.ends_as(self, node: Node<V>) -> Bool {
+  if @final_edit() is some(role) { return role.is_of(node) }
+  node is :branch(branch) and branch.base is :merged
+}
+
 pub spec fn Landing.stands_for(self, node: Node<V>) -> Bool {
-  @role().is_of(node)
+  @ends_as(node)
     and (every name: Text {
       @children.has(name) == (meaning.child_of(some(node), name) is not none)
     })
@@ -65,24 +71,24 @@ pub spec fn Carried.fits(self, below: Outline<V>?, root: Outline<V>) -> Bool {
 
 pub spec fn Landing.fits(self, below: Outline<V>?, root: Outline<V>) -> Bool {
   (every mark in @marks { mark.fits(below, root) }) and every name, child in @children {
-    child.fits(outline.child_of(root.inside(@role().base(), below), name), root)
+    child.fits(outline.child_of(root.inside(@base(), below), name), root)
   }
 }
 
 // Whether a node is what these marks leave, once the leftovers are dropped.
 pub spec fn Landing.settles_to(self, node: Node<V>?, below: Outline<V>?, root: Outline<V>) -> Bool {
-  role = @role()
-  if role is :whiteout {
+  role = @final_edit()
+  if role is some(:whiteout) {
     return if below is none { node is none } else { node is some(:whiteout) }
   }
 
-  if role is :value(_) { return node is some(own) and role.is_of(own) }
-  (if node is some(own) { role.is_of(own) } else { role is :holder })
+  if role is some(:value(_)) { return node is some(own) and @ends_as(own) }
+  (if node is some(own) { @ends_as(own) } else { role is none })
     and (every name: Text { @children.has(name) or meaning.child_of(node, name) is none })
     and every name, child in @children {
       child.settles_to(
         meaning.child_of(node, name),
-        outline.child_of(root.inside(role.base(), below), name),
+        outline.child_of(root.inside(@base(), below), name),
         root,
       )
     }
@@ -105,7 +111,7 @@ pub proof fn still_fits<V: Owned>(
     if mark.role.base() is :moved(source) { outline.alike_at(some(before), some(after), source) }
   }
 
-  spec base = landed.role().base()
+  spec base = landed.base()
   prove every name, child in landed.children {
     child.fits(outline.child_of(after.inside(base, now), name), after)
   } by {
