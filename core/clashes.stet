@@ -9,6 +9,7 @@ import ./tree { Node }
 
 pub data Clash { path: Text, kind: ClashKind }
 
+// The cases are in order of rank: a path gets the first one that applies to it.
 pub type ClashKind =
   | masking   // The mark hides something that's new or has changed.
   | orphaned  // What the mark covered or pointed to is gone, or has none of its old names.
@@ -91,6 +92,16 @@ fn Visit.names(self) -> List<Str> {
   names
 }
 
+// Returns the marks on this path that can clash. A holder only can if it still holds edits.
+fn Visit.marks_to_judge(self) -> List<Carried<V>> {
+  from self
+
+  holds_edits = @kept is some(node) and node.is_ordinary() and not node.is_bare()
+  var marks = @landed.standing()
+  marks.retain(mark => holds_edits or mark.role is not :holder)
+  marks
+}
+
 fn pointer_targets<V: Owned>(top: Node<V>, after: Outline<V>) -> Set<PathId> {
   var targets = Set<PathId>()
   var pending: List<read Node<V>> = [top]
@@ -103,27 +114,27 @@ fn pointer_targets<V: Owned>(top: Node<V>, after: Outline<V>) -> Set<PathId> {
   targets
 }
 
+// Returns the first kind of clash that applies to a path.
 fn Judge.clash_at<V: Owned + Equal>(edit self, visit: Visit<V>) -> ClashKind? {
+  spec is_same = (old self).is_content() and visit.is_quiet(old @after)
   claim identical(@after, old @after)
-  claim if (old self).is_content() and visit.is_quiet(old @after) {
-    @is_content() and result is none
-  }
+  claim if is_same { @is_content() and result is none }
 
-  holds_edits = visit.kept is some(node) and node.is_ordinary() and not node.is_bare()
-  var kind: ClashKind? = if visit.revealed is some(:here) { :revealed } else { none }
-  for mark in visit.landed.standing() {
-    invariant identical(@after, old @after)
-    invariant if (old self).is_content() and visit.is_quiet(old @after) {
-      @is_content() and kind is none
+  marks = visit.marks_to_judge()
+  for kind in ClashKind.all {
+    invariant identical(@after, old @after) and if is_same { @is_content() }
+
+    applies = match kind {
+      :masking => visit.below is some(entry) and marks.any(mark => @is_masking(mark, entry))
+      :orphaned => marks.any(mark => @is_orphaned(mark, visit.below))
+      :revealed => visit.revealed is some(:here)
+      :joined => marks.any(mark => is_joined(mark, visit.below))
     }
 
-    if mark.role is :holder and not holds_edits { continue }
-    if visit.below is some(entry) and @is_masking(mark, entry) { return :masking }
-    if @is_orphaned(mark, visit.below) { kind = :orphaned }
-    if kind is none and is_joined(mark, visit.below) { kind = :joined }
+    if applies { return kind }
   }
 
-  kind
+  none
 }
 
 fn Judge.is_orphaned(edit self, mark: Carried<V>, below: read Outline<V>?) -> Bool {
