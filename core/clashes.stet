@@ -5,7 +5,7 @@ import ./outline { Fork, Outline }
 import ./path_ids { PathId }
 import ./paths
 import ./reveals { Reveals }
-import ./tree { Node }
+import ./tree { Base, Node }
 
 pub data Clash { path: Text, kind: ClashKind }
 
@@ -26,12 +26,12 @@ type Judge<V: Owned> {
   emptied: Map<(PathId, PathId), Bool>,
 }
 
-// A path that's still to be judged. `kept` is what the new writable layer has there.
+// A path that's still to be judged, with what each of the trees has there, if anything.
 type Visit<V: Owned> {
-  parent_size: Size,
+  parent_size: Size,  // The size of its parent's path, for `paths.step_to`.
   name: Str,
-  landed: read Landing<V>,
-  kept: read Node<V>?,
+  landed: read Landing<V>?,
+  kept: read Node<V>?,  // This is in the new writable layer.
   below: read Outline<V>?,
   revealed: read Reveals?,
 }
@@ -46,7 +46,6 @@ pub fn find<V: Owned + Equal>(
   spec is_same = landed.fits(some(after), after) and revealed is none
   claim if is_same { result.is_empty() }
 
-  no_marks = Landing<V> { marks: [], children: Map() }
   var judge = Judge { after, targets: pointer_targets(top, after), compared: Map(), emptied: Map() }
   var clashes = List<Clash>()
   var at = ""
@@ -61,43 +60,57 @@ pub fn find<V: Owned + Equal>(
     paths.step_to(edit at, visit.parent_size, visit.name)
     if judge.clash_at(visit) is some(kind) { clashes.push(Clash { path: at, kind }) }
 
-    inside = after.through(visit.landed.base(), visit.below)
+    inside = after.through(visit.base(), visit.below)
     for name in reverse visit.names() {
       invariant if is_same {
         every left in pending { left.is_quiet(after) }
       }
 
-      pending.push(Visit {
-        parent_size: at.size,
-        name,
-        landed: visit.landed.children.get(name) else no_marks,
-        kept: tree.child_node(visit.kept, name),
-        below: outline.child(inside, name),
-        revealed: if visit.revealed is some(:inside(names)) { names.get(name) } else { none },
-      })
+      pending.push(visit.child(name, at.size, inside))
     }
   }
 
   clashes
 }
 
-// Returns the names that lead to a mark or a revealed path, in order.
+// Returns the names that lead to a mark or to a revealed path, in order. A revealed path may have
+// no mark at or above it, but it still has to take its turn among those that do.
 fn Visit.names(self) -> List<Str> {
   from self
 
-  var names = @landed.children.keys()
+  var names = List<Str>()
+  if @landed is some(landed) { names = landed.children.keys() }
   if @revealed is some(:inside(others)) { names.append(others.keys()) }
   names.sort()
   names.dedup()
   names
 }
 
+fn Visit.base(self) -> Base {
+  if @landed is some(landed) { landed.base() } else { :merged }
+}
+
+// `inside` is what shows through the branch at this path.
+fn Visit.child(self, name: Str, path_size: Size, inside: read Outline<V>?) -> Visit<V> {
+  from self, name, inside
+
+  Visit {
+    parent_size: path_size,
+    name,
+    landed: if @landed is some(landed) { landed.children.get(name) } else { none },
+    kept: tree.child_node(@kept, name),
+    below: outline.child(inside, name),
+    revealed: if @revealed is some(:inside(names)) { names.get(name) } else { none },
+  }
+}
+
 // Returns the marks on this path that can clash. A holder only can if it still holds edits.
 fn Visit.marks_to_judge(self) -> List<Carried<V>> {
   from self
 
+  landed = @landed else return []
   holds_edits = @kept is some(node) and node.is_ordinary() and not node.is_bare()
-  var marks = @landed.standing()
+  var marks = landed.standing()
   marks.retain(mark => holds_edits or mark.role is not :holder)
   marks
 }
@@ -254,5 +267,5 @@ spec fn Judge.is_content(self) -> Bool {
 
 // Whether nothing has changed for the marks at and under a path.
 spec fn Visit.is_quiet(self, after: Outline<V>) -> Bool {
-  @landed.fits(@below, after) and @revealed is none
+  @revealed is none and if @landed is some(landed) { landed.fits(@below, after) }
 }
