@@ -194,7 +194,10 @@ fn share_a_name<V: Owned>(a: Fork<V>, b: Fork<V>) -> Bool {
 }
 
 fn is_joined<V: Owned>(mark: Carried<V>, below: read Outline<V>?) -> Bool {
-  mark.now_leads_to_itself or (mark.role is :branch(:merged) and below is some(:branch(_)))
+  // A branch that already had one below it is a holder, so it doesn't count.
+  shares_my_branch = mark.role is :branch(:merged) and below is some(:branch(_))
+  makes_my_rename = mark.leads_to_itself and not mark.led_to_itself
+  shares_my_branch or makes_my_rename
 }
 
 fn Judge.is_masking<V: Owned + Equal>(edit self, mark: Carried<V>, below: Outline<V>) -> Bool {

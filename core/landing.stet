@@ -11,13 +11,14 @@ import ./tree { Base, Branch, Node }
 // The marks that land on one path, and those that land under it.
 pub data Landing<V: Owned> { marks: List<Carried<V>>, children: Map<Str, Landing<V>> }
 
-// One mark, with what it had in the old layers.
+// One mark, with the facts that clashes.stet judges it by.
 pub data Carried<V: Owned> {
   role: Role<V>,
   is_enclosed: Bool,  // It was inside one of my seals or pointers.
   was_below: read Outline<V>?,
-  led_to: read Fork<V>?,      // It's a pointer, and the old layers showed this branch there.
-  now_leads_to_itself: Bool,  // It's a pointer that lands on its source, and wasn't there before.
+  led_to: read Fork<V>?,  // It's a pointer, and the old layers showed this branch there.
+  led_to_itself: Bool,    // It's a pointer whose source was its own path.
+  leads_to_itself: Bool,  // It's a pointer that lands on its source.
 }
 
 // A `branch` is an edit: a seal, a pointer, or an ordinary branch that had none below it.
@@ -53,7 +54,8 @@ pub fn land<V: Owned>(top: Node<V>, before: Outline<V>, moves: Moves) -> Landing
 // What `carry` needs at every level.
 type Trip<V: Owned> { before: read Outline<V>, moves: read Moves }
 
-// The path that a mark had, and the one that it lands on.
+// The path that a mark had, and the one that it lands on. It's passed down only to tell whether a
+// pointer led or leads to itself, which the rule for a joined clash asks.
 type Route { start: List<Str>, end: List<Str> }
 
 // Returns a node's mark and those that stay under it. The ones that leave go into `moved`.
@@ -190,8 +192,8 @@ fn Trip.mark_for(
 
   led_to = if node is :branch(branch) { @before.target_of(branch.base) } else { none }
   led_to_itself = node is :branch(branch) and leads_to(branch.base, route.start)
-  now_leads_to_itself = not led_to_itself and role is :branch(base) and leads_to(base, route.end)
-  Carried { role, is_enclosed, was_below: below, led_to, now_leads_to_itself }
+  leads_to_itself = role is :branch(base) and leads_to(base, route.end)
+  Carried { role, is_enclosed, was_below: below, led_to, led_to_itself, leads_to_itself }
 }
 
 fn leads_to(base: Base, path: [Str]) -> Bool {

@@ -63,7 +63,7 @@ pub spec fn Carried.fits(self, below: Outline<V>?, root: Outline<V>) -> Bool {
   outline.alike(@was_below, below)
     and (@role is not :holder or below is some(:branch(_)))
     and (@role is not :branch(:merged) or below is not some(:branch(_)))
-    and not @now_leads_to_itself
+    and (@led_to_itself or not @leads_to_itself)
     and if @led_to is some(fork) {
       outline.alike(some(Outline<V>.branch(fork)), root.inside(@role.base(), none))
     }
