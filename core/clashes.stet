@@ -16,14 +16,18 @@ pub type ClashKind =
   | revealed  // A branch has moved here, out from under one of my marks.
   | joined    // The layers now have a branch that was mine alone, or have made my rename.
 
-// `targets` has the branches that my pointers lead to. `compared` remembers `has_news_inside`,
-// since marks in several pointers may all hide one large branch, and `emptied` does the same for
-// `has_lost_names`.
+// Marks in many pointers may all be over one large branch, so each comparison of an old branch with
+// a new one is remembered. Its key needs the ids of both, since two old branches can become one,
+// and one can become two.
 type Judge<V: Owned> {
   after: read Outline<V>,
-  targets: Set<PathId>,
-  compared: Map<(PathId?, PathId), Bool>,
-  emptied: Map<(PathId, PathId), Bool>,
+  targets: Set<PathId>,  // The branches that my pointers lead to.
+
+  // The answers of `has_news_inside`. There's no old id if no branch was there.
+  news_by_pair: Map<(PathId?, PathId), Bool> = Map(),
+
+  // The answers of `has_lost_names`.
+  lost_names_by_pair: Map<(PathId, PathId), Bool> = Map(),
 }
 
 // A path that's still to be judged, with what each of the trees has there, if anything.
@@ -46,7 +50,7 @@ pub fn find<V: Owned + Equal>(
   spec is_same = landed.fits(some(after), after) and revealed is none
   claim if is_same { result.is_empty() }
 
-  var judge = Judge { after, targets: pointer_targets(top, after), compared: Map(), emptied: Map() }
+  var judge = Judge { after, targets: pointer_targets(top, after) }
   var clashes = List<Clash>()
   var at = ""
   var pending: List<Visit<V>> = [
@@ -180,7 +184,7 @@ fn Judge.has_lost_names(edit self, was: Fork<V>, now: Fork<V>) -> Bool {
     some(Outline<V>.branch(now)),
     was.children.key_at(0),
   )
-  @emptied.get_or_insert_by((was.id, now.id), () => not share_a_name(was, now))
+  @lost_names_by_pair.get_or_insert_by((was.id, now.id), () => not share_a_name(was, now))
 }
 
 // This goes through the smaller branch, since many small ones may be compared with one that's
@@ -244,7 +248,7 @@ fn Judge.has_news_inside<V: Owned + Equal>(
 
   if @targets.has(fork.id) { return false }
   pair: (PathId?, PathId) = (if was is some(:branch(earlier)) { earlier.id } else { none }, fork.id)
-  if @compared.get(pair) is some(answer) { return answer }
+  if @news_by_pair.get(pair) is some(answer) { return answer }
   has_any = fork.children.any((name, child) => {
     invariant identical(@after, old @after)
     invariant if (old self).is_content() and outline.alike(was, some(Outline<V>.branch(fork))) {
@@ -255,17 +259,18 @@ fn Judge.has_news_inside<V: Owned + Equal>(
     @has_news(outline.child(was, name), child)
   })
 
-  @compared[pair] = has_any
+  @news_by_pair[pair] = has_any
   has_any
 }
 
 // A NaN doesn't equal itself, but layers that still hold one haven't changed.
 fn is_unchanged<V: Equal>(was: V, now: V) -> Bool { was == now or (was != was and now != now) }
 
-// Whether no comparison has found anything new.
+// Whether no remembered comparison has found anything new in a branch, or that it has lost its
+// names.
 spec fn Judge.is_content(self) -> Bool {
-  (every _, has_news in @compared { not has_news })
-    and every _, has_lost in @emptied { not has_lost }
+  (every _, has_news in @news_by_pair { not has_news })
+    and every _, has_lost in @lost_names_by_pair { not has_lost }
 }
 
 // Whether nothing has changed for the marks at and under a path.
