@@ -5,7 +5,8 @@
 
 pub module
 
-part core/stack/terms
+// This file has the public calls. Their helpers and the terms of their claims are in core/stack.
+part core/stack/checks, core/stack/edits, core/stack/layers, core/stack/terms
 part core/proofs/revert, core/proofs/strata, core/proofs/whiteouts
 
 import ./core/clashes
@@ -90,8 +91,6 @@ NoSuchLayers is Shown {
   }
 }
 
-fn refused(path: [Text], reason: Reason) -> Refused { Refused { path: paths.show(path), reason } }
-
 // Builds a layer from marks in any order, and adds the branches that lead to them. It refuses a
 // path that's given twice or is under a value or a whiteout, since one of the marks would be lost.
 pub fn Layer.of(take marks: List<(Text, Mark<V>)>) -> Layer<V> fails Refused {
@@ -130,28 +129,6 @@ pub fn Layer.marks<V: Owned + Copy>(self) -> List<(Text, Mark<V>)> {
   }
 
   marks
-}
-
-fn node_for<V: Owned>(take mark: Mark<V>) -> Node<V> {
-  match take mark {
-    :value(value) => :value(value)
-    :whiteout => :whiteout
-    :branch => tree.empty_branch(:merged)
-    :sealed => tree.empty_branch(:sealed)
-    :moved_from(source) => tree.empty_branch(:moved(paths.parse(source)))
-  }
-}
-
-fn mark_for<V: Owned + Copy>(node: Node<V>) -> Mark<V> {
-  match node {
-    :value(value) => :value(value)
-    :whiteout => :whiteout
-    :branch(branch) => match branch.base {
-      :merged => :branch
-      :sealed => :sealed
-      :moved(source) => :moved_from(paths.show(source))
-    }
-  }
 }
 
 // Returns a stack that has only an empty writable layer.
@@ -381,12 +358,6 @@ pub fn Stack.rename<V: Owned + Copy>(edit self, old_path: Str, new_path: Str) fa
   @drop_empty_holders(paths.parent(from_names))
 }
 
-// Returns a node for the writable layer that shows the same as a lower layer's entry.
-fn Stack.stand_in<V: Owned + Copy>(self, path: [Text]) -> Node<V> {
-  found = view.find(@top, @lower, path) else panic("callers check that the entry exists")
-  if found.node is :value(value) { :value(value) } else { tree.empty_branch(:merged) }
-}
-
 // Hides what a branch gets from the lower layers, and keeps what the writable layer has in it.
 pub fn Stack.seal(edit self, path: Str) fails Refused {
   spec target = paths.parse(path)
@@ -473,80 +444,6 @@ pub fn Stack.revert(edit self, path: Str) fails Refused {
   @drop_empty_holders(parent)
 }
 
-// Shows an entry that only a whiteout above it in the writable layer hides, and keeps the rest of
-// that branch removed. Returns false if there's no such entry at the path.
-fn Stack.bring_back(edit self, path: [Text]) -> Bool {
-  require path.size > 0
-  claim result == (old self).is_only_hidden_by_whiteout(path)
-  claim if result {
-    @stored(path) is none and @has_branches_above(path)
-  } else {
-    identical(self, old self)
-  }
-
-  claim @shows_what_whiteout_hid(path, old self) and @only_differs_at(path, old self)
-  claim identical(@lower, old @lower) and @adds_no_idle_whiteout(old self)
-
-  depth = @top.find_whiteout(paths.parent(path)) else return false
-  removed = path[..depth]
-  rest = path[depth..]
-  source = @top.locate(removed).beneath.source(removed) else return false
-  if view.find_in(@lower, source + rest) is none { return false }
-
-  @top.write(removed, partial_whiteout.all_but(places.among(@lower, source), rest))
-  proof entry_comes_back(self, old self, removed, rest)
-  proof others_stay_hidden(self, old self, removed, rest)
-  proof reverted_whiteouts(self, old self, removed, rest)
-  @drop_empty_holders(paths.parent(path))
-  proof branches_lead_to(self, path)
-  true
-}
-
-// Drops a branch from the writable layer if it was only there to hold edits that are now gone, and
-// then each such branch above it. Otherwise `origin` would go on naming that layer.
-fn Stack.drop_empty_holders(edit self, path: [Text]) {
-  claim identical(@lower, old @lower)
-  claim @shows_same_as(old self) and @adds_no_idle_whiteout(old self)
-  claim every at: AnyPath {
-    at.names.is_prefix_of(path) or tree.same_spot(@top, old @top, at.names)
-  }
-
-  spec before = self
-  spot = @top.locate(path)
-  if not (spot.node is some(node) and node.is_bare()) { return }
-  source = spot.beneath.source(path) else return
-  if view.has_branch(@lower, source) { @top.prune(path) }
-  proof meaning.split_path(some(before.top), path, [])
-  proof meaning.split_path(some(@top), path, [])
-  proof same_above(self, before, path)
-  prove @adds_no_idle_whiteout(before) by {
-    prove every at: AnyPath {
-      if @is_idle_whiteout(at.names) { before.is_idle_whiteout(at.names) }
-    } by {
-      meaning.split_path(some(@top), at.names, [])
-      branches_lead_to(self, path)
-    }
-  }
-}
-
-// Writes a whiteout at a path where the writable layer has nothing, if anything shows there.
-fn Stack.hide(edit self, path: [Text]) {
-  proved require @stored(path) is none
-  claim (@stored(path) is some(:whiteout)) == ((old self).sight(path) is not :absent)
-  claim @sight(path) is :absent and @only_differs_within(path, old self)
-  claim identical(@lower, old @lower) and @adds_no_idle_whiteout(old self)
-
-  proof branches_lead_to(self, path)
-  proof meaning.split_path(some(@top), path, [])
-  if @kind_at(path) is not none {
-    @top.write(path, :whiteout)
-    proof wrote_leaf(self, old self, path)
-  }
-
-  proof meaning.split_path(some(@top), path, [])
-  proof written_under_branches(self, path)
-}
-
 // Replaces the layers from `first` to `last`, inclusive, with one that shows the same. It keeps
 // only the whiteouts, seals and pointers that the layers under it call for. If `last` is the
 // writable layer, then the new one is writable.
@@ -590,16 +487,6 @@ pub fn Stack.flatten<V: Owned + Copy>(edit self) {
   @squash_into_top(0)
 }
 
-fn Stack.squash_into_top<V: Owned + Copy>(edit self, first: Size) {
-  require first <= @lower.size
-  claim identical(@lower, (old @lower)[..first]) and @shows_same_as(old self)
-  claim meaning.has_no_idle_whiteout(@top, @lower)
-
-  top = replace(edit @top, tree.empty_branch(:merged))
-  @top = squash.squash(top, @lower[first..], @lower[..first])
-  @lower.truncate(first)
-}
-
 // Puts the writable layer over other read-only layers, which are given from the bottom up. Its
 // marks follow the branches that moved, and it's refused if two of them would collide. Returns the
 // clashes, in the order of `walk`.
@@ -640,82 +527,4 @@ pub fn Stack.change_layers<V: Owned + Copy + Equal>(edit self, lower: [Layer<V>]
 pub fn Stack.preview_layers<V: Owned + Copy + Equal>(self, lower: [Layer<V>]) -> List<Clash>
     fails Refused {
   @carried_over(lower.map(layer => layer.root)).1
-}
-
-// Returns what the writable layer would be over other layers, and its clashes with them.
-fn Stack.carried_over<V: Owned + Copy + Equal>(
-  self,
-  lower: [Frozen<Node<V>>],
-) -> (Node<V>, List<Clash>) fails Refused {
-  claim if succeeds {
-    result.0 is :branch(_) and meaning.has_no_idle_whiteout(result.0, lower)
-  }
-
-  spec is_same = meaning.show_the_same(@lower, lower)
-  claim if is_same {
-    succeeds and result.1.is_empty() and every path: AnyPath {
-      identical(meaning.seen_over(result.0, lower, path.names), @sight(path.names))
-    }
-  }
-
-  var ids = PathIds.new()
-  before = outline.of(@lower, edit ids)
-  after = outline.of(lower, edit ids)
-
-  // If the outlines are alike then nothing moves, so each mark lands alone over what it had.
-  prove if is_same { outline.alike(some(before), some(after)) }
-  moved = moves.find(@lower, before, lower, after, ids)
-  landed = landing.land(@top, before, moved)
-  prove if is_same { landed.fits(some(after), after) } by {
-    landing.still_fits(landed, some(before), before, some(after), after)
-  }
-
-  if landed.collision() is some(path) { fail refused(path, :collision) }
-  top = landed.settle(after)
-  proof landing.no_whiteout_is_idle(top, after, lower)
-  prove if is_same {
-    every path: AnyPath {
-      identical(meaning.seen_over(top, lower, path.names), @sight(path.names))
-    }
-  } by {
-    landing.shows_as_before(landed, @top, @lower, top, lower, after)
-  }
-
-  found = clashes.find(landed, top, after, reveals.find(@top, before, top, after, moved))
-  (top, found)
-}
-
-fn kind_of<V: Owned>(node: Node<V>) -> Kind {
-  if node is :value(_) { :value } else { :branch }
-}
-
-fn Stack.kind_at(self, path: [Text]) -> Kind? {
-  found = try view.find(@top, @lower, path)
-  kind_of(found.node)
-}
-
-fn Stack.check_branch(self, path: [Text]) fails Refused {
-  kind = @kind_at(path) else fail refused(path, :missing)
-  if kind is :value { fail refused(path, :is_value) }
-}
-
-// Fails if there's a value above the path, which a branch would have to replace.
-fn Stack.check_ancestors(self, path: [Text]) fails Refused {
-  claim fails == @has_value_above(path)
-
-  if path.is_empty() { return }
-  proof branches_lead_to(self, paths.parent(path))
-  if @kind_at(paths.parent(path)) is some(:branch) { return }
-
-  // Only the highest ancestor that isn't a branch can be a value. A binary search finds it, since
-  // looking up each one in turn would be quadratic in the path's length.
-  var low = 0, high = path.size - 1
-  while high - low > 1 {
-    invariant @sight(path[..low]) is :branch and @sight(path[..high]) is not :branch
-
-    middle = (low + high) / 2
-    if @kind_at(path[..middle]) is some(:branch) { low = middle } else { high = middle }
-  }
-
-  if @kind_at(path[..high]) is some(:value) { fail refused(path[..high], :is_value) }
 }
