@@ -20,7 +20,7 @@ import ./core/paths
 import ./core/places { Place }
 import ./core/reveals
 import ./core/squash
-import ./core/tree { Node }
+import ./core/tree { Base, Node }
 import ./core/view
 
 // A tree that can't change. Copies share their memory, so any number of stacks can use one layer.
@@ -339,15 +339,7 @@ pub fn Stack.rename<V: Owned + Copy>(edit self, old_path: Str, new_path: Str) fa
   @hide(from_names)
   spec emptied = self
 
-  // A seal is kept even where it has nothing to hide, since the caller may have asked for it. So is
-  // a pointer to nothing, since other layers may have its source, unless that would show here
-  // anyway.
-  if edit node is :branch(branch) and branch.base is not :sealed {
-    beneath = @top.locate(to_names).beneath.source(to_names)
-    if branch.base is :merged or source == beneath {
-      branch.base = view.base_for(@lower, source, beneath)
-    }
-  }
+  if edit node is :branch(branch) { @settle_base(edit branch.base, source, to_names) }
 
   // At its new place, the node will show just what the old path did.
   prove before.is_carried_by(from_names, node, meaning.covered(@top, to_names))

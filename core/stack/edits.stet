@@ -2,6 +2,9 @@
 
 part of strata
 
+// Returns the path in the lower layers that the writable layer's branches let through to a path.
+fn Stack.path_below(self, path: [Text]) -> List<Text>? { @top.locate(path).beneath.source(path) }
+
 // Writes a whiteout at a path where the writable layer has nothing, if anything shows there.
 fn Stack.hide(edit self, path: [Text]) {
   proved require @stored(path) is none
@@ -53,6 +56,23 @@ fn Stack.stand_in<V: Owned + Copy>(self, path: [Text]) -> Node<V> {
   if found.node is :value(value) { :value(value) } else { tree.empty_branch(:merged) }
 }
 
+// Gives a branch that's being renamed the base that it needs at its new path, so that it goes on
+// inheriting from `source` in the lower layers, and gets nothing from what's below that path.
+fn Stack.settle_base(self, edit base: Base, source: List<Text>?, new_path: [Text]) {
+  match base {
+    // A seal is kept even where it has nothing to hide, since the caller may have asked for it.
+    :sealed => {}
+
+    // A pointer is kept even if it leads to nothing, since other layers may have its source. It's
+    // only needless where that source would show through anyway.
+    :moved(_) => if source == @path_below(new_path) { base = :merged }
+
+    // An ordinary branch gets a pointer if it leaves a lower branch behind, or else a seal if it
+    // would merge with another one.
+    :merged => base = view.base_for(@lower, source, @path_below(new_path))
+  }
+}
+
 // Shows an entry that only a whiteout above it in the writable layer hides, and keeps the rest of
 // that branch removed. Returns false if there's no such entry at the path.
 fn Stack.bring_back(edit self, path: [Text]) -> Bool {
@@ -70,7 +90,7 @@ fn Stack.bring_back(edit self, path: [Text]) -> Bool {
   depth = @top.find_whiteout(paths.parent(path)) else return false
   removed = path[..depth]
   rest = path[depth..]
-  source = @top.locate(removed).beneath.source(removed) else return false
+  source = @path_below(removed) else return false
   if view.find_in(@lower, source + rest) is none { return false }
 
   @top.write(removed, partial_whiteout.all_but(places.among(@lower, source), rest))
