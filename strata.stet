@@ -387,13 +387,7 @@ pub fn Stack.revert(edit self, path: Str) fails Refused {
   spec target = paths.parse(path)
   spec has_parent = target.size == 0 or (old self).sight(target[..target.size - 1]) is :branch
   claim succeeds == (has_parent or (old self).is_only_hidden_by_whiteout(target))
-  claim if has_parent {
-    every rest: AnyPath {
-      target.size + rest.names.size == 0
-        or identical(@sight(target + rest.names), (old self).inherited(target, rest.names))
-    }
-  }
-
+  claim if has_parent { @shows_inherited(target, old self) }
   claim @shows_what_whiteout_hid(target, old self)
   claim if succeeds and target.size > 0 { @stored(target) is none }
   claim if target.size == 0 {
@@ -406,34 +400,15 @@ pub fn Stack.revert(edit self, path: Str) fails Refused {
   claim if has_parent { @only_differs_within(target, old self) }
 
   names = paths.parse(path)
-  if names.is_empty() {
-    @top = tree.empty_branch(:merged)
-    prove every rest: AnyPath {
-      rest.names.size == 0
-        or identical(@sight(names + rest.names), (old self).inherited(names, rest.names))
-    } by {
-      prove rest.names.size == 0 or meaning.says(some(@top), rest.names) is :unchanged
-    }
-
-    return
-  }
-
+  if names.is_empty() { return @forget_all() }
   parent = paths.parent(names)
   proof whiteouts_hide_parent(self, names)
   proof branches_lead_to(self, parent)
-  @check_branch(parent) catch refusal {
-    if @bring_back(names) { return }
-    fail refusal
+  match @kind_at(parent) {
+    some(:branch) => @forget(names)
+    some(:value) => fail refused(parent, :is_value)
+    none => if not @bring_back(names) { fail refused(parent, :missing) }
   }
-
-  _ = @top.erase(names)
-  prove every rest: AnyPath {
-    identical(@sight(names + rest.names), (old self).inherited(names, rest.names))
-  } by {
-    meaning.split_path(some(@top), names, rest.names)
-  }
-
-  @drop_empty_holders(parent)
 }
 
 // Replaces the layers from `first` to `last`, inclusive, with one that shows the same. It keeps

@@ -1,5 +1,19 @@
 part of strata
 
+proof fn erased_shows_inherited<V: Owned>(after: Stack<V>, before: Stack<V>, path: [Text]) {
+  require identical(after.lower, before.lower), after.stored(path) is none
+  require identical(
+    meaning.beneath_at(some(after.top), path),
+    meaning.beneath_at(some(before.top), path),
+  )
+
+  claim after.shows_inherited(path, before)
+
+  prove every rest: AnyPath { after.shows_inherited_at(path, before, rest.names) } by {
+    meaning.split_path(some(after.top), path, rest.names)
+  }
+}
+
 // Whether the writable layer has a partial whiteout in place of a whole one, and is otherwise as it
 // was.
 spec fn Stack.has_partial_whiteout(self, removed: [Text], rest: [Text], before: Stack<V>) -> Bool {

@@ -73,6 +73,30 @@ fn Stack.settle_base(self, edit base: Base, source: List<Text>?, new_path: [Text
   }
 }
 
+// Empties the writable layer.
+fn Stack.forget_all(edit self) {
+  claim @shows_inherited([], old self)
+  claim @top is :branch(root) and root.base is :merged and root.children.size == 0
+  claim identical(@lower, old @lower)
+
+  @top = tree.empty_branch(:merged)
+  prove every rest: AnyPath {
+    rest.names.size == 0 or meaning.says(some(@top), rest.names) is :unchanged
+  }
+}
+
+// Drops the writable layer's marks at and under a path.
+fn Stack.forget(edit self, path: [Text]) {
+  require path.size > 0
+  claim @shows_inherited(path, old self) and @stored(path) is none
+  claim @only_differs_within(path, old self)
+  claim identical(@lower, old @lower) and @adds_no_idle_whiteout(old self)
+
+  _ = @top.erase(path)
+  proof erased_shows_inherited(self, old self, path)
+  @drop_empty_holders(paths.parent(path))
+}
+
 // Shows an entry that only a whiteout above it in the writable layer hides, and keeps the rest of
 // that branch removed. Returns false if there's no such entry at the path.
 fn Stack.bring_back(edit self, path: [Text]) -> Bool {

@@ -12,6 +12,16 @@ spec fn Stack.inherited(self, path: [Text], rest: [Text]) -> Sight<V> {
   meaning.seen_at(@lower, meaning.covered(@top, path), rest)
 }
 
+// Whether a path shows just what it inherited before, all the way down. The root itself is a branch
+// whatever is below.
+spec fn Stack.shows_inherited(self, path: [Text], before: Stack<V>) -> Bool {
+  every rest: AnyPath { @shows_inherited_at(path, before, rest.names) }
+}
+
+spec fn Stack.shows_inherited_at(self, path: [Text], before: Stack<V>, rest: [Text]) -> Bool {
+  path.size + rest.size == 0 or identical(@sight(path + rest), before.inherited(path, rest))
+}
+
 // Whether the writable layer has a whiteout at a path's first `depth` names, and an entry would
 // show at the path without it.
 spec fn Stack.whiteout_hides(self, path: [Text], depth: Int) -> Bool {
