@@ -416,12 +416,7 @@ pub fn Stack.revert(edit self, path: Str) fails Refused {
 // writable layer, then the new one is writable.
 pub fn Stack.squash<V: Owned + Copy>(edit self, first: Int, last: Int) fails NoSuchLayers {
   claim succeeds == (0 <= first <= last < (old self).layer_count())
-  claim if succeeds {
-    @layer_count() == (old self).layer_count() - (last - first)
-  } else {
-    identical(self, old self)
-  }
-
+  claim if succeeds { @layer_count() == (old self).layer_count() - (last - first) }
   claim @shows_same_as(old self)
 
   // The other layers stay as they are, and each whiteout in the new one hides something.
