@@ -279,6 +279,8 @@ pub fn Landing.base(self) -> Base {
 type Cover = value_or_whiteout | seal_or_pointer
 
 fn Landing.cover(self) -> Cover? {
+  claim (result is some(:value_or_whiteout)) == (@final_edit() is some(:value(_) | :whiteout))
+
   match try @final_edit() {
     :value(_) | :whiteout => :value_or_whiteout
     :branch(:sealed | :moved(_)) => :seal_or_pointer
