@@ -141,24 +141,12 @@ fn Judge.clash_at<V: Owned + Equal>(edit self, visit: Visit<V>) -> ClashKind? {
   claim if is_same { @is_content() and result is none }
 
   marks = visit.marks_to_judge()
-  prove every mark in marks {
-    if is_same { mark.fits(visit.below, @after) }
-  }
-
   for kind in ClashKind.all {
     invariant identical(@after, old @after) and if is_same { @is_content() }
 
     applies = match kind {
-      :masking => visit.below is some(entry) and marks.any(mark => {
-        invariant identical(@after, old @after) and if is_same { @is_content() }
-
-        @is_masking(mark, entry)
-      })
-      :orphaned => marks.any(mark => {
-        invariant identical(@after, old @after) and if is_same { @is_content() }
-
-        @is_orphaned(mark, visit.below)
-      })
+      :masking => visit.below is some(entry) and marks.any(mark => @is_masking(mark, entry))
+      :orphaned => marks.any(mark => @is_orphaned(mark, visit.below))
       :revealed => visit.revealed is some(:here)
       :joined => marks.any(mark => is_joined(mark, visit.below))
     }

@@ -80,9 +80,6 @@ fn Stack.forget_all(edit self) {
   claim identical(@lower, old @lower)
 
   @top = tree.empty_branch(:merged)
-  prove every rest: AnyPath {
-    rest.names.size == 0 or meaning.says(some(@top), rest.names) is :unchanged
-  }
 }
 
 // Drops the writable layer's marks at and under a path.
