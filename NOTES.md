@@ -17,7 +17,7 @@
 
 ## Other rules
 ### Paths and layers
-- Any text between two slashes is an ordinary name, even `.` and `..`. Names are compared byte for byte.
+- No name is special, not even `.` or `..`, and names are compared byte for byte.
 - A higher layer's branch hides a lower value at its path, and a higher value hides a lower branch.
 - A branch's origin is the highest layer that has it, even if that's only to hold an edit inside it.
 - A layer may be put over layers that it wasn't made for. A whiteout with nothing under it then does
@@ -28,6 +28,7 @@
 - Squashing renumbers the layers above.
 
 ### Editing
+- The root can be sealed and reverted.
 - Removing a branch's last entry keeps the branch.
 - Renaming a lower value copies it, so its origin becomes the writable layer.
 - A branch that's made or moved where the writable layer has removed a lower one gets a seal, unless
