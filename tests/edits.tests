@@ -1,7 +1,7 @@
 // Putting values, making branches and removing either.
 
 import strata { Refused, Stack }
-import ./helpers { contents, names }
+import ./helpers { contents, marks, names }
 import ./samples { fonts }
 
 test "put replaces neither a branch nor a value above it" {
@@ -67,11 +67,11 @@ test "a whiteout is written only if a lower layer has something to hide" {
   stack.remove("notes/today")
   stack.remove("notes")
   stack.remove("title")
-  expect stack.top_layer().marks() == [("title", :whiteout)]
+  expect marks(stack) == [("title", :whiteout)]
 
   // The seal already hides the lower "fonts/body".
   stack.remove("fonts")
   stack.put("fonts/body", 12)
   stack.remove("fonts/body")
-  expect stack.top_layer().marks() == [("fonts", :sealed), ("title", :whiteout)]
+  expect marks(stack) == [("fonts", :sealed), ("title", :whiteout)]
 }

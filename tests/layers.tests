@@ -4,7 +4,7 @@ import cores
 import random
 import strata { Layer, Mark, Refused, Stack }
 import ./generators { any_mark, respell }
-import ./helpers { contents }
+import ./helpers { contents, marks }
 import ./model { parent, plain }
 import ./samples { fonts }
 
@@ -58,7 +58,7 @@ test "edits keep a reopened layer's other marks, even those that do nothing over
   stack.seal("faces")
   stack.revert("faces")
   stack.revert("fonts")
-  expect stack.top_layer().marks() == saved.marks()
+  expect marks(stack) == saved.marks()
 }
 
 test "stacks that share a layer don't see each other's edits" {

@@ -12,7 +12,7 @@ test "renaming a lower branch leaves a pointer, and copies nothing" {
   expect contents(stack)
     == "text/faces/body=1 text/faces/mono/bold=2 text/faces/mono/wide=10 title=4"
   expect stack.origin("text/faces/mono/bold") == Origin { layer: 0, path: "fonts/mono/bold" }
-  expect stack.top_layer().marks() == [
+  expect marks(stack) == [
     ("fonts", :whiteout),
     ("text", :branch),
     ("text/faces", :moved_from("fonts")),
@@ -52,24 +52,24 @@ test "rename overwrites nothing" {
   expect stack.rename("colors", "a") fails Refused { path: "colors", reason: :missing }
   expect stack.rename("", "a") fails Refused { path: "", reason: :is_root }
   stack.rename("fonts", "fonts/")
-  expect stack.top_layer().marks().is_empty()
+  expect marks(stack).is_empty()
 }
 
 test "renaming a branch back leaves no trace" {
   var stack = Stack.over([fonts()])
   stack.rename("fonts/mono", "code")
   stack.rename("code", "fonts/mono")
-  expect stack.top_layer().marks().is_empty()
+  expect marks(stack).is_empty()
 }
 
 test "renaming a branch back keeps its edits" {
   var stack = Stack.over([fonts()])
   stack.put("fonts/serif", 10)
   stack.remove("fonts/body")
-  marks = stack.top_layer().marks()
+  earlier = marks(stack)
   stack.rename("fonts", "faces")
   stack.rename("faces", "fonts")
-  expect stack.top_layer().marks() == marks
+  expect marks(stack) == earlier
 }
 
 test "a branch that takes a removed one's name gets none of its entries" {
@@ -86,7 +86,7 @@ test "a seal that a rename needed stays when it's renamed back" {
   stack.remove("fonts")
   stack.rename("drafts", "fonts")
   stack.rename("fonts", "drafts")
-  expect stack.top_layer().marks().has(("drafts", :sealed))
+  expect marks(stack).has(("drafts", :sealed))
 }
 
 test "a renamed branch keeps its seal, even if that has nothing to hide yet" {
@@ -94,7 +94,7 @@ test "a renamed branch keeps its seal, even if that has nothing to hide yet" {
   stack.put("drafts/serif", 10)
   stack.seal("drafts")
   stack.rename("drafts", "fonts")
-  expect stack.top_layer().marks() == [("fonts", :sealed), ("fonts/serif", :value(10))]
+  expect marks(stack) == [("fonts", :sealed), ("fonts/serif", :value(10))]
   expect contents(Stack.resume([fonts()], stack.top_layer())) == "fonts/serif=10 title=4"
 }
 

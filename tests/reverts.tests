@@ -30,7 +30,7 @@ test "revert brings back what the lower layers have, and leaves no trace" {
 
   stack.revert("fonts/mono/wide")
   stack.revert("title")
-  expect contents(stack) == original and stack.top_layer().marks().is_empty()
+  expect contents(stack) == original and marks(stack).is_empty()
 
   stack.remove("fonts")
   stack.revert(each("", "fonts"))
@@ -71,7 +71,7 @@ test "reverting both ends of a rename loses the branch's edits, and keeps the ne
   stack.revert(first)
   stack.revert(second)
   expect contents(stack) == contents(Stack.over([fonts()]))
-  expect stack.top_layer().marks() == [("ui", :branch), ("ui/theme", :branch)]
+  expect marks(stack) == [("ui", :branch), ("ui/theme", :branch)]
 }
 
 test "reverting a path after a flatten removes it" {

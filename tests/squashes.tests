@@ -28,7 +28,7 @@ test "a squashed layer keeps the markers that the layers under it need, and no o
 
   stack.flatten()
   expect stack.layer_count() == 1 and contents(stack) == shown
-  expect stack.top_layer().marks().all(((_, mark)) => mark is :value(_) | :branch)
+  expect marks(stack).all(((_, mark)) => mark is :value(_) | :branch)
 }
 
 test "a squash drops a pointer to nothing, so its branch stays empty when the source returns" {
@@ -72,5 +72,5 @@ test "squashing any layers changes no lookup or listing" (seed: u64) {
 
   stack.flatten()
   expect_shows(stack, view)
-  expect stack.top_layer().marks().all(((_, mark)) => mark is :value(_) | :branch)
+  expect marks(stack).all(((_, mark)) => mark is :value(_) | :branch)
 }
