@@ -39,9 +39,8 @@ fn covered_moves<V: Owned>(top: Node<V>, before: Outline<V>, moves: Moves) -> Se
     is_covered = not node.is_ordinary()
     if is_covered and moves.new_id(fork.id) is some(id) { arrivals.add(id) }
     for name, child in fork.children {
-      pending.push(
-        (if is_covered { node } else { tree.child_node(node, name) else continue }, child)
-      )
+      mark = if is_covered { node } else { tree.child_node(node, name) else continue }
+      pending.push((mark, child))
     }
   }
 
