@@ -320,6 +320,20 @@ fn Landing.collision_within(self, outer: Cover?) -> List<Text>? {
     return names
   }
 
+  // Nothing collided in any child, so each has kept its values.
+  prove every _, child in @children {
+    every value: V {
+      if child.has(value) { child.keeps(value) }
+    }
+  }
+
+  // And none of those values is under a value or a whiteout on this path.
+  prove every _, child in @children {
+    every value: V {
+      if child.has(value) { @final_edit() is not some(:value(_) | :whiteout) }
+    }
+  }
+
   none
 }
 
